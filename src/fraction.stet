@@ -1,0 +1,89 @@
+// Exact fractions of any size.
+import big { Integer }
+
+// A fraction in lowest terms, so that `==` compares values.
+pub type Fraction { pub readonly numerator: Integer, pub readonly denominator: Integer }
+  claim @denominator.value() > 0
+
+pub Fraction is Shown {
+  fn text(self) -> Text {
+    if @is_whole() { "{@numerator}" } else { "{@numerator}/{@denominator}" }
+  }
+}
+
+// Returns the greatest common divisor, which is positive unless both numbers are 0.
+pub fn common_factor(a: Integer, b: Integer) -> Integer {
+  a.magnitude.gcd(b.magnitude).to_integer()
+}
+
+// The library's gcd isn't proved, so this checks that nothing is left over.
+pub fn divide_exactly(number: Integer, factor: Integer) -> Integer {
+  claim factor.value() != 0 and result.value() * factor.value() == number.value()
+
+  division = number.div_rem_truncated(factor) else panic("a common factor is never 0")
+  if not division.remainder.is_zero() { panic("a common factor leaves no remainder") }
+  division.quotient
+}
+
+pub fn Fraction.new(numerator: Integer, denominator: Integer) -> Fraction {
+  require not denominator.is_zero()
+  claim result.equals(numerator.value(), denominator.value())
+
+  common = common_factor(numerator, denominator)
+  factor = if denominator.negative { common.neg() } else { common }
+  Fraction {
+    numerator: divide_exactly(numerator, factor),
+    denominator: divide_exactly(denominator, factor),
+  }
+}
+
+// Whether this fraction is `top / bottom`.
+pub spec fn Fraction.equals(self, top: Int, bottom: Int) -> Bool {
+  @numerator.value() * bottom == top * @denominator.value()
+}
+
+pub fn whole(n: Int) -> Fraction { ratio(n, 1) }
+
+pub fn ratio(numerator: Int, denominator: Int) -> Fraction {
+  Fraction(Integer.from_int(numerator), Integer.from_int(denominator))
+}
+
+pub fn Fraction.is_zero(self) -> Bool { @numerator.is_zero() }
+pub fn Fraction.is_negative(self) -> Bool { @numerator.negative }
+fn Fraction.is_whole(self) -> Bool { @denominator == Integer.from_int(1) }
+
+pub fn Fraction.neg(self) -> Fraction {
+  claim result.equals(-@numerator.value(), @denominator.value())
+
+  Fraction { numerator: @numerator.neg(), denominator: @denominator }
+}
+
+pub fn Fraction.add(self, other: Fraction) -> Fraction {
+  claim result.equals(
+    @numerator.value() * other.denominator.value() + other.numerator.value() * @denominator.value(),
+    @denominator.value() * other.denominator.value(),
+  )
+
+  numerator = @numerator.mul(other.denominator).add(other.numerator.mul(@denominator))
+  Fraction(numerator, @denominator.mul(other.denominator))
+}
+
+pub fn Fraction.mul(self, other: Fraction) -> Fraction {
+  claim result.equals(
+    @numerator.value() * other.numerator.value(),
+    @denominator.value() * other.denominator.value(),
+  )
+
+  Fraction(@numerator.mul(other.numerator), @denominator.mul(other.denominator))
+}
+
+pub fn Fraction.inverse(self) -> Fraction {
+  require not @is_zero()
+  claim result.equals(@denominator.value(), @numerator.value())
+
+  Fraction(@denominator, @numerator)
+}
+
+pub fn Fraction.pow(self, exponent: Size) -> Fraction {
+  Fraction(@numerator.pow(exponent), @denominator.pow(exponent))
+}

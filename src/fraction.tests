@@ -1,0 +1,13 @@
+type NonZero = i16 where it != 0
+
+expect "{ratio(6, -4)}" == "-3/2"
+expect "{ratio(-6, -3)}" == "2"
+expect "{ratio(0, -7)}" == "0"
+expect ratio(1, 6).add(ratio(1, 3)) == ratio(1, 2)
+expect ratio(-2, 3).inverse() == ratio(-3, 2)
+expect whole(0).pow(0) == whole(1)
+expect "{ratio(-2, 3).pow(65)}" == "-36893488147419103232/10301051460877537453973547267843"
+
+test "equal values are equal fractions" (top: i16, bottom: NonZero, factor: NonZero) {
+  expect ratio(Int(top) * factor, Int(bottom) * factor) == ratio(top, bottom)
+}
