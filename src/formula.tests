@@ -1,0 +1,40 @@
+import ./fraction { ratio }
+import ./polynomial { Monomial }
+
+fn expanded(text: Str) -> Text {
+  value = parse(text, [:x, :eps]) catch e { return "{e.column}: {e.message}" }
+  "{value}"
+}
+
+expect expanded("eps*(1 + x)^2") == "eps + 2 eps x + eps x^2"
+expect expanded("x - eps x^3/6") == "x - 1/6 eps x^3"
+expect expanded("-x^2") == "-x^2"
+expect expanded("1 - 2 - 3 + -4") == "-8"
+expect expanded("12/2/3") == "2"
+expect expanded("3/2^3x") == "3/8 x"
+expect expanded("2(x)(eps)") == "2 eps x"
+
+expect expanded("") == "1: expected a number, x, eps or ("
+expect expanded("x + A") == "5: expected a number, x, eps or ("
+expect expanded("eps x'") == "5: expected a number, x, eps or ("
+expect expanded("1/1 024") == "5: expected an operator before this number"
+expect expanded("x + 0.375") == "5: write a decimal as a fraction, such as 3/8"
+expect expanded("1/(x - x)") == "3: division by zero"
+expect expanded("1/x") == "3: only a number can be a divisor"
+expect expanded("x^-1") == "3: expected a whole number from 0 to 4294967295"
+expect expanded("x^4294967296") == "3: expected a whole number from 0 to 4294967295"
+expect expanded("x^4294967295 x") == "15: an exponent is above 4294967295"
+expect expanded("(".repeat(5000)).ends_with("the parentheses are nested too deeply")
+expect parse("(x", [:x]) fails scan.ParseError { column: 3, .. }
+expect parse("x^2^3", [:x]) fails scan.ParseError { column: 4, .. }
+
+test "a number can have any length" {
+  number = "7".repeat(6000)
+  expect expanded(number) == number
+}
+
+test "what is printed reads back the same" (terms: List<(i16, u8, Monomial)>) {
+  var value = polynomial.zero()
+  for (top, bottom, monomial) in terms { value.add_term(ratio(top, Int(bottom) + 1), monomial) }
+  expect parse("{value}", Variable.all) == value
+}
