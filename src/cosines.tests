@@ -1,0 +1,40 @@
+import ./fraction { ratio, whole }
+
+type Small = Int where 0 <= it <= 4
+type Divisor = Int where 1 <= it <= 12
+data Sample { top: i8, bottom: Divisor, harmonic: Small, power: Small }
+
+fn series(samples: [Sample]) -> Cosines {
+  var sum = zero()
+  for each in samples {
+    mode = Mode { harmonic: each.harmonic, power: each.power }
+    sum = sum.add(single(ratio(each.top, each.bottom), mode))
+  }
+
+  sum
+}
+
+fn shown(series: Cosines) -> List<Text> {
+  series.harmonics().map(k => "{k}: {series.coefficient(k).at_start()}")
+}
+
+test "powers of a cosine" {
+  x = single(whole(1), Mode { harmonic: 1, power: 1 })
+  expect shown(x.mul(x)) == ["0: 1/2 A^2", "2: 1/2 A^2"]
+  expect shown(x.mul(x).mul(x)) == ["1: 3/4 A^3", "3: 1/4 A^3"]
+  expect shown(x.mul(x).second_derivative()) == ["2: -2 A^2"]
+  expect x.mul(x).coefficient(1).is_zero()
+}
+
+test "a series minus itself has no terms" (samples: List<Sample>) {
+  expect series(samples).sub(series(samples)) == zero()
+}
+
+test "multiplication distributes over addition" (
+  a: List<Sample>,
+  b: List<Sample>,
+  c: List<Sample>,
+) {
+  (x, y, z) = (series(a), series(b), series(c))
+  expect shown(x.mul(y.add(z))) == shown(y.mul(x).add(z.mul(x)))
+}
