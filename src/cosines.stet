@@ -94,6 +94,17 @@ pub fn Cosines.second_derivative(self) -> Cosines {
   reduced(terms, @denominator)
 }
 
+// Returns none if a term has no factor of A.
+pub fn Cosines.divide_by_amplitude(self) -> Cosines? {
+  var terms = List<Term>()
+  for term in @terms {
+    power = try Size.of(term.mode.power - 1)
+    terms.push(Term { ..term, mode: Mode { ..term.mode, power } })
+  }
+
+  Cosines { terms, denominator: @denominator }
+}
+
 // Lists the harmonics that have a term, lowest first.
 pub fn Cosines.harmonics(self) -> List<Size> {
   var harmonics = @terms.map(term => term.mode.harmonic).sorted()

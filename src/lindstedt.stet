@@ -1,0 +1,112 @@
+// The Lindstedt method.
+//
+// With tau = omega t, and omega measured in units of the linear oscillator's frequency, the
+// equation is `omega^2 x'' + x + the perturbations = 0`, where each prime is now d/dtau. Its part
+// in eps^n is
+//
+//     x[n]'' + x[n] = forcing + omega^2[n] A cos(tau)
+//
+// and the forcing depends only on lower orders. Any cos(tau) on the right would resonate, and put
+// `tau sin(tau)` in x[n], so omega^2[n] is chosen to cancel it.
+import ./convention { Convention }
+import ./cosines { Cosines, Mode }
+import ./fraction { Fraction, ratio, whole }
+import ./oscillator { Oscillator }
+
+// Item n of each list is the coefficient of eps^n.
+pub data Solution {
+  convention: Convention,
+  omega: List<Cosines>,
+  omega_squared: List<Cosines>,
+  x: List<Cosines>,
+}
+
+// The series of x^2, x^3 and so on, each as far as it has been needed.
+type Powers { series: Map<u32, List<Cosines>> = Map() }
+
+// Returns the coefficient of eps^order in x^power. `x` has to be known through that order.
+fn Powers.get(edit self, x: [Cosines], power: u32, order: Size) -> Cosines {
+  if power == 0 {
+    return if order == 0 { cosines.constant(whole(1)) } else { cosines.zero() }
+  }
+
+  if power == 1 { return x[order] }
+
+  half = power / 2
+  known = @series.get_or_insert(power, []).size
+  for n in known..=order {
+    var sum = cosines.zero()
+    for i in 0..=n {
+      sum = sum.add(@get(x, half, i).mul(@get(x, power - half, n - i)))
+    }
+
+    @series[power].push(sum)
+  }
+
+  @series[power][order]
+}
+
+fn cosine(coefficient: Fraction, harmonic: Size) -> Cosines {
+  cosines.single(coefficient, Mode { harmonic, power: 0 })
+}
+
+// Returns the forcing of the first order that `known` doesn't have.
+fn next_forcing(oscillator: Oscillator, known: Solution, edit powers: Powers) -> Cosines {
+  n = known.x.size
+  var forcing = cosines.zero()
+  for i in 1..n {
+    forcing = forcing.sub(known.omega_squared[i].mul(known.x[n - i].second_derivative()))
+  }
+
+  for term in oscillator.perturbations {
+    if term.order > n { continue }
+    forcing = forcing.sub(powers.get(known.x, term.power, n - term.order).scale(term.coefficient))
+  }
+
+  forcing
+}
+
+// Solves `x'' + x = forcing`, once the forcing's cos(tau) is canceled. Any multiple of cos(tau) may
+// be added to a solution, and this adds the one that leaves the amplitude as it was.
+fn response(forcing: Cosines, convention: Convention) -> Cosines {
+  var x = cosines.zero(), amplitude = cosines.zero()
+  for k in forcing.harmonics() {
+    if k == 1 { continue }
+    coefficient = forcing.coefficient(k).scale(ratio(1, 1 - k * k))
+    x = x.add(coefficient.mul(cosine(whole(1), k)))
+    if convention.counts(k) { amplitude = amplitude.add(coefficient) }
+  }
+
+  x.sub(amplitude.mul(cosine(whole(1), 1)))
+}
+
+// Returns the next coefficient of omega, from the same one of its square.
+fn next_omega(omega: [Cosines], square: Cosines) -> Cosines {
+  var rest = square
+  for i in 1..omega.size { rest = rest.sub(omega[i].mul(omega[omega.size - i])) }
+  rest.scale(ratio(1, 2))
+}
+
+pub fn solve(oscillator: Oscillator, convention: Convention, order: u32) -> Solution {
+  var powers = Powers {}
+  var solution = Solution {
+    convention,
+    omega: [cosines.constant(whole(1))],
+    omega_squared: [cosines.constant(whole(1))],
+    x: [cosines.single(whole(1), Mode { harmonic: 1, power: 1 })],
+  }
+
+  for _ in 0..order {
+    forcing = next_forcing(oscillator, solution, edit powers)
+
+    // Under each convention, the true solution's frequency is a polynomial in A at every order.
+    correction = forcing.coefficient(1).divide_by_amplitude()
+      else panic("the resonant term is a multiple of A")
+    square = correction.scale(whole(-1))
+    solution.omega.push(next_omega(solution.omega, square))
+    solution.omega_squared.push(square)
+    solution.x.push(response(forcing, convention))
+  }
+
+  solution
+}

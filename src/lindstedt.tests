@@ -1,0 +1,56 @@
+// The expected values are the textbook ones, or come from a closed form that the test names.
+
+const duffing = "x'' + x + eps x^3 = 0"
+
+fn solved(equation: Str, convention: Convention, order: u32) -> Solution {
+  solve(oscillator.parse(equation), convention, order)
+}
+
+fn shown(series: [Cosines]) -> Text { series.map(each => "{each.at_start()}").join(", ") }
+
+fn harmonics(x: Cosines) -> Text {
+  x.harmonics().map(k => "{k}: {x.coefficient(k).at_start()}").join(", ")
+}
+
+test "Duffing's oscillator, released from x = A" {
+  solution = solved(duffing, :initial, 4)
+  expect shown(solution.omega) == "1, 3/8 A^2, -21/256 A^4, 81/2048 A^6, -6549/262144 A^8"
+  expect harmonics(solution.x[1]) == "1: -1/32 A^3, 3: 1/32 A^3"
+  expect harmonics(solution.x[2]) == "1: 23/1024 A^5, 3: -3/128 A^5, 5: 1/1024 A^5"
+}
+
+test "Duffing's oscillator, with A as its fundamental" {
+  solution = solved(duffing, :fundamental, 2)
+  expect shown(solution.omega) == "1, 3/8 A^2, -15/256 A^4"
+  expect shown(solution.omega_squared) == "1, 3/4 A^2, 3/128 A^4"
+  expect harmonics(solution.x[2]) == "3: -21/1024 A^5, 5: 1/1024 A^5"
+}
+
+test "a quadratic force moves the center" {
+  solution = solved("x'' + x + eps x^2 = 0", :initial, 3)
+
+  // omega is 1 - 5/12 eps^2 a^2, where the fundamental a is A + eps A^2 / 3.
+  expect shown(solution.omega) == "1, 0, -5/12 A^2, -5/18 A^3"
+  expect harmonics(solution.x[1]) == "0: -1/2 A^2, 1: 1/3 A^2, 2: 1/6 A^2"
+}
+
+test "a pendulum" {
+  solution = solved("x'' + x - eps x^3/6 + eps^2 x^5/120 - eps^3 x^7/5040 = 0", :initial, 3)
+  expect shown(solution.omega) == "1, -1/16 A^2, 1/3072 A^4, -23/737280 A^6"
+}
+
+test "a stiffer spring has omega = sqrt(1 + eps)" {
+  solution = solved("x'' + 4 x + 4 eps x = 0", each(Convention.all), 4)
+  expect shown(solution.omega) == "1, 1/2, -1/8, 1/16, -5/128"
+  expect solution.x[1..].all(x => x.is_zero())
+}
+
+test "a constant force gives x = eps + (A - eps) cos(tau)" {
+  expect harmonics(solved("x'' + x = eps", :initial, 2).x[1]) == "0: 1, 1: -1"
+  expect harmonics(solved("x'' + x = eps", each(:swing, :fundamental), 2).x[1]) == "0: 1"
+}
+
+test "order 0 is the linear oscillator" {
+  solution = solved(duffing, each(Convention.all), 0)
+  expect shown(solution.omega) == "1" and solution.x.map(x => harmonics(x)) == ["1: A"]
+}
