@@ -94,6 +94,17 @@ pub fn Cosines.second_derivative(self) -> Cosines {
   reduced(terms, @denominator)
 }
 
+// Replaces tau with tau + pi, which negates the odd harmonics.
+pub fn Cosines.half_turn_later(self) -> Cosines {
+  terms = @terms.map(term => if term.mode.harmonic % 2 == 0 {
+    term
+  } else {
+    Term { ..term, numerator: term.numerator.neg() }
+  })
+
+  Cosines { terms, denominator: @denominator }
+}
+
 // Returns none if a term has no factor of A.
 pub fn Cosines.divide_by_amplitude(self) -> Cosines? {
   var terms = List<Term>()

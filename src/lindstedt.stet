@@ -88,6 +88,8 @@ fn next_omega(omega: [Cosines], square: Cosines) -> Cosines {
 }
 
 pub fn solve(oscillator: Oscillator, convention: Convention, order: u32) -> Solution {
+  claim result.convention == convention
+
   var powers = Powers {}
   var solution = Solution {
     convention,

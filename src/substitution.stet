@@ -1,0 +1,96 @@
+// Checks a solution by substituting it into the equation as it was entered. This shares the
+// arithmetic of series with the solver, and on purpose nothing else.
+import ./convention { Convention }
+import ./cosines { Cosines }
+import ./fraction { ratio, whole }
+import ./lindstedt { Solution }
+import ./oscillator { Oscillator }
+import ./polynomial { Polynomial, Variable }
+
+// Multiplies two series in eps that have the same number of orders, and keeps that many.
+fn product(a: [Cosines], b: [Cosines]) -> List<Cosines> {
+  List.filled_by(a.size, n => {
+    var sum = cosines.zero()
+    for i in 0..=n { sum = sum.add(a[i].mul(b[n - i])) }
+    sum
+  })
+}
+
+fn power(x: [Cosines], exponent: u32) -> List<Cosines> {
+  if exponent == 0 {
+    return List.filled_by(x.size, n => cosines.constant(whole(if n == 0 { 1 } else { 0 })))
+  }
+
+  if exponent == 1 { return copy x }
+  root = power(x, exponent / 2)
+  square = product(root, root)
+  if exponent % 2 == 0 { square } else { product(square, x) }
+}
+
+// Returns what's left of the equation at each order.
+fn residual(oscillator: Oscillator, solution: Solution) -> List<Cosines> {
+  x = solution.x
+  var left = List.filled(x.size, cosines.zero())
+  for monomial, coefficient in oscillator.equation.terms {
+    if monomial.eps >= x.size { continue }
+    series = if monomial.acceleration > 0 {
+      product(
+        solution.omega_squared,
+        x.map(each => each.second_derivative().scale(oscillator.stiffness)),
+      )
+    } else {
+      power(x[..x.size - monomial.eps], monomial.x)
+    }
+
+    for n, each in series {
+      left[n + monomial.eps] = left[n + monomial.eps].add(each.scale(coefficient))
+    }
+  }
+
+  left
+}
+
+fn measure_amplitude(x: Cosines, convention: Convention) -> Polynomial {
+  match convention {
+    :initial => x.at_start()
+    :fundamental => x.coefficient(1).at_start()
+    :swing => x.at_start().add(x.half_turn_later().at_start().neg()).scale(ratio(1, 2))
+  }
+}
+
+// The amplitude has to be A for any eps, so the higher orders add nothing to it. The motion starts
+// at rest without a check, since a cosine's slope at 0 is 0.
+fn has_stated_amplitude(solution: Solution) -> Bool {
+  amplitudes = solution.x.map(x => measure_amplitude(x, solution.convention))
+  amplitudes[0] == polynomial.term(whole(1), Variable.amplitude.monomial())
+    and amplitudes[1..].all(each => each.is_zero())
+}
+
+fn has_steady_frequency(solution: Solution) -> Bool {
+  if solution.omega[0] != cosines.constant(whole(1)) { return false }
+  for n, square in product(solution.omega, solution.omega) {
+    if solution.omega[n].harmonics().any(k => k != 0) { return false }
+    if not square.sub(solution.omega_squared[n]).is_zero() { return false }
+  }
+
+  true
+}
+
+pub fn is_solution(solution: Solution, oscillator: Oscillator, order: u32) -> Bool {
+  size = Int(order) + 1
+  solution.x.size == size
+    and solution.omega.size == size
+    and solution.omega_squared.size == size
+    and has_stated_amplitude(solution)
+    and has_steady_frequency(solution)
+    and residual(oscillator, solution).all(error => error.is_zero())
+}
+
+// Solves the equation, and gives out the solution only if it passes the check.
+pub fn solve_and_check(oscillator: Oscillator, convention: Convention, order: u32) -> Solution {
+  claim result.convention == convention and is_solution(result, oscillator, order)
+
+  solution = lindstedt.solve(oscillator, convention, order)
+  if not is_solution(solution, oscillator, order) { panic("the series doesn't solve the equation") }
+  solution
+}
