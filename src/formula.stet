@@ -3,7 +3,7 @@ import big { Integer }
 import scan { Scanner }
 import system
 import ./fraction { Fraction, whole }
-import ./polynomial { ExponentTooLarge, Polynomial, Variable }
+import ./polynomial { ExponentTooLarge, Monomial, Polynomial, Variable }
 
 const digits = ascii_set("0123456789")
 const name_bytes = ascii_set_where(c => c is 'a'..='z' | 'A'..='Z' | '\'')
@@ -15,6 +15,9 @@ pub fn parse(text: Str, variables: [Variable]) -> Polynomial {
   input.expect_end()
   value
 }
+
+// Reads the whole text as a formula that has no variables.
+pub fn parse_number(text: Str) -> Fraction { parse(text, []).coefficient(Monomial {}) }
 
 // Reads as much as belongs to one formula, which may use only these variables.
 pub fn read(edit input: Scanner, variables: [Variable]) -> Polynomial {

@@ -102,6 +102,19 @@ pub fn Polynomial.pow(self, exponent: u32) -> Polynomial {
   if exponent % 2 == 0 { square } else { square.mul(self) }
 }
 
+// Puts a number in place of A.
+pub fn Polynomial.at_amplitude(self, amplitude: Fraction) -> Polynomial {
+  var value = zero()
+  for monomial, coefficient in @terms {
+    value.add_term(coefficient.mul(amplitude.pow(monomial.amplitude)), Monomial {
+      ..monomial,
+      amplitude: 0,
+    })
+  }
+
+  value
+}
+
 // Writes a term without its sign, as in "3/8 A^2".
 fn unsigned_term(coefficient: Fraction, monomial: Monomial) -> Text {
   size = if coefficient.is_negative() { coefficient.neg() } else { coefficient }

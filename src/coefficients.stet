@@ -1,0 +1,84 @@
+// A checked solution, laid out as a table of coefficients.
+import ./convention { Convention }
+import ./cosines { Cosines }
+import ./fraction { Fraction, whole }
+import ./oscillator { Oscillator }
+import ./polynomial { Polynomial }
+import ./substitution
+
+// What A means, and the number that was put in its place, if one was.
+pub data Amplitude { convention: Convention, value: Fraction? = none }
+
+pub type Quantity = omega | omega_squared | x(harmonic: Size)
+
+// Names one coefficient of eps^order.
+pub data Label { order: u32, quantity: Quantity }
+
+pub Label is Shown {
+  fn text(self) -> Text {
+    match @quantity {
+      :omega => "omega[{@order}]"
+      :omega_squared => "omega^2[{@order}]"
+      :x(harmonic) => "x[{@order},{harmonic}]"
+    }
+  }
+}
+
+// Every coefficient through `order`. Those of x that are 0 are left out.
+pub type Coefficients {
+  pub readonly oscillator: Oscillator,
+  pub readonly amplitude: Amplitude,
+  pub readonly order: u32,
+  pub readonly values: Map<Label, Polynomial>,
+}
+
+fn Amplitude.evaluate(self, coefficient: Cosines) -> Polynomial {
+  general = coefficient.at_start()
+  if @value is some(number) { general.at_amplitude(number) } else { general }
+}
+
+pub fn derive(oscillator: Oscillator, amplitude: Amplitude, order: u32) -> Coefficients {
+  claim result.amplitude == amplitude and result.order == order
+
+  solution = substitution.solve_and_check(oscillator, amplitude.convention, order)
+  var values = Map<Label, Polynomial>()
+  for n in 0..=order {
+    values[Label { order: n, quantity: :omega }] = amplitude.evaluate(solution.omega[n])
+    values[Label { order: n, quantity: :omega_squared }] =
+      amplitude.evaluate(solution.omega_squared[n])
+    for k in solution.x[n].harmonics() {
+      value = amplitude.evaluate(solution.x[n].coefficient(k))
+      if not value.is_zero() { values[Label { order: n, quantity: :x(k) }] = value }
+    }
+  }
+
+  Coefficients { oscillator, amplitude, order, values }
+}
+
+// Says what the coefficients mean, in comments, and states the amplitude.
+pub fn Coefficients.heading(self) -> Text {
+  stiffness = @oscillator.stiffness
+  unit = if stiffness == whole(1) { "" } else { "sqrt({stiffness}) * " }
+  square_unit = if stiffness == whole(1) { "" } else { "{stiffness} * " }
+  var text = """
+    # {@oscillator.equation} = 0, through eps^{@order}
+    # omega = {unit}sum of omega[n] eps^n, and omega^2 = {square_unit}sum of omega^2[n] eps^n
+    # x = sum of x[n,k] eps^n cos(k tau), where tau = omega t
+    amplitude: {@amplitude.convention.name}  # {@amplitude.convention.meaning}
+
+    """
+  if @amplitude.value is some(number) { text.add("A = {number}\n") }
+  text
+}
+
+pub Coefficients is Shown {
+  fn text(self) -> Text {
+    var text = @heading()
+    for label, value in @values {
+      if label.quantity is :omega { text.add("\n") }
+      text.add("{label} = {value}\n")
+    }
+
+    text
+  }
+}
