@@ -1,0 +1,60 @@
+import tasks
+import ./fraction { ratio }
+import ./oscillator
+
+const sample = "# Copied in 1961\r\namplitude: swing\r\n\r\nx[ 2, 3 ] = -6/256*A^5  # checked\r\nomega^2[1]=(A + 1)\r\n"
+
+fn problem(text: Str) -> Text {
+  _ = parse(text) catch e { return "{e}" }
+  "accepted"
+}
+
+test "comments, spaces, CR LF and a byte-order mark are allowed" {
+  read = parse(each("", "\u{feff}") + sample)
+  expect read.amplitude == Amplitude { convention: :swing }
+  expect read.entries.map(e => "{e.line}: {e.label} = {e.value}")
+    == ["4: x[2,3] = -3/128 A^5", "5: omega^2[1] = 1 + A"]
+}
+
+test "what derive prints reads back the same" {
+  amplitude = Amplitude { convention: each(Convention.all), value: each(none, some(ratio(-2, 3))) }
+  derived = coefficients.derive(oscillator.parse("x'' + 2 x = eps (1 + x)^3"), amplitude, 3)
+  read = parse("{derived}")
+  expect read.amplitude == amplitude
+  expect Map.of(read.entries, entry => (entry.label, entry.value)) == derived.values
+}
+
+expect parse("omega[0] = 1") fails Problem.no_convention
+expect parse("") fails Problem.no_convention
+expect parse("amplitude: initial") fails Problem.no_entries
+
+expect problem("amplitude: energy")
+  == "line 1, column 12: expected one of initial, fundamental, swing"
+
+expect problem("amplitude: initial\namplitude: swing")
+  == "line 2: the amplitude convention was already given on line 1"
+
+expect problem("A = 1\nA = 2") == "line 2: A was already given on line 1"
+expect problem("x[1,3] = 1\n\nx[01, 3] = 2") == "line 3: x[1,3] was already given on line 1"
+
+expect problem("amplitude: initial\nx[0,1] = A\nA = 1")
+  == "line 2: the table gives A a value, so an entry has to be a number"
+
+expect problem("y[1] = 2")
+  == "line 1, column 1: expected amplitude, A, omega[n], omega^2[n] or x[n,k]"
+
+expect problem("omega[1] = eps") == "line 1, column 12: expected a number, A or ("
+expect parse("x[1] = 2") fails Problem.malformed(1, 4, _)
+expect parse("omega[1,1] = 2") fails Problem.malformed(1, 8, _)
+expect parse("omega^3[1] = 2") fails Problem.malformed(1, 6, _)
+expect parse("omega[1] = 2;") fails Problem.malformed(1, 13, _)
+
+test "a damaged table is read or refused, and never hangs" (position: u16, new_byte: u8?) {
+  var input = copy sample.bytes
+  index = Int(position) % input.size
+  if new_byte is some(byte) { input[index] = byte } else { input.truncate(index) }
+  _ = tasks.isolated(
+    limits: tasks.Limits { cpu: :total(1s), memory: 1 << 28 },
+    () => problem(input.utf8_lossy()),
+  )
+}
