@@ -14,6 +14,15 @@ pub type Quantity = omega | omega_squared | x(harmonic: Size)
 // Names one coefficient of eps^order.
 pub data Label { order: u32, quantity: Quantity }
 
+// Sorts labels in the order that a derivation finds them, since a slip spoils what follows it.
+pub fn Label.rank(self) -> (u32, Int) {
+  match @quantity {
+    :omega => (@order, -2)
+    :omega_squared => (@order, -1)
+    :x(harmonic) => (@order, harmonic)
+  }
+}
+
 pub Label is Shown {
   fn text(self) -> Text {
     match @quantity {
@@ -53,6 +62,12 @@ pub fn derive(oscillator: Oscillator, amplitude: Amplitude, order: u32) -> Coeff
   }
 
   Coefficients { oscillator, amplitude, order, values }
+}
+
+pub fn Coefficients.get(self, label: Label) -> Polynomial {
+  require label.order <= @order
+
+  @values.get(label) else polynomial.zero()
 }
 
 // Says what the coefficients mean, in comments, and states the amplitude.

@@ -94,8 +94,6 @@ fn parse_line(text: Str) -> Statement? {
   statement
 }
 
-pub fn Entry.has_amplitude(self) -> Bool { @value.to_constant() is none }
-
 pub fn parse(text: Str) -> Table {
   var stated: Convention? = none, number: Fraction? = none
   var entries = List<Entry>(), first_lines = Map<Text, Int>()
@@ -116,7 +114,7 @@ pub fn parse(text: Str) -> Table {
 
   convention = stated else fail Problem.no_convention
   if entries.is_empty() { fail Problem.no_entries }
-  if number is not none and entries.first_where(each => each.has_amplitude()) is some(entry) {
+  if number is not none and entries.first_where(each => each.value.has_variable()) is some(entry) {
     fail Problem.fixed_amplitude(entry.line)
   }
 

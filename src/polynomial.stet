@@ -61,9 +61,13 @@ pub fn Polynomial.coefficient(self, monomial: Monomial) -> Fraction {
   @terms.get(monomial) else whole(0)
 }
 
+pub fn Polynomial.has_variable(self) -> Bool {
+  @terms.any((monomial, _) => monomial != Monomial {})
+}
+
 // Returns none if the value depends on a variable.
 pub fn Polynomial.to_constant(self) -> Fraction? {
-  if @terms.any((monomial, _) => monomial != Monomial {}) { return none }
+  if @has_variable() { return none }
   @coefficient(Monomial {})
 }
 

@@ -1,0 +1,57 @@
+import ./coefficients { Amplitude }
+import ./convention { Convention }
+
+const duffing = "x'' + x + eps x^3 = 0"
+
+fn compared(lines: [Text], order: u32? = none) -> Comparison {
+  compare(oscillator.parse(duffing), existing.parse(lines.join("\n")), order)
+}
+
+fn wrong_lines(lines: [Text]) -> List<Int> { compared(lines).wrong.map(entry => entry.line) }
+
+test "the same entry is right or wrong by the convention that's stated" {
+  expect wrong_lines(["amplitude: fundamental", "omega[2] = -15/256 A^4"]) == []
+  expect wrong_lines(["amplitude: initial", "omega[2] = -15/256 A^4"]) == [2]
+}
+
+test "values are compared, and not how they're written" {
+  expect wrong_lines(["amplitude: initial", "x[2,3] = -24 A^5/2^10", "x[2,2] = 0"]) == []
+}
+
+test "a wrong sign, a wrong power of A and a term that shouldn't exist are all wrong" {
+  entry = each("x[1,3] = -1/32 A^3", "x[1,3] = 1/32 A^2", "x[1,9] = A", "x[1,3] = 0")
+  expect wrong_lines(["amplitude: initial", entry]) == [2]
+}
+
+test "the first disagreement is the earliest in the derivation, wherever it's listed" {
+  lines: List<Text> = [
+    "x[10,1] = A", "x[2,5] = A", "x[2,0] = A", "omega^2[2] = A", "omega[2] = A", "x[1,3] = A",
+  ]
+  expect wrong_lines(lines + ["amplitude: initial"]) == [6, 5, 4, 3, 2, 1]
+}
+
+test "bare fractions are compared only once A has a value" {
+  expect compared(["amplitude: initial", "omega[1] = 3/8"]) fails Problem.unstated_value
+  expect wrong_lines(["amplitude: initial", "omega[1] = 3/8", "A = 1"]) == []
+  expect wrong_lines(["amplitude: initial", "omega[1] = 3/8", "A = 2"]) == [2]
+  expect wrong_lines(["amplitude: initial", "omega[0] = 2"]) == [2]
+}
+
+test "entries beyond the order are skipped" {
+  lines: List<Text> = ["amplitude: initial", "omega[1] = 3/8 A^2", "omega[4000000000] = A"]
+  result = compared(lines, 3)
+  expect result.wrong.is_empty() and result.compared == 1 and result.skipped == 1
+  expect compared(lines, 0) fails Problem.nothing_to_compare
+}
+
+test "exactly the entries that were spoiled are found" (convention: Convention, picks: List<u8>) {
+  derived = coefficients.derive(oscillator.parse(duffing), Amplitude { convention }, 4)
+  spoiled = Set.of(picks.map(pick => Int(pick) % derived.values.size))
+  var lines = List<Text>()
+  for label, value in derived.values {
+    lines.push("{label} = {value}" + if spoiled.has(lines.size) { " + A/10^40" } else { "" })
+  }
+
+  lines.push("amplitude: {convention.name}")
+  expect wrong_lines(lines) == spoiled.keys().sorted().map(index => index + 1)
+}
