@@ -6,7 +6,8 @@ import ./formula
 import ./fraction { Fraction }
 import ./polynomial { Monomial, Polynomial }
 
-pub data Entry { line: Int, label: Label, value: Polynomial }
+// `written` is the value as the table spells it, which is what its maintainer will recognize.
+pub data Entry { line: Int, label: Label, value: Polynomial, written: Text }
 
 // There's no default amplitude, so a Table always has the one that its text states.
 pub type Table { pub readonly amplitude: Amplitude, pub readonly entries: List<Entry> }
@@ -31,14 +32,17 @@ pub Problem is Shown {
   }
 }
 
-type Statement = convention(Convention) | amplitude(Fraction) | entry(Label, Polynomial)
+type Statement =
+  | convention(Convention)
+  | amplitude(Fraction)
+  | entry(Label, Polynomial, written: Text)
 
 // A table may give each of these once.
 fn Statement.subject(self) -> Text {
   match self {
     :convention(_) => "the amplitude convention"
     :amplitude(_) => "A"
-    :entry(label, _) => "{label}"
+    :entry(label, _, _) => "{label}"
   }
 }
 
@@ -82,7 +86,8 @@ fn read_statement(edit input: Scanner) -> Statement {
 
   label = read_label(edit input)
   input.expect_token("=")
-  :entry(label, formula.read(edit input, [:amplitude]))
+  written: Text = input.rest.cut('#').0.trim()
+  :entry(label, formula.read(edit input, [:amplitude]), written)
 }
 
 // Returns none for a blank line or a comment.
@@ -108,7 +113,7 @@ pub fn parse(text: Str) -> Table {
     match statement {
       :convention(named) => stated = named
       :amplitude(value) => number = value
-      :entry(label, value) => entries.push(Entry { line, label, value })
+      :entry(label, value, written) => entries.push(Entry { line, label, value, written })
     }
   }
 

@@ -12,6 +12,7 @@ fn problem(text: Str) -> Text {
 test "comments, spaces, CR LF and a byte-order mark are allowed" {
   read = parse(each("", "\u{feff}") + sample)
   expect read.amplitude == Amplitude { convention: :swing }
+  expect read.entries[0].written == "-6/256*A^5"
   expect read.entries.map(e => "{e.line}: {e.label} = {e.value}")
     == ["4: x[2,3] = -3/128 A^5", "5: omega^2[1] = 1 + A"]
 }

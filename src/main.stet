@@ -4,14 +4,18 @@ import io
 import scan
 import system
 import ./coefficients { Amplitude }
+import ./comparison
 import ./convention { Convention }
+import ./existing
 import ./formula
 import ./fraction { Fraction }
 import ./oscillator { Oscillator }
+import ./report
 
 // Derives exact series for a slightly nonlinear oscillator, such as "x'' + x + eps x^3 = 0".
 type Command =
-  | derive(equation: Text, Derive)  // print the coefficients
+  | derive(equation: Text, Derive)                           // print the coefficients
+  | compare(equation: Text, table: cli.FileOrDash, Compare)  // find the wrong entries in a table
 
 data Derive {
   order: u32,                        // the highest power of eps
@@ -19,11 +23,19 @@ data Derive {
   at: Text?,                         // put this fraction in place of A
 }
 
+data Compare {
+  order: u32?,  // skip the entries beyond this power of eps
+}
+
 Command is cli.Cli
 
 Derive is cli.Cli {
   order as "-n --order N", amplitude as "--amplitude", at as "--at A"
 }
+
+Compare is cli.Cli { order as "-n --order N" }
+
+data Outcome { output: Text, has_wrong_entry: Bool = false }
 
 // Something is wrong with what the user gave, and `message` says what.
 data Refusal { message: Text }
@@ -43,22 +55,49 @@ fn read_amplitude(text: Str) -> Fraction {
   formula.parse_number(text) catch e { fail Refusal { message: "--at: {e.message}" } }
 }
 
-fn derive(equation: Str, options: Derive) -> Text {
+fn read_table(file: cli.FileOrDash) -> existing.Table {
+  contents = io.reader_or_stdin(file.path()).read_all() catch e { fail Refusal { message: "{e}" } }
+
+  // An old file's comments may be in another encoding. Anywhere else, the parser refuses the mark
+  // that stands for such a byte.
+  existing.parse(contents.utf8_lossy()) catch problem {
+    fail Refusal { message: "the table: {problem}" }
+  }
+}
+
+fn derive(equation: Str, options: Derive) -> Outcome {
   entered = read_equation(equation)
   value = if options.at is some(text) { some(read_amplitude(text)) } else { none }
   amplitude = Amplitude { convention: options.amplitude, value }
-  "{coefficients.derive(entered, amplitude, options.order)}"
+  Outcome { output: "{coefficients.derive(entered, amplitude, options.order)}" }
+}
+
+fn compare(equation: Str, file: cli.FileOrDash, options: Compare) -> Outcome {
+  entered = read_equation(equation)
+  theirs = read_table(file)
+  result = comparison.compare(entered, theirs, options.order) catch problem {
+    fail Refusal { message: "the table: {problem.message}" }
+  }
+
+  Outcome { output: report.write(result), has_wrong_entry: not result.wrong.is_empty() }
+}
+
+fn run(command: Command) -> Outcome {
+  match command {
+    :derive(equation, options) => derive(equation, options)
+    :compare(equation, file, options) => compare(equation, file, options)
+  }
 }
 
 fn main() -> u8 {
-  :derive(equation, options) = cli.read<Command>("lindstedt") catch e { return cli.report(e) }
-  output = derive(equation, options) catch refusal {
+  command = cli.read<Command>("lindstedt") catch e { return cli.report(e) }
+  outcome = run(command) catch refusal {
     return io.report(2, "lindstedt: {system.unquoted_line(refusal.message)}")
   }
 
-  io.with_stdout(add => add(output)) catch e {
+  io.with_stdout(add => add(outcome.output)) catch e {
     return io.report(3, "lindstedt: the output is incomplete: {e}")
   }
 
-  0
+  if outcome.has_wrong_entry { 1 } else { 0 }
 }

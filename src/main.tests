@@ -1,5 +1,5 @@
 // These tests run the real main on a simulated machine.
-import server/scenarios { CommandResult, run_command, start_command }
+import server/scenarios { CommandResult, run_command, start_command, write_file }
 
 const duffing = `"x'' + x + eps x^3 = 0"`
 
@@ -64,6 +64,72 @@ test "derive refuses what it can't use" with scenarios {
     expect run_command("derive {duffing} -n -1").exit_code == 2
     expect run_command("derive {duffing}").exit_code == 2
     expect run_command("--help").stdout.contains("usage")
+  })
+}
+
+// Returns what follows the heading.
+fn findings(result: CommandResult) -> Text { result.stdout.cut_text("\n\n").1 else "" }
+
+test "compare locates the first disagreement" with scenarios {
+  input = "amplitude: initial\nx[2,5] = A^5/1042\nomega[1] = 3/8 A^2\nomega[2] = 21/256 A^4\n"
+  stdout = """
+    # x'' + x + eps x^3 = 0, through eps^2
+    # omega = sum of omega[n] eps^n, and omega^2 = sum of omega^2[n] eps^n
+    # x = sum of x[n,k] eps^n cos(k tau), where tau = omega t
+    amplitude: initial  # A is x at tau = 0
+
+    line 4: omega[2]
+      table:   21/256 A^4
+      derived: -21/256 A^4
+
+    line 2: x[2,5]
+      table:   A^5/1042
+      derived: 1/1024 A^5
+
+    Compared 3 entries through eps^2: 2 wrong, first at line 4, omega[2].
+
+    """
+  with_tool(() => {
+    expect run_command("compare {duffing} -", input: input)
+      == CommandResult { exit_code: 1, stdout }
+
+    partial = run_command("compare {duffing} - --order 1", input: input)
+    expect partial.exit_code == 0
+    expect findings(partial)
+      == "Compared 1 entry through eps^1: no disagreement.\nNot compared: 2 entries of a higher order.\n"
+  })
+}
+
+test "compare accepts what derive prints" with scenarios {
+  with_tool(() => {
+    write_file("table", run_command("derive {duffing} -n 3 --amplitude fundamental --at 2").stdout)
+    result = run_command("compare {duffing} table")
+    expect result.exit_code == 0
+    expect findings(result) == "Compared 15 entries through eps^3: no disagreement.\n"
+  })
+}
+
+test "a byte that isn't UTF-8 is allowed only in a comment" with scenarios {
+  with_tool(() => {
+    write_file("comment", concat(["amplitude: initial\nomega[0] = 1 # Poincar", [0xe9]]))
+    write_file("entry", concat(["amplitude: initial\nomega[0] = 1", [0xbd]]))
+    expect run_command("compare {duffing} comment").exit_code == 0
+    expect run_command("compare {duffing} entry").exit_code == 2
+  })
+}
+
+test "compare marks nothing wrong in a table that it can't use" with scenarios {
+  with_tool(() => {
+    expect run_command("compare {duffing} -", input: "omega[1] = A\n") == refused(
+      "the table: it doesn't say what A means, so add a line `amplitude: NAME`, with one of initial, fundamental, swing"
+    )
+    expect run_command("compare {duffing} -", input: "amplitude: swing\nomega[1] = 3/8\n")
+      == refused(
+        "the table: its entries leave out A, so add their powers of A, or a line such as `A = 1`"
+      )
+    expect run_command("compare {duffing} -", input: "omega[1] = 0.375\n")
+      == refused("the table: line 1, column 12: write a decimal as a fraction, such as 3/8")
+    expect run_command("compare {duffing} old") == refused(`"old": no such file or folder`)
   })
 }
 

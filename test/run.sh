@@ -23,6 +23,14 @@ duffing="x'' + x + eps x^3 = 0"
 expect_exit 0 "$PROGRAM" derive "$duffing" --order 5
 expect_text out 'omega[5] = 37737/2097152 A^10'
 
+cp out right
+expect_exit 0 "$PROGRAM" compare "$duffing" right
+expect_text out 'no disagreement'
+
+sed 's/-6549/-6594/' right > miscopied
+expect_exit 1 "$PROGRAM" compare "$duffing" miscopied
+expect_text out '1 wrong, first at line 28, omega[4].'
+
 expect_exit 2 "$PROGRAM" derive "x'' - x = 0" --order 5
 expect_text err 'it has to oscillate'
 
