@@ -11,6 +11,14 @@ pub data Amplitude { convention: Convention, value: Fraction? = none }
 
 pub type Quantity = omega | omega_squared | x(harmonic: Size)
 
+pub fn Quantity.series(self) -> Str {
+  match self {
+    :omega => "omega"
+    :omega_squared => "omega^2"
+    :x(_) => "x"
+  }
+}
+
 // Names one coefficient of eps^order.
 pub data Label { order: u32, quantity: Quantity }
 
@@ -25,11 +33,8 @@ pub fn Label.rank(self) -> (u32, Int) {
 
 pub Label is Shown {
   fn text(self) -> Text {
-    match @quantity {
-      :omega => "omega[{@order}]"
-      :omega_squared => "omega^2[{@order}]"
-      :x(harmonic) => "x[{@order},{harmonic}]"
-    }
+    harmonic = if @quantity is :x(k) { ",{k}" } else { "" }
+    "{@quantity.series()}[{@order}{harmonic}]"
   }
 }
 

@@ -1,5 +1,6 @@
 // Compares an existing table with the series that's derived under the table's own convention.
-import ./coefficients { Coefficients }
+import ./coefficients { Amplitude, Coefficients, Label }
+import ./convention { Convention }
 import ./existing { Entry, Table }
 import ./oscillator { Oscillator }
 
@@ -42,4 +43,45 @@ pub fn compare(oscillator: Oscillator, theirs: Table, order: u32?) -> Comparison
   if leaves_out_amplitude(theirs, derived, wrong) { fail Problem.unstated_value }
 
   Comparison { derived, compared: orders.size, skipped: theirs.entries.size - orders.size, wrong }
+}
+
+// Another convention, and how many of the table's entries would be wrong under it.
+pub data Alternative { convention: Convention, wrong: Size }
+
+// Returns the other conventions that would explain the first disagreement and leave fewer wrong
+// entries, since the table may be right and its stated convention wrong.
+pub fn Comparison.alternatives(self, theirs: Table) -> List<Alternative> {
+  first = @wrong.first() else return []
+  var found = List<Alternative>()
+  for convention in Convention.all {
+    if convention == theirs.amplitude.convention { continue }
+    amplitude = Amplitude { ..theirs.amplitude, convention }
+
+    // The low orders are much quicker to derive, and they usually rule a convention out.
+    start = coefficients.derive(@derived.oscillator, amplitude, first.label.order)
+    if disagrees(first, start) { continue }
+    whole = coefficients.derive(@derived.oscillator, amplitude, @derived.order)
+    wrong = theirs.entries.count(entry => disagrees(entry, whole))
+    if wrong < @wrong.size { found.push(Alternative { convention, wrong }) }
+  }
+
+  found
+}
+
+// Returns the coefficients that aren't 0 and that the table leaves out, lowest order first. It only
+// looks between the lowest and the highest order that the table gives for each series.
+pub fn Comparison.omissions(self, theirs: Table) -> List<Label> {
+  var listed = Set<Label>(), spans = Map<Text, (u32, u32)>()
+  for entry in theirs.entries {
+    order = entry.label.order
+    listed.add(entry.label)
+    edit span = spans.get_or_insert(entry.label.quantity.series(), (order, order))
+    span = (min(span.0, order), max(span.1, order))
+  }
+
+  @derived.values.filter_map((label, value) => {
+    (lowest, highest) = try spans.get(label.quantity.series())
+    is_expected = lowest <= label.order <= highest and not value.is_zero()
+    if is_expected and not listed.has(label) { some(label) } else { none }
+  })
 }

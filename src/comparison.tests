@@ -55,3 +55,28 @@ test "exactly the entries that were spoiled are found" (convention: Convention, 
   lines.push("amplitude: {convention.name}")
   expect wrong_lines(lines) == spoiled.keys().sorted().map(index => index + 1)
 }
+
+fn alternatives(lines: [Text]) -> List<Alternative> {
+  compared(lines).alternatives(existing.parse(lines.join("\n")))
+}
+
+fn omissions(lines: [Text]) -> List<Text> {
+  compared(lines).omissions(existing.parse(lines.join("\n"))).map(label => "{label}")
+}
+
+test "another convention is suggested only if it fits better" {
+  stated = "amplitude: initial"
+  fundamental = "omega[2] = -15/256 A^4"
+  expect alternatives([stated, fundamental, "x[3,7] = A"])
+    == [Alternative { convention: :fundamental, wrong: 1 }]
+  expect alternatives([stated, fundamental, "x[1,1] = -1/32 A^3"]) == []
+  expect alternatives([stated, "omega[2] = -12/256 A^4"]) == []
+  expect alternatives([stated, "omega[2] = -21/256 A^4"]) == []
+}
+
+test "a dropped row is pointed out, but not a series or an order that the table doesn't cover" {
+  stated = "amplitude: initial"
+  expect omissions([stated, "omega[1] = A", "omega[3] = A"]) == ["omega[2]"]
+  expect omissions([stated, "omega[3] = A", "x[1,3] = A"]) == ["x[1,1]"]
+  expect omissions([stated, "omega[2] = A", "omega[3] = A"]) == []
+}

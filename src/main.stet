@@ -79,7 +79,7 @@ fn compare(equation: Str, file: cli.FileOrDash, options: Compare) -> Outcome {
     fail Refusal { message: "the table: {problem.message}" }
   }
 
-  Outcome { output: report.write(result), has_wrong_entry: not result.wrong.is_empty() }
+  Outcome { output: report.write(result, theirs), has_wrong_entry: not result.wrong.is_empty() }
 }
 
 fn run(command: Command) -> Outcome {

@@ -87,6 +87,7 @@ test "compare locates the first disagreement" with scenarios {
       derived: 1/1024 A^5
 
     Compared 3 entries through eps^2: 2 wrong, first at line 4, omega[2].
+    Not in the table: 2 nonzero coefficients, first x[2,1] = 23/1024 A^5.
 
     """
   with_tool(() => {
@@ -97,6 +98,16 @@ test "compare locates the first disagreement" with scenarios {
     expect partial.exit_code == 0
     expect findings(partial)
       == "Compared 1 entry through eps^1: no disagreement.\nNot compared: 2 entries of a higher order.\n"
+  })
+}
+
+test "compare points out a convention that fits better" with scenarios {
+  with_tool(() => {
+    result = run_command("compare {duffing} -", input: "amplitude: initial\nomega[2] = -15/256 A^4")
+    expect result.exit_code == 1
+    expect result.stdout.ends_with(
+      "The stated convention may be mistaken: with `amplitude: fundamental`, 0 entries would be wrong.\n"
+    )
   })
 }
 

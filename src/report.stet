@@ -1,5 +1,6 @@
 // Words a comparison for the person who maintains the table.
 import ./comparison { Comparison }
+import ./existing { Table }
 
 fn entries(count: Int) -> Text { count.with_noun("entry", "entries") }
 
@@ -10,7 +11,7 @@ fn verdict(result: Comparison) -> Text {
   "Compared {compared}: {result.wrong.size} wrong, first at line {first.line}, {first.label}."
 }
 
-pub fn write(result: Comparison) -> Text {
+pub fn write(result: Comparison, theirs: Table) -> Text {
   var text = result.derived.heading() + "\n"
   for entry in result.wrong {
     text.add("line {entry.line}: {entry.label}\n")
@@ -21,6 +22,17 @@ pub fn write(result: Comparison) -> Text {
   text.add("{verdict(result)}\n")
   if result.skipped > 0 {
     text.add("Not compared: {entries(result.skipped)} of a higher order.\n")
+  }
+
+  omissions = result.omissions(theirs)
+  if omissions.first() is some(label) {
+    count = omissions.size.with_noun("nonzero coefficient", "nonzero coefficients")
+    text.add("Not in the table: {count}, first {label} = {result.derived.get(label)}.\n")
+  }
+
+  for other in result.alternatives(theirs) {
+    text.add("The stated convention may be mistaken: with `amplitude: {other.convention.name}`, ")
+    text.add("{entries(other.wrong)} would be wrong.\n")
   }
 
   text
