@@ -1,0 +1,111 @@
+#!/usr/bin/env python3
+"""Checks what the built program prints, in two ways that share no code with it.
+
+One substitutes the printed series exactly, with cos(k tau) written as (z^k + z^-k) / 2. The other
+integrates the motion numerically for many turns, and looks for drift from the series.
+"""
+import math
+import os
+import random
+import re
+import subprocess
+from collections import defaultdict
+from fractions import Fraction
+
+
+def evaluate(printed, amplitude):
+    total = Fraction(0)
+    for term in printed.replace(" - ", " + -").split(" + "):
+        sign, number, symbol, power = re.fullmatch(r"(-?)([\d/]*) ?(A?)\^?(\d*)", term).groups()
+        total += Fraction(sign + (number or "1")) * amplitude ** (int(power or 1) if symbol else 0)
+    return total
+
+
+def derive(stiffness, forces, convention, order, amplitude):
+    """Solves x'' + stiffness x + the sum of c eps^j x^p = 0, over each (c, j, p) in forces."""
+    terms = "".join(f" + ({c}) eps^{j} x^{p}" for c, j, p in forces)
+    command = ["derive", f"x'' + {stiffness} x{terms} = 0", f"-n{order}", "--amplitude", convention]
+    output = subprocess.check_output([os.environ["PROGRAM"], *command], text=True)
+    series = {"omega": {}, "omega^2": {}, "x": {}}
+    for name, n, k, value in re.findall(r"^(\S+)\[(\d+),?(\d*)\] = (.*)$", output, re.M):
+        series[name][int(n), int(k or 0)] = evaluate(value, amplitude)
+    return series
+
+
+def multiply(a, b, order):
+    """Multiplies series whose keys are (power of eps, power of z)."""
+    product = defaultdict(Fraction)
+    for (m, j), u in a.items():
+        for (n, k), v in b.items():
+            if m + n <= order:
+                product[m + n, j + k] += u * v
+    return product
+
+
+def check_exactly(stiffness, forces, convention, order, amplitude):
+    case = (stiffness, forces, convention, order, amplitude)
+    series = derive(*case)
+    x = defaultdict(Fraction)
+    for (n, k), value in series["x"].items():
+        x[n, k] += value / 2
+        x[n, -k] += value / 2
+
+    square = multiply(series["omega"], series["omega"], order)
+    assert square == series["omega^2"] and series["omega"][0, 0] == 1, case
+
+    error = multiply(square, {(n, k): -k * k * stiffness * v for (n, k), v in x.items()}, order)
+    for c, j, p in [(stiffness, 0, 1), *forces]:
+        term = {(j, 0): c} if j <= order else {}
+        for _ in range(p):
+            term = multiply(term, x, order)
+        for key, value in term.items():
+            error[key] += value
+    assert not any(error.values()), case
+
+    for n in range(order + 1):
+        at_zero = sum(v for (m, k), v in x.items() if m == n)
+        at_pi = sum(v * (-1) ** abs(k) for (m, k), v in x.items() if m == n)
+        measured = {"initial": at_zero, "fundamental": 2 * x[n, 1], "swing": (at_zero - at_pi) / 2}
+        assert measured[convention] == (amplitude if n == 0 else 0), case
+
+
+def largest_drift(stiffness, forces, convention, order, eps=0.05, step=0.005, steps=60_000):
+    series = derive(stiffness, forces, convention, order, Fraction(1))
+    omega = math.sqrt(stiffness) * sum(float(v) * eps**n for (n, _), v in series["omega"].items())
+
+    def predicted(t):
+        return sum(float(v) * eps**n * math.cos(k * omega * t) for (n, k), v in series["x"].items())
+
+    def pull(x):
+        return -stiffness * x - sum(c * eps**j * x**p for c, j, p in forces)
+
+    x, v, drift = predicted(0), 0.0, 0.0
+    for i in range(1, steps + 1):  # Runge-Kutta-Nystrom, of the fourth order.
+        a = pull(x)
+        b = pull(x + step / 2 * v + step**2 / 8 * a)
+        c = pull(x + step * v + step**2 / 2 * b)
+        x, v = x + step * v + step**2 / 6 * (a + 2 * b), v + step / 6 * (a + 4 * b + c)
+        if i % 100 == 0:
+            drift = max(drift, abs(x - predicted(i * step)))
+    return drift
+
+
+def main():
+    rng = random.Random(1)
+
+    def fraction(lowest):
+        return Fraction(rng.randint(lowest, 9), rng.randint(1, 9))
+
+    for convention in ["initial", "fundamental", "swing"]:
+        check_exactly(1, [(1, 1, 3)], convention, 16, Fraction(3, 7))
+        for _ in range(20):
+            forces = [(fraction(-9), rng.randint(1, 3), rng.randint(0, 5)) for _ in range(3)]
+            check_exactly(fraction(1), forces, convention, rng.randint(0, 5), fraction(-9))
+
+        # That's over 60 turns. The first order has to drift visibly, or this would show nothing.
+        forces = [(1, 1, 3), (-1, 1, 2), (1, 2, 0)]
+        assert largest_drift(2, forces, convention, 10) < 1e-7
+        assert largest_drift(2, forces, convention, 1) > 1e-3
+
+
+main()
