@@ -53,6 +53,7 @@ fn Amplitude.evaluate(self, coefficient: Cosines) -> Polynomial {
 
 pub fn derive(oscillator: Oscillator, amplitude: Amplitude, order: u32) -> Coefficients {
   claim result.amplitude == amplitude and result.order == order
+  claim before substitution.solve_and_check(_, convention, _) { convention == amplitude.convention }
 
   solution = substitution.solve_and_check(oscillator, amplitude.convention, order)
   var values = Map<Label, Polynomial>()

@@ -34,6 +34,33 @@ fn leaves_out_amplitude(theirs: Table, derived: Coefficients, wrong: [Entry]) ->
 
 // Compares the entries through `order`, or all of them if it's none.
 pub fn compare(oscillator: Oscillator, theirs: Table, order: u32?) -> Comparison {
+  // Both sides use the amplitude that the table states.
+  claim if succeeds { result.derived.amplitude == theirs.amplitude }
+
+  // Only an entry that really differs is marked wrong.
+  claim if succeeds {
+    every entry in result.wrong {
+      theirs.entries.has(entry)
+        and entry.label.order <= result.derived.order
+        and entry.value != result.derived.get(entry.label)
+    }
+  }
+
+  // No entry through the order is overlooked.
+  claim if succeeds {
+    every entry in theirs.entries {
+      if entry.label.order <= (order else u32.max_value()) {
+        entry.label.order <= result.derived.order
+          and (entry.value == result.derived.get(entry.label) or result.wrong.has(entry))
+      }
+    }
+  }
+
+  // Nothing is wrong at a lower order than the entry that's reported first.
+  claim if succeeds {
+    every entry in result.wrong { result.wrong[0].label.order <= entry.label.order }
+  }
+
   orders = theirs.entries
     .map(entry => entry.label.order)
     .filter(n => order is not some(limit) or n <= limit)
