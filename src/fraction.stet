@@ -13,6 +13,8 @@ pub Fraction is Shown {
 
 // Returns the greatest common divisor, which is positive unless both numbers are 0.
 pub fn common_factor(a: Integer, b: Integer) -> Integer {
+  claim result.value() >= 0
+
   a.magnitude.gcd(b.magnitude).to_integer()
 }
 

@@ -104,7 +104,7 @@ pub fn solve(oscillator: Oscillator, convention: Convention, order: u32) -> Solu
     // Under each convention, the true solution's frequency is a polynomial in A at every order.
     correction = forcing.coefficient(1).divide_by_amplitude()
       else panic("the resonant term is a multiple of A")
-    square = correction.scale(whole(-1))
+    square = correction.neg()
     solution.omega.push(next_omega(solution.omega, square))
     solution.omega_squared.push(square)
     solution.x.push(response(forcing, convention))
