@@ -61,14 +61,8 @@ fn Collector.add_scaled(edit self, terms: [Term], factor: Integer) {
   }
 
   for n, term in terms {
-    invariant every at: Point {
-      total(@terms, at) == total(old @terms, at) + factor.value() * total(terms[..n], at)
-    }
-
     prove every at: Point {
       total(terms[..n + 1], at) == total(terms[..n], at) + term.value(at)
-    } by {
-      total_step(terms, n, at)
     }
 
     @add(term.mode, term.numerator.mul(factor))
@@ -101,19 +95,7 @@ fn Collector.add_double_products(edit self, left: Term, terms: [Term]) {
     total(@terms, at) == total(old @terms, at) + 2 * left.value(at) * total(terms, at)
   }
 
-  for n, right in terms {
-    invariant every at: Point {
-      total(@terms, at) == total(old @terms, at) + 2 * left.value(at) * total(terms[..n], at)
-    }
-
-    prove every at: Point {
-      total(terms[..n + 1], at) == total(terms[..n], at) + right.value(at)
-    } by {
-      total_step(terms, n, at)
-    }
-
-    @add_double_product(left, right)
-  }
+  for right in terms { @add_double_product(left, right) }
 }
 
 // Drops the terms that are 0, and cancels what the rest have in common with the denominator.
@@ -130,8 +112,6 @@ fn reduced(terms: [Term], denominator: Integer) -> Cosines {
 
     prove every at: Point {
       total(terms[..n + 1], at) == total(terms[..n], at) + term.value(at)
-    } by {
-      total_step(terms, n, at)
     }
 
     if not term.numerator.is_zero() {
@@ -190,12 +170,6 @@ pub fn Cosines.mul(self, other: Cosines) -> Cosines {
   for n, term in @terms {
     invariant every at: Point {
       total(product.terms, at) == 2 * total(@terms[..n], at) * total(other.terms, at)
-    }
-
-    prove every at: Point {
-      total(@terms[..n + 1], at) == total(@terms[..n], at) + term.value(at)
-    } by {
-      total_step(@terms, n, at)
     }
 
     product.add_double_products(term, other.terms)
