@@ -15,3 +15,19 @@
 5. An entry of my table is marked wrong only when both sides use the same stated amplitude
    convention, and the two values really differ.
 6. No wrong entry is missed, and the one reported first is the one of the lowest order.
+
+## Other rules that a user would notice
+- A decimal is refused, in an equation or a table, since it has probably been rounded.
+- Two numbers side by side are refused, so that `1 024` is never read as a product.
+- The force can't depend on `x'`, and `x''` can only be multiplied by a number.
+- An order, a harmonic or an exponent has to fit in 32 bits, and parentheses nest under 1,000 deep.
+- `derive` leaves out the coefficients of x that are 0, and prints those of the frequency.
+- Within one order, disagreements are listed as omega, omega^2, and then x by harmonic.
+- A table is refused if it gives an entry or a convention twice, has no entry to compare, or gives
+  A a value and also uses A in an entry.
+- A table that never mentions A is refused if a nonzero entry ought to depend on A.
+- A missing row is pointed out only between the lowest and highest order that the table gives for
+  that series.
+- Another convention is suggested if it mends the first disagreement and leaves fewer wrong entries.
+  The entries are still wrong under the stated one, so the exit code stays 1.
+- A table's comments may be in any encoding that extends ASCII.
