@@ -31,3 +31,6 @@
 - Another convention is suggested if it mends the first disagreement and leaves fewer wrong entries.
   The entries are still wrong under the stated one, so the exit code stays 1.
 - A table's comments may be in any encoding that extends ASCII.
+- A table's line ends at LF, CR LF or a lone CR, and so does its comment.
+- A table is refused if, within one comment, an `=` follows a vertical tab, a form feed, U+0085,
+  U+2028 or U+2029. Some programs show those as line breaks, so the comment may hide an entry.

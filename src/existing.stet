@@ -16,6 +16,7 @@ pub type Problem =
   | malformed(line: Int, column: Int, message: Text)
   | repeated(line: Int, earlier: Int, what: Text)
   | fixed_amplitude(line: Int)
+  | hidden_entry(line: Int)
   | no_convention
   | no_entries
 
@@ -26,6 +27,8 @@ pub Problem is Shown {
       :repeated(line, earlier, what) => "line {line}: {what} was already given on line {earlier}"
       :fixed_amplitude(line) =>
         "line {line}: the table gives A a value, so an entry has to be a number"
+      :hidden_entry(line) =>
+        "line {line}: an unusual line break in the comment may hide an entry, so use a line feed"
       :no_convention => "it doesn't say what A means, so add a line `amplitude: NAME`, with one of {convention_names()}"
       :no_entries => "it has no entries"
     }
@@ -48,6 +51,10 @@ fn Statement.subject(self) -> Text {
 
 const letters = ascii_set_where(c => c is 'a'..='z' | 'A'..='Z')
 const byte_order_mark = "\u{feff}"
+const line_ends = ascii_set("\r\n")
+
+// A vertical tab, a form feed, and Unicode's three. Only some programs start a new line at these.
+const unusual_breaks: List<Text> = ["\u{b}", "\u{c}", "\u{85}", "\u{2028}", "\u{2029}"]
 
 fn convention_names() -> Text { Convention.all.map(each => each.name).join(", ") }
 
@@ -86,23 +93,40 @@ fn read_statement(edit input: Scanner) -> Statement {
 
   label = read_label(edit input)
   input.expect_token("=")
-  written: Text = input.rest.cut('#').0.trim()
+  written: Text = input.rest.trim()
   :entry(label, formula.read(edit input, [:amplitude]), written)
 }
 
-// Returns none for a blank line or a comment.
+// Reads a line whose comment has been cut off. Returns none if it's blank.
 fn parse_line(text: Str) -> Statement? {
-  var input = scan.new(text, scan.Comments { line: "#" })
+  var input = scan.new(text)
   _ = try input.skip_to_token()
   statement = read_statement(edit input)
   input.expect_end()
   statement
 }
 
+fn may_hide_entry(comment: Str) -> Bool {
+  unusual_breaks.any(mark => comment.cut_text(mark).1 is some(rest) and rest.has('='))
+}
+
+// Returns each line without its comment. A line ends at LF, CR LF or CR.
+fn uncommented_lines(text: Str) -> List<Str> {
+  var lines = List<Str>(), rest = text
+  loop {
+    end = rest.find_in(line_ends) else rest.size
+    (content, comment) = rest[..end].cut('#')
+    lines.push(content)
+    if comment is some(words) and may_hide_entry(words) { fail Problem.hidden_entry(lines.size) }
+    if end == rest.size { return lines }
+    rest = rest[end + if rest[end..].starts_with("\r\n") { 2 } else { 1 }..]
+  }
+}
+
 pub fn parse(text: Str) -> Table {
   var stated: Convention? = none, number: Fraction? = none
   var entries = List<Entry>(), first_lines = Map<Text, Int>()
-  for index, content in text.trim_prefix(byte_order_mark).lines() {
+  for index, content in uncommented_lines(text.trim_prefix(byte_order_mark)) {
     line = index + 1
     parsed = parse_line(content) catch e { fail Problem.malformed(line, e.column, e.message) }
     statement = parsed else continue

@@ -17,6 +17,25 @@ test "comments, spaces, CR LF and a byte-order mark are allowed" {
     == ["4: x[2,3] = -3/128 A^5", "5: omega^2[1] = 1 + A"]
 }
 
+test "a line and its comment end at LF, CR LF or CR, in any mixture" {
+  ends: List<Text> = ["\n", "\r\n", "\r"]
+  comment = each("", " # x[9,9] = 9")
+  (first, second, last) = (each(ends), each(ends), each(ends + [""]))
+  read =
+    parse("amplitude: swing{comment}{first}x[0,1] = A{comment}{second}x[1,1] = 0{comment}{last}")
+  expect read.entries.map(e => "{e.line}: {e.label} = {e.written}")
+    == ["2: x[0,1] = A", "3: x[1,1] = 0"]
+}
+
+test "an unusual line break can't hide an entry in a comment" {
+  mark = each("\u{b}", "\u{c}", "\u{85}", "\u{2028}", "\u{2029}")
+  start = "amplitude: initial\nomega[0] = 1"
+  expect problem("{start} # checked{mark}{each("omega[1] = A", "A = 1")}")
+    == "line 2: an unusual line break in the comment may hide an entry, so use a line feed"
+  expect parse("{start}{mark}omega[1] = A") fails Problem.malformed(2, _, _)
+  expect problem("{start} # n = 0{mark}page 2") == "accepted"
+}
+
 test "what derive prints reads back the same" {
   amplitude = Amplitude { convention: each(Convention.all), value: each(none, some(ratio(-2, 3))) }
   derived = coefficients.derive(oscillator.parse("x'' + 2 x = eps (1 + x)^3"), amplitude, 3)

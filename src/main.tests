@@ -120,6 +120,17 @@ test "compare accepts what derive prints" with scenarios {
   })
 }
 
+test "compare finds a wrong entry after a comment that ends with a carriage return" with scenarios {
+  with_tool(() => {
+    input = "amplitude: initial\nomega[1] = 3/8 A^2 # x\romega[2]=1 A\r"
+    result = run_command("compare {duffing} -", input: input)
+    expect result.exit_code == 1
+    expect result.stdout.ends_with(
+      "Compared 2 entries through eps^2: 1 wrong, first at line 3, omega[2].\n"
+    )
+  })
+}
+
 test "a byte that isn't UTF-8 is allowed only in a comment" with scenarios {
   with_tool(() => {
     write_file("comment", concat(["amplitude: initial\nomega[0] = 1 # Poincar", [0xe9]]))
