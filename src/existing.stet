@@ -1,4 +1,6 @@
 // Reads an existing table. Its format is the one that `derive` prints.
+part proofs/existing
+
 import scan { Scanner }
 import ./coefficients { Amplitude, Label, Quantity }
 import ./convention { Convention }
@@ -97,10 +99,9 @@ fn read_statement(edit input: Scanner) -> Statement {
   :entry(label, formula.read(edit input, [:amplitude]), written)
 }
 
-// Reads a line whose comment has been cut off. Returns none if it's blank.
-fn parse_line(text: Str) -> Statement? {
+// Reads the whole of a line whose comment has been cut off.
+fn parse_line(text: Str) -> Statement {
   var input = scan.new(text)
-  _ = try input.skip_to_token()
   statement = read_statement(edit input)
   input.expect_end()
   statement
@@ -110,11 +111,25 @@ fn may_hide_entry(comment: Str) -> Bool {
   unusual_breaks.any(mark => comment.cut_text(mark).1 is some(rest) and rest.has('='))
 }
 
+// Counts the lines that aren't blank or just a comment. It goes a byte at a time, so that it shares
+// nothing with the code that splits lines. `is_settled` says to pass over the rest of this line.
+pub spec fn statements_in(text: [u8], is_settled: Bool) -> Int {
+  byte = text.first() else return 0
+  if byte == '\n' or byte == '\r' { return statements_in(text[1..], false) }
+  if is_settled or byte == '#' { return statements_in(text[1..], true) }
+  if byte.is_space() { statements_in(text[1..], false) } else { 1 + statements_in(text[1..], true) }
+}
+
 // Returns each line without its comment. A line ends at LF, CR LF or CR.
 fn uncommented_lines(text: Str) -> List<Str> {
+  claim if succeeds { filled(result) == statements_in(text, false) }
+
   var lines = List<Str>(), rest = text
   loop {
+    invariant filled(lines) + statements_in(rest, false) == statements_in(text, false)
+
     end = rest.find_in(line_ends) else rest.size
+    proof statements_in_line(rest, end, false)
     (content, comment) = rest[..end].cut('#')
     lines.push(content)
     if comment is some(words) and may_hide_entry(words) { fail Problem.hidden_entry(lines.size) }
@@ -123,13 +138,53 @@ fn uncommented_lines(text: Str) -> List<Str> {
   }
 }
 
+spec fn filled(lines: [Str]) -> Int {
+  lines.count(line => not line.bytes.all(byte => byte.is_space()))
+}
+
+spec fn given<T: Exact>(value: T?) -> Int {
+  if value is none { 0 } else { 1 }
+}
+
+spec fn is_read_from(entry: Entry, lines: [Str]) -> Bool {
+  1 <= entry.line <= lines.size
+    and parse_line(lines[entry.line - 1]) returns :entry(label, value, written)
+    and label == entry.label
+    and identical(value, entry.value)
+    and written == entry.written
+}
+
 pub fn parse(text: Str) -> Table {
+  // No line is lost. Each gives an entry, but for one convention and at most one value for A.
+  claim if succeeds {
+    statements_in(text.trim_prefix(byte_order_mark), false)
+      == result.entries.size + 1 + given(result.amplitude.value)
+  }
+
+  // Each entry is what its own line says, and no line gives two.
+  claim if succeeds {
+    any uncommented_lines(_) returned lines {
+      every entry in result.entries { is_read_from(entry, lines) }
+    }
+  }
+
+  claim if succeeds {
+    every i in 1..result.entries.size { result.entries[i - 1].line < result.entries[i].line }
+  }
+
   var stated: Convention? = none, number: Fraction? = none
   var entries = List<Entry>(), first_lines = Map<Text, Int>()
-  for index, content in uncommented_lines(text.trim_prefix(byte_order_mark)) {
+  lines = uncommented_lines(text.trim_prefix(byte_order_mark))
+  for index, content in lines {
+    invariant filled(lines[..index]) == entries.size + given(stated) + given(number)
+    invariant stated is none or first_lines.has("the amplitude convention")
+    invariant number is none or first_lines.has("A")
+    invariant every entry in entries { entry.line <= index and is_read_from(entry, lines) }
+    invariant every i in 1..entries.size { entries[i - 1].line < entries[i].line }
+
+    if content.bytes.all(byte => byte.is_space()) { continue }
     line = index + 1
-    parsed = parse_line(content) catch e { fail Problem.malformed(line, e.column, e.message) }
-    statement = parsed else continue
+    statement = parse_line(content) catch e { fail Problem.malformed(line, e.column, e.message) }
     subject = statement.subject()
     if first_lines.get(subject) is some(earlier) { fail Problem.repeated(line, earlier, subject) }
     first_lines[subject] = line
