@@ -1,5 +1,6 @@
 // Exact fractions of any size.
 import big { Integer }
+import ./rational { Rational, quotient }
 
 // A fraction in lowest terms, so that `==` compares values.
 pub type Fraction { pub readonly numerator: Integer, pub readonly denominator: Integer }
@@ -30,13 +31,19 @@ pub fn divide_exactly(number: Integer, factor: Integer) -> Integer {
 pub fn Fraction.new(numerator: Integer, denominator: Integer) -> Fraction {
   require not denominator.is_zero()
   claim result.equals(numerator.value(), denominator.value())
+  claim if denominator.value() > 0 {
+    result.value() == quotient(numerator.value(), denominator.value())
+  }
 
   common = common_factor(numerator, denominator)
   factor = if denominator.negative { common.neg() } else { common }
-  Fraction {
-    numerator: divide_exactly(numerator, factor),
-    denominator: divide_exactly(denominator, factor),
+  top = divide_exactly(numerator, factor)
+  bottom = divide_exactly(denominator, factor)
+  proof if denominator.value() > 0 {
+    rational.same_quotient(top.value(), bottom.value(), numerator.value(), denominator.value())
   }
+
+  Fraction { numerator: top, denominator: bottom }
 }
 
 // Whether this fraction is `top / bottom`.
@@ -44,9 +51,17 @@ pub spec fn Fraction.equals(self, top: Int, bottom: Int) -> Bool {
   @numerator.value() * bottom == top * @denominator.value()
 }
 
-pub fn whole(n: Int) -> Fraction { ratio(n, 1) }
+pub spec fn Fraction.value(self) -> Rational { quotient(@numerator.value(), @denominator.value()) }
+
+pub fn whole(n: Int) -> Fraction {
+  claim result.value() == rational.integer(n)
+
+  ratio(n, 1)
+}
 
 pub fn ratio(numerator: Int, denominator: Int) -> Fraction {
+  claim if denominator > 0 { result.value() == quotient(numerator, denominator) }
+
   Fraction(Integer.from_int(numerator), Integer.from_int(denominator))
 }
 
@@ -65,7 +80,14 @@ pub fn Fraction.add(self, other: Fraction) -> Fraction {
     @numerator.value() * other.denominator.value() + other.numerator.value() * @denominator.value(),
     @denominator.value() * other.denominator.value(),
   )
+  claim result.value() == @value().plus(other.value())
 
+  proof rational.add_quotients(
+    @numerator.value(),
+    @denominator.value(),
+    other.numerator.value(),
+    other.denominator.value(),
+  )
   numerator = @numerator.mul(other.denominator).add(other.numerator.mul(@denominator))
   Fraction(numerator, @denominator.mul(other.denominator))
 }
@@ -75,7 +97,14 @@ pub fn Fraction.mul(self, other: Fraction) -> Fraction {
     @numerator.value() * other.numerator.value(),
     @denominator.value() * other.denominator.value(),
   )
+  claim result.value() == @value().times(other.value())
 
+  proof rational.multiply_quotients(
+    @numerator.value(),
+    @denominator.value(),
+    other.numerator.value(),
+    other.denominator.value(),
+  )
   Fraction(@numerator.mul(other.numerator), @denominator.mul(other.denominator))
 }
 
@@ -87,5 +116,8 @@ pub fn Fraction.inverse(self) -> Fraction {
 }
 
 pub fn Fraction.pow(self, exponent: Size) -> Fraction {
+  claim result.value() == @value().power(exponent)
+
+  proof rational.power_of_quotient(@numerator.value(), @denominator.value(), exponent)
   Fraction(@numerator.pow(exponent), @denominator.pow(exponent))
 }

@@ -1,0 +1,81 @@
+// The rational numbers, for claims. They're slow and plain, and no part of the program runs them.
+part proofs/rational
+
+import big
+
+// A rational number has just one form, so `==` compares values. `same_quotient` proves that.
+pub spec type Rational { pub readonly top: Int, pub readonly bottom: Int }
+  claim @bottom > 0 and are_coprime(@top, @bottom)
+
+// Returns `top / bottom`, or 0 if `bottom` isn't positive.
+pub spec fn quotient(top: Int, bottom: Int) -> Rational {
+  opaque
+
+  claim if bottom > 0 { result.top * bottom == top * result.bottom }
+
+  lowest_terms(top, bottom)
+}
+
+pub spec fn integer(n: Int) -> Rational { quotient(n, 1) }
+
+pub spec fn Rational.plus(self, other: Rational) -> Rational {
+  opaque
+  quotient(@top * other.bottom + other.top * @bottom, @bottom * other.bottom)
+}
+
+pub spec fn Rational.times(self, other: Rational) -> Rational {
+  opaque
+  quotient(@top * other.top, @bottom * other.bottom)
+}
+
+pub spec fn Rational.power(self, exponent: Int) -> Rational {
+  if exponent <= 0 { integer(1) } else { @times(@power(exponent - 1)) }
+}
+
+pub proof fn same_quotient(a: Int, b: Int, c: Int, d: Int) {
+  require b > 0, d > 0
+
+  claim (quotient(a, b) == quotient(c, d)) == (a * d == c * b)
+
+  x = quotient(a, b)
+  y = quotient(c, d)
+  if a * d == c * b {
+    cancel(x.top * y.bottom, y.top * x.bottom, b * d)
+    has_one_form(x, y)
+  }
+
+  if x == y { cancel(a * d, c * b, x.bottom) }
+}
+
+pub proof fn add_quotients(a: Int, b: Int, c: Int, d: Int) {
+  require b > 0, d > 0
+
+  claim quotient(a, b).plus(quotient(c, d)) == quotient(a * d + c * b, b * d)
+
+  x = quotient(a, b)
+  y = quotient(c, d)
+  same_quotient(x.top * y.bottom + y.top * x.bottom, x.bottom * y.bottom, a * d + c * b, b * d)
+}
+
+pub proof fn multiply_quotients(a: Int, b: Int, c: Int, d: Int) {
+  require b > 0, d > 0
+
+  claim quotient(a, b).times(quotient(c, d)) == quotient(a * c, b * d)
+
+  x = quotient(a, b)
+  y = quotient(c, d)
+  same_quotient(x.top * y.top, x.bottom * y.bottom, a * c, b * d)
+}
+
+pub proof fn power_of_quotient(a: Int, b: Int, exponent: Int) {
+  require b > 0
+
+  claim quotient(a, b).power(exponent) == quotient(big.power(a, exponent), big.power(b, exponent))
+
+  decreases exponent
+
+  if exponent > 0 {
+    power_of_quotient(a, b, exponent - 1)
+    multiply_quotients(a, b, big.power(a, exponent - 1), big.power(b, exponent - 1))
+  }
+}
