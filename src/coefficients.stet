@@ -3,7 +3,8 @@ import ./convention { Convention }
 import ./cosines { Cosines }
 import ./fraction { Fraction, whole }
 import ./oscillator { Oscillator }
-import ./polynomial { Polynomial }
+import ./polynomial { Monomial, Polynomial }
+import ./rational { Rational, integer }
 import ./substitution
 
 // What A means, and the number that was put in its place, if one was.
@@ -70,8 +71,13 @@ pub fn derive(oscillator: Oscillator, amplitude: Amplitude, order: u32) -> Coeff
   Coefficients { oscillator, amplitude, order, values }
 }
 
+pub spec fn Coefficients.weight(self, label: Label, monomial: Monomial) -> Rational {
+  if @values.get(label) is some(value) { value.weight(monomial) } else { integer(0) }
+}
+
 pub fn Coefficients.get(self, label: Label) -> Polynomial {
   require label.order <= @order
+  claim every monomial: Monomial { result.weight(monomial) == @weight(label, monomial) }
 
   @values.get(label) else polynomial.zero()
 }

@@ -3,6 +3,7 @@ import ./coefficients { Amplitude, Coefficients, Label }
 import ./convention { Convention }
 import ./existing { Entry, Table }
 import ./oscillator { Oscillator }
+import ./polynomial { Monomial }
 
 pub data Comparison {
   derived: Coefficients,
@@ -16,8 +17,17 @@ pub table Problem    | message: Str {
   unstated_value     | "its entries leave out A, so add their powers of A, or a line such as `A = 1`"
 }
 
+// Whether each power of A has the same number in front of it on both sides.
+pub spec fn is_right(entry: Entry, derived: Coefficients) -> Bool {
+  every monomial: Monomial {
+    entry.value.weight(monomial) == derived.weight(entry.label, monomial)
+  }
+}
+
 fn disagrees(entry: Entry, derived: Coefficients) -> Bool {
-  entry.label.order <= derived.order and entry.value != derived.get(entry.label)
+  claim result == (entry.label.order <= derived.order and not is_right(entry, derived))
+
+  entry.label.order <= derived.order and not entry.value.has_same_value(derived.get(entry.label))
 }
 
 fn wrong_entries(theirs: Table, derived: Coefficients) -> List<Entry> {
@@ -42,7 +52,7 @@ pub fn compare(oscillator: Oscillator, theirs: Table, order: u32?) -> Comparison
     every entry in result.wrong {
       theirs.entries.has(entry)
         and entry.label.order <= result.derived.order
-        and entry.value != result.derived.get(entry.label)
+        and not is_right(entry, result.derived)
     }
   }
 
@@ -51,7 +61,7 @@ pub fn compare(oscillator: Oscillator, theirs: Table, order: u32?) -> Comparison
     every entry in theirs.entries {
       if entry.label.order <= (order else u32.max_value()) {
         entry.label.order <= result.derived.order
-          and (entry.value == result.derived.get(entry.label) or result.wrong.has(entry))
+          and (is_right(entry, result.derived) or result.wrong.has(entry))
       }
     }
   }

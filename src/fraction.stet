@@ -2,7 +2,7 @@
 import big { Integer }
 import ./rational { Rational, quotient }
 
-// A fraction in lowest terms, so that `==` compares values.
+// A fraction in lowest terms. That's only tested, so decide by `has_same_value` and not by `==`.
 pub type Fraction { pub readonly numerator: Integer, pub readonly denominator: Integer }
   claim @denominator.value() > 0
 
@@ -65,7 +65,25 @@ pub fn ratio(numerator: Int, denominator: Int) -> Fraction {
   Fraction(Integer.from_int(numerator), Integer.from_int(denominator))
 }
 
-pub fn Fraction.is_zero(self) -> Bool { @numerator.is_zero() }
+pub fn Fraction.has_same_value(self, other: Fraction) -> Bool {
+  claim result == (@value() == other.value())
+
+  proof rational.same_quotient(
+    @numerator.value(),
+    @denominator.value(),
+    other.numerator.value(),
+    other.denominator.value(),
+  )
+  @numerator.mul(other.denominator).compare(other.numerator.mul(@denominator)) == 0
+}
+
+pub fn Fraction.is_zero(self) -> Bool {
+  claim result == (@value() == rational.integer(0))
+
+  proof rational.same_quotient(@numerator.value(), @denominator.value(), 0, 1)
+  @numerator.is_zero()
+}
+
 pub fn Fraction.is_negative(self) -> Bool { @numerator.negative }
 fn Fraction.is_whole(self) -> Bool { @denominator == Integer.from_int(1) }
 

@@ -11,3 +11,8 @@ expect "{ratio(-2, 3).pow(65)}" == "-36893488147419103232/1030105146087753745397
 test "equal values are equal fractions" (top: i16, bottom: NonZero, factor: NonZero) {
   expect ratio(Int(top) * factor, Int(bottom) * factor) == ratio(top, bottom)
 }
+
+test "a value doesn't depend on being in lowest terms" {
+  two_fourths = Fraction { numerator: Integer.from_int(2), denominator: Integer.from_int(4) }
+  expect two_fourths.has_same_value(ratio(1, 2)) and not two_fourths.has_same_value(ratio(-1, 2))
+}

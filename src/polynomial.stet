@@ -1,5 +1,6 @@
 // Polynomials with exact coefficients, as a user writes them: an equation, or a table's entry.
 import ./fraction { Fraction, whole }
+import ./rational { Rational, integer }
 
 pub table Variable | symbol: Str {
   acceleration     | "x''"
@@ -13,8 +14,13 @@ pub data Monomial { acceleration: u32 = 0, eps: u32 = 0, x: u32 = 0, amplitude: 
 
 pub data ExponentTooLarge {}
 
-// No coefficient is 0, so `==` compares values.
 pub type Polynomial { pub readonly terms: Map<Monomial, Fraction> }
+  claim every _, coefficient in @terms { coefficient.value() != integer(0) }
+
+// The number that multiplies a monomial.
+pub spec fn Polynomial.weight(self, monomial: Monomial) -> Rational {
+  if @terms.get(monomial) is some(coefficient) { coefficient.value() } else { integer(0) }
+}
 
 pub fn Variable.monomial(self) -> Monomial {
   match self {
@@ -57,7 +63,21 @@ pub fn term(coefficient: Fraction, monomial: Monomial) -> Polynomial {
 
 pub fn Polynomial.is_zero(self) -> Bool { @terms.is_empty() }
 
+pub fn Polynomial.has_same_value(self, other: Polynomial) -> Bool {
+  claim result == every monomial: Monomial { @weight(monomial) == other.weight(monomial) }
+
+  @is_part_of(other) and other.is_part_of(self)
+}
+
+fn Polynomial.is_part_of(self, other: Polynomial) -> Bool {
+  claim result == every monomial, _ in @terms { @weight(monomial) == other.weight(monomial) }
+
+  @terms.all((monomial, coefficient) => coefficient.has_same_value(other.coefficient(monomial)))
+}
+
 pub fn Polynomial.coefficient(self, monomial: Monomial) -> Fraction {
+  claim result.value() == @weight(monomial)
+
   @terms.get(monomial) else whole(0)
 }
 
