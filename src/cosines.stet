@@ -6,6 +6,7 @@ part proofs/cosines
 import big { Integer }
 import ./fraction { Fraction, common_factor, divide_exactly }
 import ./polynomial { Monomial, Polynomial }
+import ./rational { Rational, integer, quotient }
 
 // Stands for `A^power cos(harmonic tau)`.
 pub data Mode { harmonic: Size, power: Size }
@@ -19,7 +20,7 @@ pub type Cosines { pub readonly terms: List<Term>, pub readonly denominator: Int
 
 // The claims say what a series is worth at each whole value of A and of cos(tau). A series is a
 // polynomial in those two, so series that agree at all such points are the same for any A and tau.
-pub data Point { amplitude: Int, cosine: Int }
+pub spec data Point { amplitude: Int, cosine: Int }
 
 // Gives cos(k tau) from c = cos(tau), by Chebyshev's recurrence.
 pub spec fn cosine(k: Int, c: Int) -> Int {
@@ -33,9 +34,43 @@ pub spec fn Mode.value(self, at: Point) -> Int {
 pub spec fn Term.value(self, at: Point) -> Int { @numerator.value() * @mode.value(at) }
 pub spec fn total(terms: [Term], at: Point) -> Int { terms.sum(term => term.value(at)) }
 
-// Whether the series is worth `top / bottom` at this point.
-pub spec fn Cosines.equals(self, at: Point, top: Int, bottom: Int) -> Bool {
-  total(@terms, at) * bottom == top * @denominator.value()
+pub spec fn Cosines.value(self, at: Point) -> Rational {
+  quotient(total(@terms, at), @denominator.value())
+}
+
+// These differentiate that recurrence by the product rule. The first derivative of cos(k tau) is
+// `-sin(tau) slope(k, c)`, and the second is `curvature(k, c)`, since sin(tau)^2 is 1 - c^2.
+spec fn slope(k: Int, c: Int) -> Int {
+  if k <= 0 {
+    0
+  } else if k == 1 {
+    1
+  } else {
+    2 * (cosine(k - 1, c) + c * slope(k - 1, c)) - slope(k - 2, c)
+  }
+}
+
+spec fn curvature(k: Int, c: Int) -> Int {
+  if k <= 0 { return 0 }
+  if k == 1 { return -c }
+  2 * (-c * cosine(k - 1, c) + 2 * (1 - c * c) * slope(k - 1, c) + c * curvature(k - 1, c))
+    - curvature(k - 2, c)
+}
+
+spec fn Term.height(self, at: Point) -> Int {
+  @numerator.value() * big.power(at.amplitude, @mode.power)
+}
+
+// The second derivative with respect to tau.
+pub spec fn Cosines.acceleration(self, at: Point) -> Rational {
+  top = @terms.sum(term => term.height(at) * curvature(term.mode.harmonic, at.cosine))
+  quotient(top, @denominator.value())
+}
+
+// What multiplies `cos(harmonic tau)`.
+pub spec fn Cosines.height(self, harmonic: Int, at: Point) -> Rational {
+  top = @terms.sum(term => if term.mode.harmonic == harmonic { term.height(at) } else { 0 })
+  quotient(top, @denominator.value())
 }
 
 // Adds up terms, and merges those that have the same mode.
@@ -101,7 +136,16 @@ fn Collector.add_double_products(edit self, left: Term, terms: [Term]) {
 // Drops the terms that are 0, and cancels what the rest have in common with the denominator.
 fn reduced(terms: [Term], denominator: Integer) -> Cosines {
   proved require denominator.value() > 0
-  claim every at: Point { result.equals(at, total(terms, at), denominator.value()) }
+  claim every at: Point {
+    result.value(at) == quotient(total(terms, at), denominator.value())
+  } by {
+    rational.same_quotient(
+      total(result.terms, at),
+      result.denominator.value(),
+      total(terms, at),
+      denominator.value(),
+    )
+  }
 
   var factor = denominator
   for term in terms { factor = common_factor(term.numerator, factor) }
@@ -122,48 +166,64 @@ fn reduced(terms: [Term], denominator: Integer) -> Cosines {
   Cosines { terms: kept, denominator: divide_exactly(denominator, factor) }
 }
 
-pub fn zero() -> Cosines { Cosines { terms: [], denominator: Integer.from_int(1) } }
+pub fn zero() -> Cosines {
+  claim every at: Point { result.value(at) == integer(0) }
+
+  Cosines { terms: [], denominator: Integer.from_int(1) }
+}
 
 pub fn single(coefficient: Fraction, mode: Mode) -> Cosines {
   claim every at: Point {
-    result.equals(
-      at,
-      coefficient.numerator.value() * mode.value(at),
+    result.value(at) == coefficient.value().times(integer(mode.value(at)))
+  } by {
+    rational.multiply_quotients(
+      coefficient.numerator.value(),
       coefficient.denominator.value(),
+      mode.value(at),
+      1,
     )
   }
 
   reduced([Term { mode, numerator: coefficient.numerator }], coefficient.denominator)
 }
 
-pub fn constant(value: Fraction) -> Cosines { single(value, Mode { harmonic: 0, power: 0 }) }
+pub fn constant(value: Fraction) -> Cosines {
+  claim every at: Point { result.value(at) == value.value() }
 
-pub fn Cosines.is_zero(self) -> Bool { @terms.is_empty() }
+  proof rational.multiply_quotients(value.numerator.value(), value.denominator.value(), 1, 1)
+  single(value, Mode { harmonic: 0, power: 0 })
+}
+
+pub fn Cosines.is_zero(self) -> Bool {
+  claim if result {
+    every at: Point { @value(at) == integer(0) }
+  }
+
+  proof rational.same_quotient(0, @denominator.value(), 0, 1)
+  @terms.is_empty()
+}
 
 pub fn Cosines.add(self, other: Cosines) -> Cosines {
-  claim every at: Point {
-    result.equals(
-      at,
-      total(@terms, at) * other.denominator.value() + total(other.terms, at) * @denominator.value(),
-      @denominator.value() * other.denominator.value(),
-    )
-  }
+  claim every at: Point { result.value(at) == @value(at).plus(other.value(at)) }
 
   common = common_factor(@denominator, other.denominator)
   own_factor = divide_exactly(other.denominator, common)
   var sum = Collector {}
   sum.add_scaled(@terms, own_factor)
   sum.add_scaled(other.terms, divide_exactly(@denominator, common))
-  reduced(sum.terms, @denominator.mul(own_factor))
+  denominator = @denominator.mul(own_factor)
+  prove every at: Point {
+    quotient(total(sum.terms, at), denominator.value()) == @value(at).plus(other.value(at))
+  } by {
+    is_sum(self, other, at, total(sum.terms, at), denominator.value())
+  }
+
+  reduced(sum.terms, denominator)
 }
 
 pub fn Cosines.mul(self, other: Cosines) -> Cosines {
-  claim every at: Point {
-    result.equals(
-      at,
-      total(@terms, at) * total(other.terms, at),
-      @denominator.value() * other.denominator.value(),
-    )
+  claim every at: Point { result.value(at) == @value(at).times(other.value(at)) } by {
+    doubled_product(self, other, at)
   }
 
   var product = Collector {}
@@ -179,20 +239,15 @@ pub fn Cosines.mul(self, other: Cosines) -> Cosines {
 }
 
 pub fn Cosines.scale(self, factor: Fraction) -> Cosines {
-  claim every at: Point {
-    result.equals(
-      at,
-      total(@terms, at) * factor.numerator.value(),
-      @denominator.value() * factor.denominator.value(),
-    )
-  }
+  claim every at: Point { result.value(at) == @value(at).times(factor.value()) }
 
   @mul(constant(factor))
 }
 
 pub fn Cosines.neg(self) -> Cosines {
-  claim result.denominator.value() == @denominator.value()
-  claim every at: Point { total(result.terms, at) == -total(@terms, at) }
+  claim every at: Point { result.value(at) == @value(at).times(integer(-1)) } by {
+    rational.multiply_quotients(total(@terms, at), @denominator.value(), -1, 1)
+  }
 
   var negated = Collector {}
   negated.add_scaled(@terms, Integer.from_int(-1))
@@ -200,34 +255,60 @@ pub fn Cosines.neg(self) -> Cosines {
 }
 
 pub fn Cosines.sub(self, other: Cosines) -> Cosines {
-  claim every at: Point {
-    result.equals(
-      at,
-      total(@terms, at) * other.denominator.value() - total(other.terms, at) * @denominator.value(),
-      @denominator.value() * other.denominator.value(),
-    )
-  }
+  claim every at: Point { result.value(at) == @value(at).minus(other.value(at)) }
 
   @add(other.neg())
 }
 
 // Differentiates twice with respect to tau.
 pub fn Cosines.second_derivative(self) -> Cosines {
+  claim every at: Point { result.value(at) == @acceleration(at) }
+
   terms = @terms.map(term => {
     k = term.mode.harmonic
     Term { mode: term.mode, numerator: term.numerator.mul_int(k).mul_int(-k) }
   })
+
+  prove every at: Point {
+    total(terms, at)
+      == @terms.sum(term => term.height(at) * curvature(term.mode.harmonic, at.cosine))
+  } by {
+    prove every i, term in @terms {
+      terms[i].value(at) == term.height(at) * curvature(term.mode.harmonic, at.cosine)
+    } by {
+      curvature_by_cosine(term.mode.harmonic, at.cosine)
+    }
+  }
 
   reduced(terms, @denominator)
 }
 
 // Replaces tau with tau + pi, which negates the odd harmonics.
 pub fn Cosines.half_turn_later(self) -> Cosines {
+  claim every at: Point {
+    result.value(at) == @value(Point { ..at, cosine: -at.cosine })
+  }
+
   terms = @terms.map(term => if term.mode.harmonic % 2 == 0 {
     term
   } else {
     Term { ..term, numerator: term.numerator.neg() }
   })
+
+  prove every at: Point {
+    total(terms, at) == total(@terms, Point { ..at, cosine: -at.cosine })
+  } by {
+    prove every term in @terms {
+      cosine(term.mode.harmonic, -at.cosine)
+        == if term.mode.harmonic % 2 == 0 {
+          cosine(term.mode.harmonic, at.cosine)
+        } else {
+          -cosine(term.mode.harmonic, at.cosine)
+        }
+    } by {
+      half_turn(term.mode.harmonic, at.cosine)
+    }
+  }
 
   Cosines { terms, denominator: @denominator }
 }
@@ -245,6 +326,8 @@ pub fn Cosines.divide_by_amplitude(self) -> Cosines? {
 
 // Lists the harmonics that have a term, lowest first.
 pub fn Cosines.harmonics(self) -> List<Size> {
+  claim every term in @terms { result.has(term.mode.harmonic) }
+
   var harmonics = @terms.map(term => term.mode.harmonic).sorted()
   harmonics.dedup()
   harmonics
@@ -252,9 +335,16 @@ pub fn Cosines.harmonics(self) -> List<Size> {
 
 // Returns the coefficient of `cos(harmonic tau)`, which depends on A but not on tau.
 pub fn Cosines.coefficient(self, harmonic: Size) -> Cosines {
+  claim every at: Point { result.value(at) == @height(harmonic, at) }
+
   terms = @terms
     .filter(term => term.mode.harmonic == harmonic)
     .map(term => Term { ..term, mode: Mode { ..term.mode, harmonic: 0 } })
+  prove every at: Point {
+    total(terms, at)
+      == @terms.sum(term => if term.mode.harmonic == harmonic { term.height(at) } else { 0 })
+  }
+
   reduced(terms, @denominator)
 }
 

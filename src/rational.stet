@@ -28,6 +28,8 @@ pub spec fn Rational.times(self, other: Rational) -> Rational {
   quotient(@top * other.top, @bottom * other.bottom)
 }
 
+pub spec fn Rational.minus(self, other: Rational) -> Rational { @plus(other.times(integer(-1))) }
+
 pub spec fn Rational.power(self, exponent: Int) -> Rational {
   if exponent <= 0 { integer(1) } else { @times(@power(exponent - 1)) }
 }

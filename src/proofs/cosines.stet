@@ -26,3 +26,60 @@ proof fn product_of_modes(left: Mode, right: Mode, high: Mode, low: Mode, at: Po
     product_to_sum(right.harmonic, left.harmonic, at.cosine)
   }
 }
+
+proof fn is_sum(left: Cosines, right: Cosines, at: Point, top: Int, bottom: Int) {
+  spec (a, b) = (total(left.terms, at), left.denominator.value())
+  spec (c, d) = (total(right.terms, at), right.denominator.value())
+
+  require bottom > 0, top * (b * d) == (a * d + c * b) * bottom
+
+  claim quotient(top, bottom) == left.value(at).plus(right.value(at))
+
+  rational.add_quotients(a, b, c, d)
+  rational.same_quotient(top, bottom, a * d + c * b, b * d)
+}
+
+proof fn doubled_product(left: Cosines, right: Cosines, at: Point) {
+  spec (a, b) = (total(left.terms, at), left.denominator.value())
+  spec (c, d) = (total(right.terms, at), right.denominator.value())
+  claim quotient(2 * a * c, b * d * 2) == left.value(at).times(right.value(at))
+
+  rational.multiply_quotients(a, b, c, d)
+  rational.same_quotient(2 * a * c, b * d * 2, a * c, b * d)
+}
+
+proof fn slope_by_cosines(k: Int, c: Int) {
+  require k >= 0
+  claim (1 - c * c) * slope(k, c) == k * (c * cosine(k, c) - cosine(k + 1, c))
+  decreases k
+
+  if k >= 2 {
+    slope_by_cosines(k - 1, c)
+    slope_by_cosines(k - 2, c)
+  }
+}
+
+proof fn curvature_by_cosine(k: Int, c: Int) {
+  require k >= 0
+
+  claim curvature(k, c) == -k * k * cosine(k, c)
+
+  decreases k
+
+  if k >= 2 {
+    curvature_by_cosine(k - 1, c)
+    curvature_by_cosine(k - 2, c)
+    slope_by_cosines(k - 1, c)
+  }
+}
+
+proof fn half_turn(k: Int, c: Int) {
+  require k >= 0
+  claim cosine(k, -c) == if k % 2 == 0 { cosine(k, c) } else { -cosine(k, c) }
+  decreases k
+
+  if k >= 2 {
+    half_turn(k - 1, c)
+    half_turn(k - 2, c)
+  }
+}
