@@ -47,9 +47,20 @@ pub type Coefficients {
   pub readonly values: Map<Label, Polynomial>,
 }
 
-fn Amplitude.evaluate(self, coefficient: Cosines) -> Polynomial {
-  general = coefficient.at_start()
-  if @value is some(number) { general.at_amplitude(number) } else { general }
+// What a monomial is multiplied by, in the table's entry for one harmonic of a series.
+pub spec fn Amplitude.weight(self, series: Cosines, harmonic: Int, monomial: Monomial) -> Rational {
+  if not monomial.is_power_of_amplitude() { return integer(0) }
+  number = @value else return series.weight(harmonic, monomial.amplitude)
+  if monomial.amplitude == 0 { series.height(harmonic, number.value()) } else { integer(0) }
+}
+
+fn Amplitude.evaluate(self, series: Cosines, harmonic: Size) -> Polynomial {
+  claim every monomial: Monomial {
+    result.weight(monomial) == @weight(series, harmonic, monomial)
+  }
+
+  number = @value else return series.polynomial(harmonic)
+  polynomial.constant(series.number(harmonic, number))
 }
 
 pub fn derive(oscillator: Oscillator, amplitude: Amplitude, order: u32) -> Coefficients {
@@ -59,11 +70,11 @@ pub fn derive(oscillator: Oscillator, amplitude: Amplitude, order: u32) -> Coeff
   solution = substitution.solve_and_check(oscillator, amplitude.convention, order)
   var values = Map<Label, Polynomial>()
   for n in 0..=order {
-    values[Label { order: n, quantity: :omega }] = amplitude.evaluate(solution.omega[n])
+    values[Label { order: n, quantity: :omega }] = amplitude.evaluate(solution.omega[n], 0)
     values[Label { order: n, quantity: :omega_squared }] =
-      amplitude.evaluate(solution.omega_squared[n])
+      amplitude.evaluate(solution.omega_squared[n], 0)
     for k in solution.x[n].harmonics() {
-      value = amplitude.evaluate(solution.x[n].coefficient(k))
+      value = amplitude.evaluate(solution.x[n], k)
       if not value.is_zero() { values[Label { order: n, quantity: :x(k) }] = value }
     }
   }

@@ -4,7 +4,7 @@
 part proofs/cosines
 
 import big { Integer }
-import ./fraction { Fraction, common_factor, divide_exactly }
+import ./fraction { Fraction, common_factor, divide_exactly, whole }
 import ./polynomial { Monomial, Polynomial }
 import ./rational { Rational, integer, quotient }
 
@@ -67,10 +67,31 @@ pub spec fn Cosines.acceleration(self, at: Point) -> Rational {
   quotient(top, @denominator.value())
 }
 
-// What multiplies `cos(harmonic tau)`.
-pub spec fn Cosines.height(self, harmonic: Int, at: Point) -> Rational {
-  top = @terms.sum(term => if term.mode.harmonic == harmonic { term.height(at) } else { 0 })
-  quotient(top, @denominator.value())
+// The number that multiplies `A^power cos(harmonic tau)`.
+pub spec fn Cosines.weight(self, harmonic: Int, power: Int) -> Rational {
+  quotient(numerator_of(@terms, harmonic, power), @denominator.value())
+}
+
+spec fn numerator_of(terms: [Term], harmonic: Int, power: Int) -> Int {
+  terms.sum(term => if term.mode.harmonic == harmonic and term.mode.power == power {
+    term.numerator.value()
+  } else {
+    0
+  })
+}
+
+// What multiplies `cos(harmonic tau)`, for this value of A.
+pub spec fn Cosines.height(self, harmonic: Int, amplitude: Rational) -> Rational {
+  height_of(@terms, @denominator.value(), harmonic, amplitude)
+}
+
+spec fn height_of(terms: [Term], denominator: Int, harmonic: Int, amplitude: Rational) -> Rational {
+  term = terms.last() else return integer(0)
+  earlier = height_of(terms[..terms.size - 1], denominator, harmonic, amplitude)
+  if term.mode.harmonic != harmonic { return earlier }
+  earlier.plus(
+    quotient(term.numerator.value(), denominator).times(amplitude.power(term.mode.power))
+  )
 }
 
 // Adds up terms, and merges those that have the same mode.
@@ -335,7 +356,9 @@ pub fn Cosines.harmonics(self) -> List<Size> {
 
 // Returns the coefficient of `cos(harmonic tau)`, which depends on A but not on tau.
 pub fn Cosines.coefficient(self, harmonic: Size) -> Cosines {
-  claim every at: Point { result.value(at) == @height(harmonic, at) }
+  claim every at: Point { result.value(at) == @height(harmonic, integer(at.amplitude)) } by {
+    whole_height(@terms, @denominator.value(), harmonic, at)
+  }
 
   terms = @terms
     .filter(term => term.mode.harmonic == harmonic)
@@ -346,6 +369,59 @@ pub fn Cosines.coefficient(self, harmonic: Size) -> Cosines {
   }
 
   reduced(terms, @denominator)
+}
+
+// Returns the same coefficient as a polynomial in A.
+pub fn Cosines.polynomial(self, harmonic: Size) -> Polynomial {
+  claim every monomial: Monomial {
+    result.weight(monomial)
+      == if monomial.is_power_of_amplitude() {
+        @weight(harmonic, monomial.amplitude)
+      } else {
+        integer(0)
+      }
+  }
+
+  var sum = polynomial.zero()
+  proof rational.same_quotient(0, 1, 0, @denominator.value())
+  for n, term in @terms {
+    invariant every monomial: Monomial {
+      sum.weight(monomial)
+        == if monomial.is_power_of_amplitude() {
+          quotient(numerator_of(@terms[..n], harmonic, monomial.amplitude), @denominator.value())
+        } else {
+          integer(0)
+        }
+    }
+
+    if term.mode.harmonic != harmonic { continue }
+    proof rational.add_alike(
+      numerator_of(@terms[..n], harmonic, term.mode.power),
+      term.numerator.value(),
+      @denominator.value(),
+    )
+    sum.add_term(Fraction(term.numerator, @denominator), Monomial {
+      amplitude: u32(term.mode.power),
+    })
+  }
+
+  sum
+}
+
+// Returns the same coefficient with a number in place of A.
+pub fn Cosines.number(self, harmonic: Size, amplitude: Fraction) -> Fraction {
+  claim result.value() == @height(harmonic, amplitude.value())
+
+  var sum = whole(0)
+  for n, term in @terms {
+    invariant sum.value()
+      == height_of(@terms[..n], @denominator.value(), harmonic, amplitude.value())
+
+    if term.mode.harmonic != harmonic { continue }
+    sum = sum.add(Fraction(term.numerator, @denominator).mul(amplitude.pow(term.mode.power)))
+  }
+
+  sum
 }
 
 // Returns the value at tau = 0.

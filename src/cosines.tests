@@ -38,3 +38,15 @@ test "multiplication distributes over addition" (
   (x, y, z) = (series(a), series(b), series(c))
   expect shown(x.mul(y.add(z))) == shown(y.mul(x).add(z.mul(x)))
 }
+
+test "a coefficient with several powers of A, and a number in its place" {
+  x = series([
+    Sample { top: 1, bottom: 2, harmonic: 3, power: 0 },
+    Sample { top: 7, bottom: 1, harmonic: 1, power: 1 },
+    Sample { top: -9, bottom: 4, harmonic: 3, power: 3 },
+  ])
+  expect "{x.polynomial(3)}" == "1/2 - 9/4 A^3"
+  expect x.number(3, ratio(-2, 3)) == ratio(7, 6)
+  expect x.number(3, whole(0)) == ratio(1, 2)
+  expect x.polynomial(2).is_zero() and x.number(2, whole(5)).is_zero()
+}

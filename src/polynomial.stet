@@ -12,6 +12,10 @@ pub table Variable | symbol: Str {
 // A product of variables, given by the exponent of each.
 pub data Monomial { acceleration: u32 = 0, eps: u32 = 0, x: u32 = 0, amplitude: u32 = 0 }
 
+pub spec fn Monomial.is_power_of_amplitude(self) -> Bool {
+  @acceleration == 0 and @eps == 0 and @x == 0
+}
+
 pub data ExponentTooLarge {}
 
 pub type Polynomial { pub readonly terms: Map<Monomial, Fraction> }
@@ -56,6 +60,11 @@ pub fn zero() -> Polynomial { Polynomial { terms: Map() } }
 pub fn constant(value: Fraction) -> Polynomial { term(value, Monomial {}) }
 
 pub fn term(coefficient: Fraction, monomial: Monomial) -> Polynomial {
+  claim every other: Monomial {
+    result.weight(other) == if other == monomial { coefficient.value() } else { integer(0) }
+  }
+
+  proof rational.has_identities(coefficient.value())
   var polynomial = zero()
   polynomial.add_term(coefficient, monomial)
   polynomial
@@ -92,6 +101,12 @@ pub fn Polynomial.to_constant(self) -> Fraction? {
 }
 
 pub fn Polynomial.add_term(edit self, coefficient: Fraction, monomial: Monomial) {
+  claim @weight(monomial) == (old self).weight(monomial).plus(coefficient.value())
+  claim every other: Monomial {
+    other == monomial or @weight(other) == (old self).weight(other)
+  }
+
+  proof rational.has_identities(coefficient.value())
   sum = if @terms.get(monomial) is some(had) { had.add(coefficient) } else { coefficient }
   if sum.is_zero() { _ = @terms.swap_remove(monomial) } else { @terms[monomial] = sum }
 }
@@ -124,19 +139,6 @@ pub fn Polynomial.pow(self, exponent: u32) -> Polynomial {
   root = @pow(exponent / 2)
   square = root.mul(root)
   if exponent % 2 == 0 { square } else { square.mul(self) }
-}
-
-// Puts a number in place of A.
-pub fn Polynomial.at_amplitude(self, amplitude: Fraction) -> Polynomial {
-  var value = zero()
-  for monomial, coefficient in @terms {
-    value.add_term(coefficient.mul(amplitude.pow(monomial.amplitude)), Monomial {
-      ..monomial,
-      amplitude: 0,
-    })
-  }
-
-  value
 }
 
 // Writes a term without its sign, as in "3/8 A^2".

@@ -81,3 +81,27 @@ pub proof fn power_of_quotient(a: Int, b: Int, exponent: Int) {
     multiply_quotients(a, b, big.power(a, exponent - 1), big.power(b, exponent - 1))
   }
 }
+
+pub proof fn add_alike(a: Int, b: Int, bottom: Int) {
+  require bottom > 0
+  claim quotient(a, bottom).plus(quotient(b, bottom)) == quotient(a + b, bottom)
+
+  add_quotients(a, bottom, b, bottom)
+  same_quotient(a * bottom + b * bottom, bottom * bottom, a + b, bottom)
+}
+
+pub proof fn has_identities(x: Rational) {
+  claim x == quotient(x.top, x.bottom)
+  claim integer(0).plus(x) == x and x.plus(integer(0)) == x
+  claim integer(1).times(x) == x and x.times(integer(1)) == x
+  claim integer(0).times(x) == integer(0) and x.times(integer(0)) == integer(0)
+
+  has_one_form(x, quotient(x.top, x.bottom))
+  add_quotients(0, 1, x.top, x.bottom)
+  add_quotients(x.top, x.bottom, 0, 1)
+  multiply_quotients(1, 1, x.top, x.bottom)
+  multiply_quotients(x.top, x.bottom, 1, 1)
+  multiply_quotients(0, 1, x.top, x.bottom)
+  multiply_quotients(x.top, x.bottom, 0, 1)
+  same_quotient(0, x.bottom, 0, 1)
+}

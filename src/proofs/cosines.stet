@@ -83,3 +83,32 @@ proof fn half_turn(k: Int, c: Int) {
     half_turn(k - 2, c)
   }
 }
+
+// For a whole value of A, the terms can be added up before they're divided.
+proof fn whole_height(terms: [Term], denominator: Int, harmonic: Int, at: Point) {
+  require denominator > 0
+  claim height_of(terms, denominator, harmonic, integer(at.amplitude)) == quotient(
+    terms.sum(term => if term.mode.harmonic == harmonic { term.height(at) } else { 0 }),
+    denominator,
+  )
+  decreases terms.size
+
+  rational.same_quotient(0, 1, 0, denominator)
+  if terms.last() is some(last) {
+    earlier = terms[..terms.size - 1]
+    whole_height(earlier, denominator, harmonic, at)
+    rational.power_of_quotient(at.amplitude, 1, last.mode.power)
+    prove big.power(1, last.mode.power) == 1
+    rational.multiply_quotients(
+      last.numerator.value(),
+      denominator,
+      big.power(at.amplitude, last.mode.power),
+      1,
+    )
+    rational.add_alike(
+      earlier.sum(term => if term.mode.harmonic == harmonic { term.height(at) } else { 0 }),
+      last.height(at),
+      denominator,
+    )
+  }
+}
