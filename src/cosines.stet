@@ -281,6 +281,16 @@ pub fn Cosines.sub(self, other: Cosines) -> Cosines {
   @add(other.neg())
 }
 
+pub fn Cosines.has_same_value(self, other: Cosines) -> Bool {
+  claim every at: Point {
+    if result { @value(at) == other.value(at) }
+  } by {
+    rational.no_difference(@value(at), other.value(at))
+  }
+
+  @sub(other).is_zero()
+}
+
 // Differentiates twice with respect to tau.
 pub fn Cosines.second_derivative(self) -> Cosines {
   claim every at: Point { result.value(at) == @acceleration(at) }
@@ -424,14 +434,23 @@ pub fn Cosines.number(self, harmonic: Size, amplitude: Fraction) -> Fraction {
   sum
 }
 
-// Returns the value at tau = 0.
-pub fn Cosines.at_start(self) -> Polynomial {
-  var value = polynomial.zero()
-  for term in @terms {
-    value.add_term(Fraction(term.numerator, @denominator), Monomial {
-      amplitude: u32(term.mode.power),
-    })
+// Returns the value at tau = 0, which depends only on A.
+pub fn Cosines.at_start(self) -> Cosines {
+  claim every at: Point { result.value(at) == @value(Point { ..at, cosine: 1 }) }
+
+  var sum = Collector {}
+  for n, term in @terms {
+    invariant every at: Point {
+      total(sum.terms, at) == total(@terms[..n], Point { ..at, cosine: 1 })
+    }
+
+    prove every at: Point {
+      total(@terms[..n + 1], at) == total(@terms[..n], at) + term.value(at)
+    }
+
+    proof starts_at_one(term.mode.harmonic)
+    sum.add(Mode { ..term.mode, harmonic: 0 }, term.numerator)
   }
 
-  value
+  reduced(sum.terms, @denominator)
 }

@@ -15,7 +15,7 @@ fn series(samples: [Sample]) -> Cosines {
 }
 
 fn shown(series: Cosines) -> List<Text> {
-  series.harmonics().map(k => "{k}: {series.coefficient(k).at_start()}")
+  series.harmonics().map(k => "{k}: {series.coefficient(k).polynomial(0)}")
 }
 
 test "powers of a cosine" {

@@ -6,10 +6,12 @@ fn solved(equation: Str, convention: Convention, order: u32) -> Solution {
   solve(oscillator.parse(equation), convention, order)
 }
 
-fn shown(series: [Cosines]) -> Text { series.map(each => "{each.at_start()}").join(", ") }
+fn shown(series: [Cosines]) -> Text {
+  series.map(each => "{each.at_start().polynomial(0)}").join(", ")
+}
 
 fn harmonics(x: Cosines) -> Text {
-  x.harmonics().map(k => "{k}: {x.coefficient(k).at_start()}").join(", ")
+  x.harmonics().map(k => "{k}: {x.coefficient(k).polynomial(0)}").join(", ")
 }
 
 test "Duffing's oscillator, released from x = A" {

@@ -105,3 +105,14 @@ pub proof fn has_identities(x: Rational) {
   multiply_quotients(x.top, x.bottom, 0, 1)
   same_quotient(0, x.bottom, 0, 1)
 }
+
+pub proof fn no_difference(x: Rational, y: Rational) {
+  claim if x.minus(y) == integer(0) { x == y }
+
+  has_identities(x)
+  has_identities(y)
+  multiply_quotients(y.top, y.bottom, -1, 1)
+  add_quotients(x.top, x.bottom, -y.top, y.bottom)
+  same_quotient(x.top * y.bottom - y.top * x.bottom, x.bottom * y.bottom, 0, 1)
+  same_quotient(x.top, x.bottom, y.top, y.bottom)
+}

@@ -1,11 +1,29 @@
 // Checks a solution by substituting it into the equation as it was entered. This shares the
 // arithmetic of series with the solver, and on purpose nothing else.
 import ./convention { Convention }
-import ./cosines { Cosines }
+import ./cosines { Cosines, Mode, Point }
 import ./fraction { ratio, whole }
 import ./lindstedt { Solution }
 import ./oscillator { Oscillator }
-import ./polynomial { Polynomial, Variable }
+import ./rational { Rational, integer, quotient }
+
+// What a convention takes the amplitude of `x` to be, for this value of A.
+pub spec fn amplitude_of(x: Cosines, convention: Convention, amplitude: Int) -> Rational {
+  start = x.value(Point { amplitude, cosine: 1 })
+  match convention {
+    :initial => start
+    :fundamental => x.height(1, integer(amplitude))
+    :swing => start.minus(x.value(Point { amplitude, cosine: -1 })).times(quotient(1, 2))
+  }
+}
+
+// The amplitude is A for any eps, so the higher orders add nothing to it.
+pub spec fn keeps_amplitude(solution: Solution, at: Point) -> Bool {
+  every n, x in solution.x {
+    amplitude_of(x, solution.convention, at.amplitude)
+      == integer(if n == 0 { at.amplitude } else { 0 })
+  }
+}
 
 // Multiplies two series in eps that have the same number of orders, and keeps that many.
 fn product(a: [Cosines], b: [Cosines]) -> List<Cosines> {
@@ -50,19 +68,28 @@ fn residual(oscillator: Oscillator, solution: Solution) -> List<Cosines> {
   left
 }
 
-fn measure_amplitude(x: Cosines, convention: Convention) -> Polynomial {
+fn measure_amplitude(x: Cosines, convention: Convention) -> Cosines {
+  claim every at: Point {
+    result.value(at) == amplitude_of(x, convention, at.amplitude)
+  }
+
   match convention {
     :initial => x.at_start()
-    :fundamental => x.coefficient(1).at_start()
-    :swing => x.at_start().add(x.half_turn_later().at_start().neg()).scale(ratio(1, 2))
+    :fundamental => x.coefficient(1)
+    :swing => x.at_start().sub(x.half_turn_later().at_start()).scale(ratio(1, 2))
   }
 }
 
-// The amplitude has to be A for any eps, so the higher orders add nothing to it. The motion starts
-// at rest without a check, since a cosine's slope at 0 is 0.
+// The motion starts at rest without a check, since a cosine's slope at 0 is 0.
 fn has_stated_amplitude(solution: Solution) -> Bool {
+  claim every at: Point {
+    if result { keeps_amplitude(solution, at) }
+  } by {
+    rational.has_identities(integer(at.amplitude))
+  }
+
   amplitudes = solution.x.map(x => measure_amplitude(x, solution.convention))
-  amplitudes[0] == polynomial.term(whole(1), Variable.amplitude.monomial())
+  amplitudes[0].has_same_value(cosines.single(whole(1), Mode { harmonic: 0, power: 1 }))
     and amplitudes[1..].all(each => each.is_zero())
 }
 
@@ -70,7 +97,7 @@ fn has_steady_frequency(solution: Solution) -> Bool {
   if solution.omega[0] != cosines.constant(whole(1)) { return false }
   for n, square in product(solution.omega, solution.omega) {
     if solution.omega[n].harmonics().any(k => k != 0) { return false }
-    if not square.sub(solution.omega_squared[n]).is_zero() { return false }
+    if not square.has_same_value(solution.omega_squared[n]) { return false }
   }
 
   true
@@ -89,6 +116,7 @@ pub fn is_solution(solution: Solution, oscillator: Oscillator, order: u32) -> Bo
 // Solves the equation, and gives out the solution only if it passes the check.
 pub fn solve_and_check(oscillator: Oscillator, convention: Convention, order: u32) -> Solution {
   claim result.convention == convention and is_solution(result, oscillator, order)
+  claim every at: Point { keeps_amplitude(result, at) }
 
   solution = lindstedt.solve(oscillator, convention, order)
   if not is_solution(solution, oscillator, order) { panic("the series doesn't solve the equation") }

@@ -1,5 +1,3 @@
-import ./cosines { Mode }
-
 type Order = u32 where 1 <= it <= 3
 type Power = Int where 0 <= it <= 5
 type Positive = Int where 1 <= it <= 9

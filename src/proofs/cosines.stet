@@ -112,3 +112,13 @@ proof fn whole_height(terms: [Term], denominator: Int, harmonic: Int, at: Point)
     )
   }
 }
+
+proof fn starts_at_one(k: Int) {
+  claim cosine(k, 1) == 1
+  decreases k
+
+  if k >= 2 {
+    starts_at_one(k - 1)
+    starts_at_one(k - 2)
+  }
+}
