@@ -2,10 +2,15 @@
 // arithmetic of series with the solver, and on purpose nothing else.
 import ./convention { Convention }
 import ./cosines { Cosines, Mode, Point }
+import ./expansion { product_at }
 import ./fraction { ratio, whole }
 import ./lindstedt { Solution }
 import ./oscillator { Oscillator }
 import ./rational { Rational, integer, quotient }
+
+pub spec fn values(series: [Cosines], at: Point) -> [Rational] {
+  series.map(each => each.value(at))
+}
 
 // What a convention takes the amplitude of `x` to be, for this value of A.
 pub spec fn amplitude_of(x: Cosines, convention: Convention, amplitude: Int) -> Rational {
@@ -25,16 +30,69 @@ pub spec fn keeps_amplitude(solution: Solution, at: Point) -> Bool {
   }
 }
 
+// Returns the coefficient of eps^n in the product of two series in eps.
+fn product_term(a: [Cosines], b: [Cosines], n: Size) -> Cosines {
+  claim every at: Point {
+    result.value(at) == product_at(values(a, at), values(b, at), n)
+  } by {
+    rational.has_identities(result.value(at))
+  }
+
+  var sum = cosines.zero()
+  prove every at: Point {
+    sum.value(at).plus(product_at(values(a, at), values(b, at), n))
+      == product_at(values(a, at), values(b, at), n)
+  } by {
+    rational.has_identities(product_at(values(a, at), values(b, at), n))
+  }
+
+  for i in 0..n + 1 {
+    invariant i <= a.size
+    invariant every at: Point {
+      sum.value(at).plus(product_at(values(a, at)[i..], values(b, at), n - i))
+        == product_at(values(a, at), values(b, at), n)
+    }
+
+    term = a[i].mul(b[n - i])
+    prove every at: Point {
+      sum.value(at)
+          .plus(term.value(at))
+          .plus(product_at(values(a, at)[i + 1..], values(b, at), n - i - 1))
+        == product_at(values(a, at), values(b, at), n)
+    } by {
+      rational.sums_regroup(
+        sum.value(at),
+        term.value(at),
+        product_at(values(a, at)[i + 1..], values(b, at), n - i - 1),
+      )
+    }
+
+    sum = sum.add(term)
+  }
+
+  sum
+}
+
 // Multiplies two series in eps that have the same number of orders, and keeps that many.
 fn product(a: [Cosines], b: [Cosines]) -> List<Cosines> {
-  List.filled_by(a.size, n => {
-    var sum = cosines.zero()
-    for i in 0..=n { sum = sum.add(a[i].mul(b[n - i])) }
-    sum
-  })
+  claim result.size == a.size
+  claim every at: Point {
+    values(result, at) == expansion.product(values(a, at), values(b, at))
+  }
+
+  List.filled_by(a.size, n => product_term(a, b, n))
 }
 
 fn power(x: [Cosines], exponent: u32) -> List<Cosines> {
+  claim result.size == x.size
+  claim every at: Point {
+    values(result, at) == expansion.power(values(x, at), exponent)
+  } by {
+    expansion.first_power(values(x, at))
+    expansion.exponents_add(values(x, at), exponent / 2, exponent / 2)
+    expansion.exponents_add(values(x, at), exponent / 2 * 2, 1)
+  }
+
   if exponent == 0 {
     return List.filled_by(x.size, n => cosines.constant(whole(if n == 0 { 1 } else { 0 })))
   }

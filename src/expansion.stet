@@ -1,0 +1,25 @@
+// Series in eps, for claims. Item n of a list is the coefficient of eps^n.
+part proofs/expansion
+
+import ./rational { Rational, integer }
+
+// The coefficient of eps^n in a product: `a[0] b[n] + a[1] b[n - 1] + ... + a[n] b[0]`.
+pub spec fn product_at(a: [Rational], b: [Rational], n: Int) -> Rational {
+  if n < 0 or a.size == 0 or n >= b.size { return integer(0) }
+  a[0].times(b[n]).plus(product_at(a[1..], b, n - 1))
+}
+
+// Multiplies two series that have the same number of orders, and keeps that many.
+pub spec fn product(a: [Rational], b: [Rational]) -> [Rational] {
+  range_list(0, a.size).map(n => product_at(a, b, n))
+}
+
+pub spec fn one(size: Int) -> [Rational] {
+  range_list(0, size).map(n => integer(if n == 0 { 1 } else { 0 }))
+}
+
+pub spec fn power(x: [Rational], exponent: Int) -> [Rational] {
+  claim result.size == x.size
+
+  if exponent <= 0 { one(x.size) } else { product(x, power(x, exponent - 1)) }
+}
