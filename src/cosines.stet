@@ -94,6 +94,11 @@ spec fn height_of(terms: [Term], denominator: Int, harmonic: Int, amplitude: Rat
   )
 }
 
+// Whether the series is worth just its constant part, which doesn't change with tau.
+pub spec fn Cosines.is_steady_at(self, at: Point) -> Bool {
+  @value(at) == @height(0, integer(at.amplitude))
+}
+
 // Adds up terms, and merges those that have the same mode.
 type Collector { terms: List<Term> = [], positions: Map<Mode, Size> = Map() }
   claim every mode, index in @positions { index < @terms.size and @terms[index].mode == mode }
@@ -362,6 +367,17 @@ pub fn Cosines.harmonics(self) -> List<Size> {
   var harmonics = @terms.map(term => term.mode.harmonic).sorted()
   harmonics.dedup()
   harmonics
+}
+
+pub fn Cosines.is_steady(self) -> Bool {
+  claim every at: Point {
+    if result { @is_steady_at(at) }
+  } by {
+    whole_height(@terms, @denominator.value(), 0, at)
+    if result { steady_total(@terms, at) }
+  }
+
+  @terms.all(term => term.mode.harmonic == 0)
 }
 
 // Returns the coefficient of `cos(harmonic tau)`, which depends on A but not on tau.

@@ -13,6 +13,10 @@ pub type Oscillator {
   pub readonly stiffness: Fraction,
   pub readonly perturbations: List<Perturbation>,
 }
+  // The check of a solution relies on x'' standing alone in its term.
+  claim every monomial, _ in @equation.terms {
+    monomial.acceleration == 0 or monomial == Monomial { acceleration: 1 }
+  }
 
 pub table Problem | message: Str {
   no_acceleration | "it has no x'' term"

@@ -2,33 +2,13 @@
 // arithmetic of series with the solver, and on purpose nothing else.
 import ./convention { Convention }
 import ./cosines { Cosines, Mode, Point }
+import ./exactness { acceleration, error_at, monomial_at, values }
 import ./expansion { product_at }
 import ./fraction { ratio, whole }
 import ./lindstedt { Solution }
 import ./oscillator { Oscillator }
-import ./rational { Rational, integer, quotient }
-
-pub spec fn values(series: [Cosines], at: Point) -> [Rational] {
-  series.map(each => each.value(at))
-}
-
-// What a convention takes the amplitude of `x` to be, for this value of A.
-pub spec fn amplitude_of(x: Cosines, convention: Convention, amplitude: Int) -> Rational {
-  start = x.value(Point { amplitude, cosine: 1 })
-  match convention {
-    :initial => start
-    :fundamental => x.height(1, integer(amplitude))
-    :swing => start.minus(x.value(Point { amplitude, cosine: -1 })).times(quotient(1, 2))
-  }
-}
-
-// The amplitude is A for any eps, so the higher orders add nothing to it.
-pub spec fn keeps_amplitude(solution: Solution, at: Point) -> Bool {
-  every n, x in solution.x {
-    amplitude_of(x, solution.convention, at.amplitude)
-      == integer(if n == 0 { at.amplitude } else { 0 })
-  }
-}
+import ./polynomial { Monomial }
+import ./rational { integer }
 
 // Returns the coefficient of eps^n in the product of two series in eps.
 fn product_term(a: [Cosines], b: [Cosines], n: Size) -> Cosines {
@@ -103,24 +83,89 @@ fn power(x: [Cosines], exponent: u32) -> List<Cosines> {
   if exponent % 2 == 0 { square } else { product(square, x) }
 }
 
+// Returns the series of one monomial, but for its factor of eps.
+fn substitute(monomial: Monomial, oscillator: Oscillator, solution: Solution) -> List<Cosines> {
+  require monomial.eps < solution.x.size
+  proved require solution.omega_squared.size == solution.x.size
+  claim result.size >= solution.x.size - monomial.eps
+  claim every at: Point {
+    every n in 0..solution.x.size - monomial.eps {
+      result[n].value(at) == monomial_at(
+        monomial,
+        values(solution.x, at),
+        acceleration(oscillator, solution, at),
+        n + monomial.eps,
+      )
+    }
+  } by {
+    expansion.power_of_prefix(values(solution.x, at), solution.x.size - monomial.eps, monomial.x)
+    prove values(solution.x[..solution.x.size - monomial.eps], at)
+      == values(solution.x, at)[..solution.x.size - monomial.eps]
+  }
+
+  x = solution.x
+  if monomial.acceleration == 0 { return power(x[..x.size - monomial.eps], monomial.x) }
+  scaled = x.map(each => each.second_derivative().scale(oscillator.stiffness))
+  prove every at: Point {
+    values(scaled, at) == x.map(each => each.acceleration(at).times(oscillator.stiffness.value()))
+  }
+
+  product(solution.omega_squared, scaled)
+}
+
 // Returns what's left of the equation at each order.
 fn residual(oscillator: Oscillator, solution: Solution) -> List<Cosines> {
-  x = solution.x
-  var left = List.filled(x.size, cosines.zero())
-  for monomial, coefficient in oscillator.equation.terms {
-    if monomial.eps >= x.size { continue }
-    series = if monomial.acceleration > 0 {
-      product(
-        solution.omega_squared,
-        x.map(each => each.second_derivative().scale(oscillator.stiffness)),
-      )
-    } else {
-      power(x[..x.size - monomial.eps], monomial.x)
+  proved require solution.omega_squared.size == solution.x.size
+  claim result.size == solution.x.size
+  claim every at: Point {
+    every n, error in result {
+      error.value(at) == exactness.error(oscillator, solution, at, n)
+    }
+  }
+
+  terms = oscillator.equation.terms.entry_list()
+  var left = List.filled(solution.x.size, cosines.zero())
+  for done, term in terms {
+    invariant left.size == solution.x.size
+    invariant every at: Point {
+      every n, error in left {
+        error.value(at) == error_at(
+          terms[..done],
+          values(solution.x, at),
+          acceleration(oscillator, solution, at),
+          n,
+        )
+      }
     }
 
-    for n, each in series {
-      left[n + monomial.eps] = left[n + monomial.eps].add(each.scale(coefficient))
+    shift = term.key.eps
+    series = if shift < left.size {
+      substitute(term.key, oscillator, solution)
+    } else {
+      List<Cosines>()
     }
+
+    next = List.filled_by(left.size, n => if n < shift {
+      left[n]
+    } else {
+      left[n].add(series[n - shift].scale(term.value))
+    })
+
+    prove every at: Point {
+      every n, error in next {
+        error.value(at) == left[n].value(at).plus(
+          monomial_at(term.key, values(solution.x, at), acceleration(oscillator, solution, at), n)
+            .times(term.value.value())
+        )
+      }
+    } by {
+      rational.has_identities(term.value.value())
+      prove every each in left { each.value(at).plus(integer(0)) == each.value(at) } by {
+        rational.has_identities(each.value(at))
+      }
+    }
+
+    left = next
   }
 
   left
@@ -128,7 +173,7 @@ fn residual(oscillator: Oscillator, solution: Solution) -> List<Cosines> {
 
 fn measure_amplitude(x: Cosines, convention: Convention) -> Cosines {
   claim every at: Point {
-    result.value(at) == amplitude_of(x, convention, at.amplitude)
+    result.value(at) == exactness.amplitude_of(x, convention, at.amplitude)
   }
 
   match convention {
@@ -141,7 +186,7 @@ fn measure_amplitude(x: Cosines, convention: Convention) -> Cosines {
 // The motion starts at rest without a check, since a cosine's slope at 0 is 0.
 fn has_stated_amplitude(solution: Solution) -> Bool {
   claim every at: Point {
-    if result { keeps_amplitude(solution, at) }
+    if result { exactness.keeps_amplitude(solution, at) }
   } by {
     rational.has_identities(integer(at.amplitude))
   }
@@ -152,16 +197,21 @@ fn has_stated_amplitude(solution: Solution) -> Bool {
 }
 
 fn has_steady_frequency(solution: Solution) -> Bool {
-  if solution.omega[0] != cosines.constant(whole(1)) { return false }
-  for n, square in product(solution.omega, solution.omega) {
-    if solution.omega[n].harmonics().any(k => k != 0) { return false }
-    if not square.has_same_value(solution.omega_squared[n]) { return false }
+  proved require solution.omega_squared.size == solution.omega.size
+  claim every at: Point {
+    if result { exactness.keeps_frequency(solution, at) }
   }
 
-  true
+  square = product(solution.omega, solution.omega)
+  solution.omega[0].has_same_value(cosines.constant(whole(1)))
+    and solution.omega.all(each => each.is_steady())
+    and solution.omega_squared.all(each => each.is_steady())
+    and every n, each in square { each.has_same_value(solution.omega_squared[n]) }
 }
 
 pub fn is_solution(solution: Solution, oscillator: Oscillator, order: u32) -> Bool {
+  claim if result { exactness.solves(solution, oscillator, order) }
+
   size = Int(order) + 1
   solution.x.size == size
     and solution.omega.size == size
@@ -173,8 +223,7 @@ pub fn is_solution(solution: Solution, oscillator: Oscillator, order: u32) -> Bo
 
 // Solves the equation, and gives out the solution only if it passes the check.
 pub fn solve_and_check(oscillator: Oscillator, convention: Convention, order: u32) -> Solution {
-  claim result.convention == convention and is_solution(result, oscillator, order)
-  claim every at: Point { keeps_amplitude(result, at) }
+  claim result.convention == convention and exactness.solves(result, oscillator, order)
 
   solution = lindstedt.solve(oscillator, convention, order)
   if not is_solution(solution, oscillator, order) { panic("the series doesn't solve the equation") }

@@ -122,3 +122,11 @@ proof fn starts_at_one(k: Int) {
     starts_at_one(k - 2)
   }
 }
+
+proof fn steady_total(terms: [Term], at: Point) {
+  require every term in terms { term.mode.harmonic == 0 }
+  claim total(terms, at)
+    == terms.sum(term => if term.mode.harmonic == 0 { term.height(at) } else { 0 })
+
+  prove every term in terms { term.value(at) == term.height(at) }
+}

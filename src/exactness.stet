@@ -1,0 +1,92 @@
+// What the claims mean by a solution. The check in substitution.stet is proved to accept no other.
+import ./convention { Convention }
+import ./cosines { Cosines, Point }
+import ./expansion
+import ./fraction { Fraction }
+import ./lindstedt { Solution }
+import ./oscillator { Oscillator }
+import ./polynomial { Monomial }
+import ./rational { Rational, integer, quotient }
+
+// The coefficients of a series in eps, at one value of A and of tau.
+pub spec fn values(series: [Cosines], at: Point) -> [Rational] {
+  series.map(each => each.value(at))
+}
+
+// What a convention takes the amplitude of `x` to be, for this value of A.
+pub spec fn amplitude_of(x: Cosines, convention: Convention, amplitude: Int) -> Rational {
+  start = x.value(Point { amplitude, cosine: 1 })
+  match convention {
+    :initial => start
+    :fundamental => x.height(1, integer(amplitude))
+    :swing => start.minus(x.value(Point { amplitude, cosine: -1 })).times(quotient(1, 2))
+  }
+}
+
+// The amplitude is A for any eps, so the higher orders add nothing to it.
+pub spec fn keeps_amplitude(solution: Solution, at: Point) -> Bool {
+  every n, x in solution.x {
+    amplitude_of(x, solution.convention, at.amplitude)
+      == integer(if n == 0 { at.amplitude } else { 0 })
+  }
+}
+
+// omega starts at 1, omega^2 is its square, and neither changes with tau.
+pub spec fn keeps_frequency(solution: Solution, at: Point) -> Bool {
+  omega = values(solution.omega, at)
+  omega.first() == integer(1)
+    and values(solution.omega_squared, at) == expansion.product(omega, omega)
+    and every each in solution.omega { each.is_steady_at(at) }
+    and every each in solution.omega_squared { each.is_steady_at(at) }
+}
+
+// The series of x'', which the equation takes with respect to t. That's the stiffness times omega^2
+// times the second derivative with respect to tau.
+pub spec fn acceleration(oscillator: Oscillator, solution: Solution, at: Point) -> [Rational] {
+  expansion.product(
+    values(solution.omega_squared, at),
+    solution.x.map(x => x.acceleration(at).times(oscillator.stiffness.value())),
+  )
+}
+
+// The coefficient of eps^n in one monomial of an equation, which is x'' or else `eps^j x^p`.
+pub spec fn monomial_at(
+  monomial: Monomial,
+  x: [Rational],
+  acceleration: [Rational],
+  n: Int,
+) -> Rational {
+  series = if monomial.acceleration > 0 { acceleration } else { expansion.power(x, monomial.x) }
+  series.get(n - monomial.eps) else integer(0)
+}
+
+// The coefficient of eps^n in the sum of an equation's terms.
+pub spec fn error_at(
+  terms: [MapEntry<Monomial, Fraction>],
+  x: [Rational],
+  acceleration: [Rational],
+  n: Int,
+) -> Rational {
+  term = terms.last() else return integer(0)
+  error_at(terms[..terms.size - 1], x, acceleration, n)
+    .plus(monomial_at(term.key, x, acceleration, n).times(term.value.value()))
+}
+
+// What's left at eps^n, once the solution is substituted into the equation.
+pub spec fn error(oscillator: Oscillator, solution: Solution, at: Point, n: Int) -> Rational {
+  terms = oscillator.equation.terms.entry_list()
+  error_at(terms, values(solution.x, at), acceleration(oscillator, solution, at), n)
+}
+
+// The series solves the equation through this order, and has the stated amplitude.
+pub spec fn solves(solution: Solution, oscillator: Oscillator, order: Int) -> Bool {
+  solution.x.size == order + 1
+    and solution.omega.size == order + 1
+    and solution.omega_squared.size == order + 1
+    and every at: Point {
+      keeps_amplitude(solution, at) and keeps_frequency(solution, at)
+    }
+    and every at: Point {
+      every n in 0..=order { error(oscillator, solution, at, n) == integer(0) }
+    }
+}
