@@ -1,7 +1,9 @@
 // A checked solution, laid out as a table of coefficients.
 import ./convention { Convention }
 import ./cosines { Cosines }
+import ./exactness
 import ./fraction { Fraction, whole }
+import ./lindstedt { Solution }
 import ./oscillator { Oscillator }
 import ./polynomial { Monomial, Polynomial }
 import ./rational { Rational, integer }
@@ -45,13 +47,52 @@ pub type Coefficients {
   pub readonly amplitude: Amplitude,
   pub readonly order: u32,
   pub readonly values: Map<Label, Polynomial>,
+  pub readonly solution: ProofOnly<Solution>,
 }
+  // Whatever is printed or compared comes from a solution of this oscillator, under this
+  // convention.
+  claim exactness.solves(@solution, @oscillator, @order)
+  claim @solution.convention == @amplitude.convention
+  claim every label, _ in @values { label.order <= @order }
+  claim every label: Label {
+    label.order > @order or holds_entry(@values, @solution, @amplitude, label)
+  }
 
 // What a monomial is multiplied by, in the table's entry for one harmonic of a series.
 pub spec fn Amplitude.weight(self, series: Cosines, harmonic: Int, monomial: Monomial) -> Rational {
   if not monomial.is_power_of_amplitude() { return integer(0) }
   number = @value else return series.weight(harmonic, monomial.amplitude)
   if monomial.amplitude == 0 { series.height(harmonic, number.value()) } else { integer(0) }
+}
+
+// The same, for the entry that a label names.
+pub spec fn true_weight(
+  solution: Solution,
+  amplitude: Amplitude,
+  label: Label,
+  monomial: Monomial,
+) -> Rational {
+  (series, harmonic) = match label.quantity {
+    :omega => (solution.omega, 0)
+    :omega_squared => (solution.omega_squared, 0)
+    :x(k) => (solution.x, Int(k))
+  }
+
+  term = series.get(label.order) else return integer(0)
+  amplitude.weight(term, harmonic, monomial)
+}
+
+// The entry has its true value, or else is left out and is 0.
+spec fn holds_entry(
+  values: Map<Label, Polynomial>,
+  solution: Solution,
+  amplitude: Amplitude,
+  label: Label,
+) -> Bool {
+  every monomial: Monomial {
+    true_weight(solution, amplitude, label, monomial)
+      == if values.get(label) is some(value) { value.weight(monomial) } else { integer(0) }
+  }
 }
 
 fn Amplitude.evaluate(self, series: Cosines, harmonic: Size) -> Polynomial {
@@ -63,27 +104,74 @@ fn Amplitude.evaluate(self, series: Cosines, harmonic: Size) -> Polynomial {
   polynomial.constant(series.number(harmonic, number))
 }
 
+// Adds the entries of the first order that `values` doesn't have.
+fn add_order(
+  edit values: Map<Label, Polynomial>,
+  solution: Solution,
+  amplitude: Amplitude,
+  order: u32,
+) {
+  proved require every label, _ in values { label.order < order }
+  claim every label, _ in values { label.order <= order }
+  claim every label: Label {
+    if label.order == order {
+      holds_entry(values, solution, amplitude, label)
+    } else {
+      identical(values.get(label), (old values).get(label))
+    }
+  }
+
+  values[Label { order, quantity: :omega }] = amplitude.evaluate(solution.omega[order], 0)
+  values[Label { order, quantity: :omega_squared }] =
+    amplitude.evaluate(solution.omega_squared[order], 0)
+  x = solution.x[order]
+  harmonics = x.harmonics()
+  for done, k in harmonics {
+    invariant every label, _ in values { label.order <= order }
+    invariant every label: Label {
+      if label.order != order {
+        identical(values.get(label), (old values).get(label))
+      } else if label.quantity is :x(harmonic) and not harmonics[..done].has(harmonic) {
+        not values.has(label)
+      } else {
+        holds_entry(values, solution, amplitude, label)
+      }
+    }
+
+    value = amplitude.evaluate(x, k)
+    if not value.is_zero() { values[Label { order, quantity: :x(k) }] = value }
+  }
+
+  prove every k: Size {
+    if not harmonics.has(k) {
+      every monomial: Monomial { amplitude.weight(x, k, monomial) == integer(0) }
+    }
+  } by {
+    cosines.lacks_harmonic(x, k)
+  }
+}
+
 pub fn derive(oscillator: Oscillator, amplitude: Amplitude, order: u32) -> Coefficients {
+  claim identical(result.oscillator, oscillator)
   claim result.amplitude == amplitude and result.order == order
   claim before substitution.solve_and_check(_, convention, _) { convention == amplitude.convention }
 
   solution = substitution.solve_and_check(oscillator, amplitude.convention, order)
   var values = Map<Label, Polynomial>()
-  for n in 0..=order {
-    values[Label { order: n, quantity: :omega }] = amplitude.evaluate(solution.omega[n], 0)
-    values[Label { order: n, quantity: :omega_squared }] =
-      amplitude.evaluate(solution.omega_squared[n], 0)
-    for k in solution.x[n].harmonics() {
-      value = amplitude.evaluate(solution.x[n], k)
-      if not value.is_zero() { values[Label { order: n, quantity: :x(k) }] = value }
+  for n in 0..Int(order) + 1 {
+    invariant every label, _ in values { label.order < n }
+    invariant every label: Label {
+      label.order >= n or holds_entry(values, solution, amplitude, label)
     }
+
+    add_order(edit values, solution, amplitude, u32(n))
   }
 
-  Coefficients { oscillator, amplitude, order, values }
+  Coefficients { oscillator, amplitude, order, values, solution: proof_only(solution) }
 }
 
 pub spec fn Coefficients.weight(self, label: Label, monomial: Monomial) -> Rational {
-  if @values.get(label) is some(value) { value.weight(monomial) } else { integer(0) }
+  true_weight(@solution, @amplitude, label, monomial)
 }
 
 pub fn Coefficients.get(self, label: Label) -> Polynomial {

@@ -17,7 +17,7 @@ pub table Problem    | message: Str {
   unstated_value     | "its entries leave out A, so add their powers of A, or a line such as `A = 1`"
 }
 
-// Whether each power of A has the same number in front of it on both sides.
+// Whether each power of A has the same number in front of it as in the solution.
 pub spec fn is_right(entry: Entry, derived: Coefficients) -> Bool {
   every monomial: Monomial {
     entry.value.weight(monomial) == derived.weight(entry.label, monomial)
@@ -44,6 +44,9 @@ fn leaves_out_amplitude(theirs: Table, derived: Coefficients, wrong: [Entry]) ->
 
 // Compares the entries through `order`, or all of them if it's none.
 pub fn compare(oscillator: Oscillator, theirs: Table, order: u32?) -> Comparison {
+  // The table is held against a solution of this oscillator.
+  claim if succeeds { identical(result.derived.oscillator, oscillator) }
+
   // Both sides use the amplitude that the table states.
   claim if succeeds { result.derived.amplitude == theirs.amplitude }
 
@@ -69,6 +72,19 @@ pub fn compare(oscillator: Oscillator, theirs: Table, order: u32?) -> Comparison
   // Nothing is wrong at a lower order than the entry that's reported first.
   claim if succeeds {
     every entry in result.wrong { result.wrong[0].label.order <= entry.label.order }
+  }
+
+  // The counts that are reported are true.
+  claim if succeeds {
+    result.compared
+        == theirs.entries.count(entry => entry.label.order <= (order else u32.max_value()))
+      and result.compared + result.skipped == theirs.entries.size
+  }
+
+  // A table is refused only if it has nothing to compare, or never mentions A.
+  claim if fails {
+    every entry in theirs.entries { entry.label.order > (order else u32.max_value()) }
+      or every entry in theirs.entries { not entry.value.has_variable() }
   }
 
   orders = theirs.entries

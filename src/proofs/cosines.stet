@@ -130,3 +130,19 @@ proof fn steady_total(terms: [Term], at: Point) {
 
   prove every term in terms { term.value(at) == term.height(at) }
 }
+
+pub proof fn lacks_harmonic(series: Cosines, harmonic: Int) {
+  require every term in series.terms { term.mode.harmonic != harmonic }
+  claim every power: u32 { series.weight(harmonic, power) == integer(0) }
+  claim every amplitude: Rational { series.height(harmonic, amplitude) == integer(0) }
+
+  rational.same_quotient(0, series.denominator.value(), 0, 1)
+  prove every amplitude: Rational { series.height(harmonic, amplitude) == integer(0) } by {
+    no_height(series.terms, series.denominator.value(), harmonic, amplitude)
+  }
+}
+
+proof fn no_height(terms: [Term], denominator: Int, harmonic: Int, amplitude: Rational) {
+  require every term in terms { term.mode.harmonic != harmonic }
+  claim height_of(terms, denominator, harmonic, amplitude) == integer(0)
+}
