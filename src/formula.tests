@@ -38,3 +38,70 @@ test "what is printed reads back the same" (terms: List<(i16, u8, Monomial)>) {
   for (top, bottom, monomial) in terms { value.add_term(ratio(top, Int(bottom) + 1), monomial) }
   expect parse("{value}", Variable.all) == value
 }
+
+type Small = Int where -3 <= it <= 3
+type Exponent = u32 where it <= 3
+type Operand = x | eps | number(u8)
+
+type Step =
+  | plus(Operand)
+  | minus(Operand)
+  | subtract_from(Operand)
+  | times(Operand)
+  | beside
+  | over(u8)
+  | negate
+  | raise(Exponent)
+
+type Steps = List<Step> where it.size <= 5
+
+// Multiplies plainly, so that the test shares no powers with the code.
+fn raised(base: Fraction, exponent: u32) -> Fraction {
+  var product = whole(1)
+  for _ in 0..exponent { product = product.mul(base) }
+  product
+}
+
+fn spelled(operand: Operand, x: Fraction, eps: Fraction) -> (Text, Fraction) {
+  match operand {
+    :x => ("x", x)
+    :eps => ("eps", eps)
+    :number(n) => ("{n}", whole(n))
+  }
+}
+
+test "a formula is worth the same once it's expanded" (steps: Steps, x_top: Small, eps_top: Small) {
+  (x, eps) = (ratio(x_top, 5), ratio(eps_top, 7))
+  var text = "x + eps", worth = x.add(eps)
+  for step in steps {
+    (text, worth) = match step {
+      :plus(operand) => {
+        (word, value) = spelled(operand, x, eps)
+        ("{text} + {word}", worth.add(value))
+      }
+      :minus(operand) => {
+        (word, value) = spelled(operand, x, eps)
+        ("{text} - {word}", worth.add(value.neg()))
+      }
+      :subtract_from(operand) => {
+        (word, value) = spelled(operand, x, eps)
+        ("{word} - ({text})", value.add(worth.neg()))
+      }
+      :times(operand) => {
+        (word, value) = spelled(operand, x, eps)
+        ("({text})*{word}", worth.mul(value))
+      }
+      :beside => ("1/2 x ({text})", ratio(1, 2).mul(x).mul(worth))
+      :over(n) => ("({text})/{Int(n) + 1}", worth.mul(ratio(1, Int(n) + 1)))
+      :negate => ("-({text})", worth.neg())
+      :raise(exponent) => ("({text})^{exponent}", raised(worth, exponent))
+    }
+  }
+
+  var sum = whole(0)
+  for monomial, coefficient in parse(text, [:x, :eps]).terms {
+    sum = sum.add(coefficient.mul(raised(x, monomial.x)).mul(raised(eps, monomial.eps)))
+  }
+
+  expect sum == worth
+}

@@ -1,8 +1,9 @@
 #!/usr/bin/env python3
-"""Checks what the built program prints, in two ways that share no code with it.
+"""Checks what the built program prints, in ways that share no code with it.
 
-One substitutes the printed series exactly, with cos(k tau) written as (z^k + z^-k) / 2. The other
-integrates the motion numerically for many turns, and looks for drift from the series.
+One substitutes the printed series exactly, with cos(k tau) written as (z^k + z^-k) / 2. One
+integrates the motion numerically for many turns, and looks for drift from the series. And one
+copies a series out as an untidy table with some slips in it, which `compare` has to find.
 """
 import math
 import os
@@ -21,11 +22,15 @@ def evaluate(printed, amplitude):
     return total
 
 
-def derive(stiffness, forces, convention, order, amplitude):
-    """Solves x'' + stiffness x + the sum of c eps^j x^p = 0, over each (c, j, p) in forces."""
+def equation(stiffness, forces):
+    """Writes x'' + stiffness x + the sum of c eps^j x^p = 0, over each (c, j, p) in forces."""
     terms = "".join(f" + ({c}) eps^{j} x^{p}" for c, j, p in forces)
-    command = ["derive", f"x'' + {stiffness} x{terms} = 0", f"-n{order}", "--amplitude", convention]
-    output = subprocess.check_output([os.environ["PROGRAM"], *command], text=True)
+    return f"x'' + {stiffness} x{terms} = 0"
+
+
+def derive(stiffness, forces, convention, order, amplitude, *options):
+    command = ["derive", equation(stiffness, forces), f"-n{order}", "--amplitude", convention]
+    output = subprocess.check_output([os.environ["PROGRAM"], *command, *options], text=True)
     series = {"omega": {}, "omega^2": {}, "x": {}}
     for name, n, k, value in re.findall(r"^(\S+)\[(\d+),?(\d*)\] = (.*)$", output, re.M):
         series[name][int(n), int(k or 0)] = evaluate(value, amplitude)
@@ -42,8 +47,8 @@ def multiply(a, b, order):
     return product
 
 
-def check_exactly(stiffness, forces, convention, order, amplitude):
-    case = (stiffness, forces, convention, order, amplitude)
+def check_exactly(stiffness, forces, convention, order, amplitude, *options):
+    case = (stiffness, forces, convention, order, amplitude, *options)
     series = derive(*case)
     x = defaultdict(Fraction)
     for (n, k), value in series["x"].items():
@@ -67,6 +72,34 @@ def check_exactly(stiffness, forces, convention, order, amplitude):
         at_pi = sum(v * (-1) ** abs(k) for (m, k), v in x.items() if m == n)
         measured = {"initial": at_zero, "fundamental": 2 * x[n, 1], "swing": (at_zero - at_pi) / 2}
         assert measured[convention] == (amplitude if n == 0 else 0), case
+
+
+def check_comparison(rng, stiffness, forces, convention, order, amplitude):
+    """The table's numbers are worked out here, from the series that's symbolic in A."""
+    series = derive(stiffness, forces, convention, order, amplitude)
+    series["x"].setdefault((order, 99), Fraction(0))
+    rows = [(None, f"amplitude: {convention}"), (None, f"A = {amplitude}"), (None, "# x[0,1] = 5")]
+    for place, name in enumerate(series):
+        for (n, k), value in series[name].items():
+            is_wrong = rng.random() < 0.1
+            value += Fraction(is_wrong, 10**30)
+            factor = rng.randint(1, 99)
+            label = f"x[{n},{k}]" if name == "x" else f"{name}[{n}]"
+            text = f"{label} = {value.numerator * factor}/{value.denominator * factor}"
+            rows.append(((n, place, k) if is_wrong else None, text))
+
+    rng.shuffle(rows)
+    ends = ["\n", "\r\n", "\r"]
+    table = "".join(text + rng.choice(["", " # seen"]) + rng.choice(ends) for _, text in rows)
+    wrong = sorted((rank, line) for line, (rank, _) in enumerate(rows, 1) if rank)
+
+    command = [os.environ["PROGRAM"], "compare", equation(stiffness, forces), "-"]
+    result = subprocess.run(command, input=table.encode(), capture_output=True)
+    report = result.stdout.decode()
+    found = [int(line) for line in re.findall(r"^line (\d+):", report, re.M)]
+    assert found == [line for _, line in wrong], (command, table)
+    assert f"Compared {len(rows) - 3} entries" in report, (command, table)
+    assert result.returncode == (1 if wrong else 0), (command, table)
 
 
 def largest_drift(stiffness, forces, convention, order, eps=0.05, step=0.005, steps=60_000):
@@ -100,7 +133,11 @@ def main():
         check_exactly(1, [(1, 1, 3)], convention, 16, Fraction(3, 7))
         for _ in range(20):
             forces = [(fraction(-9), rng.randint(1, 3), rng.randint(0, 5)) for _ in range(3)]
-            check_exactly(fraction(1), forces, convention, rng.randint(0, 5), fraction(-9))
+            amplitude = fraction(-9)
+            case = (fraction(1), forces, convention, rng.randint(0, 5), amplitude)
+            check_exactly(*case)
+            check_exactly(*case, f"--at={amplitude}")
+            check_comparison(rng, *case)
 
         # That's over 60 turns. The first order has to drift visibly, or this would show nothing.
         forces = [(1, 1, 3), (-1, 1, 2), (1, 2, 0)]

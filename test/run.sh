@@ -31,6 +31,12 @@ sed 's/-6549/-6594/' right > miscopied
 expect_exit 1 "$PROGRAM" compare "$duffing" miscopied
 expect_text out '1 wrong, first at line 28, omega[4].'
 
+# A report that was lost mustn't pass for a clean one.
+if [ -e /dev/full ]; then
+  expect_exit 3 sh -c '"$PROGRAM" compare "$1" right > /dev/full' sh "$duffing"
+  expect_text err 'the output is incomplete'
+fi
+
 expect_exit 2 "$PROGRAM" derive "x'' - x = 0" --order 5
 expect_text err 'it has to oscillate'
 
