@@ -127,7 +127,6 @@ fn add_order(
   x = solution.x[order]
   harmonics = x.harmonics()
   for done, k in harmonics {
-    invariant every label, _ in values { label.order <= order }
     invariant every label: Label {
       if label.order != order {
         identical(values.get(label), (old values).get(label))
@@ -158,14 +157,7 @@ pub fn derive(oscillator: Oscillator, amplitude: Amplitude, order: u32) -> Coeff
 
   solution = substitution.solve_and_check(oscillator, amplitude.convention, order)
   var values = Map<Label, Polynomial>()
-  for n in 0..Int(order) + 1 {
-    invariant every label, _ in values { label.order < n }
-    invariant every label: Label {
-      label.order >= n or holds_entry(values, solution, amplitude, label)
-    }
-
-    add_order(edit values, solution, amplitude, u32(n))
-  }
+  for n in 0..=order { add_order(edit values, solution, amplitude, n) }
 
   Coefficients { oscillator, amplitude, order, values, solution: proof_only(solution) }
 }

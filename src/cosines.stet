@@ -216,7 +216,6 @@ pub fn single(coefficient: Fraction, mode: Mode) -> Cosines {
 pub fn constant(value: Fraction) -> Cosines {
   claim every at: Point { result.value(at) == value.value() }
 
-  proof rational.multiply_quotients(value.numerator.value(), value.denominator.value(), 1, 1)
   single(value, Mode { harmonic: 0, power: 0 })
 }
 
@@ -225,7 +224,6 @@ pub fn Cosines.is_zero(self) -> Bool {
     every at: Point { @value(at) == integer(0) }
   }
 
-  proof rational.same_quotient(0, @denominator.value(), 0, 1)
   @terms.is_empty()
 }
 

@@ -41,12 +41,7 @@ pub proof fn same_quotient(a: Int, b: Int, c: Int, d: Int) {
 
   x = quotient(a, b)
   y = quotient(c, d)
-  if a * d == c * b {
-    cancel(x.top * y.bottom, y.top * x.bottom, b * d)
-    has_one_form(x, y)
-  }
-
-  if x == y { cancel(a * d, c * b, x.bottom) }
+  if a * d == c * b { cancel(x.top * y.bottom, y.top * x.bottom, b * d) }
 }
 
 pub proof fn add_quotients(a: Int, b: Int, c: Int, d: Int) {
@@ -98,11 +93,8 @@ pub proof fn has_identities(x: Rational) {
 
   has_one_form(x, quotient(x.top, x.bottom))
   add_quotients(0, 1, x.top, x.bottom)
-  add_quotients(x.top, x.bottom, 0, 1)
   multiply_quotients(1, 1, x.top, x.bottom)
-  multiply_quotients(x.top, x.bottom, 1, 1)
   multiply_quotients(0, 1, x.top, x.bottom)
-  multiply_quotients(x.top, x.bottom, 0, 1)
   same_quotient(0, x.bottom, 0, 1)
 }
 
@@ -114,18 +106,13 @@ pub proof fn no_difference(x: Rational, y: Rational) {
   multiply_quotients(y.top, y.bottom, -1, 1)
   add_quotients(x.top, x.bottom, -y.top, y.bottom)
   same_quotient(x.top * y.bottom - y.top * x.bottom, x.bottom * y.bottom, 0, 1)
-  same_quotient(x.top, x.bottom, y.top, y.bottom)
 }
 
 pub proof fn sums_regroup(x: Rational, y: Rational, z: Rational) {
   claim x.plus(y) == y.plus(x) and x.plus(y).plus(z) == x.plus(y.plus(z))
 
   has_identities(x)
-  has_identities(y)
   has_identities(z)
-  add_quotients(x.top, x.bottom, y.top, y.bottom)
-  add_quotients(y.top, y.bottom, x.top, x.bottom)
-  add_quotients(y.top, y.bottom, z.top, z.bottom)
   add_quotients(x.top * y.bottom + y.top * x.bottom, x.bottom * y.bottom, z.top, z.bottom)
   add_quotients(x.top, x.bottom, y.top * z.bottom + z.top * y.bottom, y.bottom * z.bottom)
 }
@@ -134,11 +121,7 @@ pub proof fn products_regroup(x: Rational, y: Rational, z: Rational) {
   claim x.times(y) == y.times(x) and x.times(y).times(z) == x.times(y.times(z))
 
   has_identities(x)
-  has_identities(y)
   has_identities(z)
-  multiply_quotients(x.top, x.bottom, y.top, y.bottom)
-  multiply_quotients(y.top, y.bottom, x.top, x.bottom)
-  multiply_quotients(y.top, y.bottom, z.top, z.bottom)
   multiply_quotients(x.top * y.top, x.bottom * y.bottom, z.top, z.bottom)
   multiply_quotients(x.top, x.bottom, y.top * z.top, y.bottom * z.bottom)
 }
@@ -147,13 +130,8 @@ pub proof fn distributes(x: Rational, y: Rational, z: Rational) {
   claim x.times(y.plus(z)) == x.times(y).plus(x.times(z))
 
   has_identities(x)
-  has_identities(y)
-  has_identities(z)
   (top, bottom) = (y.top * z.bottom + z.top * y.bottom, y.bottom * z.bottom)
-  add_quotients(y.top, y.bottom, z.top, z.bottom)
   multiply_quotients(x.top, x.bottom, top, bottom)
-  multiply_quotients(x.top, x.bottom, y.top, y.bottom)
-  multiply_quotients(x.top, x.bottom, z.top, z.bottom)
   add_quotients(x.top * y.top, x.bottom * y.bottom, x.top * z.top, x.bottom * z.bottom)
   same_quotient(
     x.top * top,

@@ -93,7 +93,6 @@ proof fn whole_height(terms: [Term], denominator: Int, harmonic: Int, at: Point)
   )
   decreases terms.size
 
-  rational.same_quotient(0, 1, 0, denominator)
   if terms.last() is some(last) {
     earlier = terms[..terms.size - 1]
     whole_height(earlier, denominator, harmonic, at)

@@ -9,7 +9,6 @@ proof fn zero_times(a: [Rational], b: [Rational], n: Int) {
   if 0 <= n < b.size and a.size > 0 {
     zero_times(a[1..], b, n - 1)
     rational.has_identities(b[n])
-    rational.has_identities(integer(0))
   }
 }
 
@@ -62,9 +61,6 @@ proof fn product_is_linear(
     (first_a, first_b) = (factor.times(a[0].times(c[n])), b[0].times(c[n]))
     prove sum[0].times(c[n]) == first_a.plus(first_b) by {
       rational.distributes(c[n], factor.times(a[0]), b[0])
-      rational.products_regroup(c[n], sum[0], factor)
-      rational.products_regroup(c[n], factor.times(a[0]), factor)
-      rational.products_regroup(c[n], b[0], factor)
       rational.products_regroup(factor, a[0], c[n])
     }
 

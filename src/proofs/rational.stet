@@ -52,6 +52,7 @@ proof fn has_least_bottom(x: Rational, y: Rational) {
   require x.top * y.bottom == y.top * x.bottom
   claim x.bottom <= y.bottom
 
+  // The other denominator is a multiple of this one.
   prove every weights: Weights {
     if combines_to_one(x.top, x.bottom, weights) { x.bottom <= y.bottom }
   } by {
@@ -65,7 +66,7 @@ proof fn has_one_form(x: Rational, y: Rational) {
   require x.top * y.bottom == y.top * x.bottom
   claim x == y
 
+  // Neither denominator is above the other.
   has_least_bottom(x, y)
   has_least_bottom(y, x)
-  cancel(x.top, y.top, x.bottom)
 }
