@@ -91,6 +91,9 @@ pub fn Polynomial.coefficient(self, monomial: Monomial) -> Fraction {
 }
 
 pub fn Polynomial.has_variable(self) -> Bool {
+  claim result
+    == any monomial, _ in @terms { monomial != Monomial {} and @weight(monomial) != integer(0) }
+
   @terms.any((monomial, _) => monomial != Monomial {})
 }
 
