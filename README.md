@@ -69,25 +69,46 @@ and order 200 about 30. A mixed force such as `eps (x^2 + x^3)` takes about 30 s
 
 ## How far to trust it
 
-**Proved**
-- Adding, subtracting and multiplying trigonometric series is exact, and so is adding, multiplying
-  and inverting fractions. That each common factor really divides is checked as it's canceled.
-- A table is compared with a series that was solved for under the table's own convention.
-- The comparison marks an entry wrong only if it differs from the derived value, overlooks none
-  through the order, and puts one of the lowest order first.
-
 **Checked on every run,** before anything is printed
 - Substituting the series into the equation leaves no error through the order.
 - The amplitude is exactly A under the stated convention.
+- omega doesn't change with time, and the series of omega^2 is its square.
 
-A series can only hold cosines with constant coefficients. So it starts at rest, and no term of it
-grows with time.
+A series that failed would stop the program. A series can only hold cosines with constant
+coefficients. So it starts at rest, and no term of it grows with time.
+
+**Proved**
+- That check accepts only a series of which those three things are true. src/exactness.stet states
+  them in rational numbers. The proof starts from the equation as it was read, and stops short of
+  showing that the solver's series passes.
+- Each value that `derive` prints or `compare` uses is the true coefficient of a series that passed
+  the check for this oscillator and convention, also with a number in place of A. Any coefficient
+  through the order that's left out is 0. The proof stops where a value is turned into text.
+- Adding, subtracting, multiplying and twice differentiating trigonometric series is exact, and so
+  are sums, products, inverses and powers of fractions. That each common factor really divides is
+  checked as it's canceled.
+- Reading a table loses no line. Its entries, its one convention and any value for A are as many as
+  the lines of its text that aren't blank or just a comment, and each entry comes from a line of
+  its own. What a line is taken to say is only tested.
+- A table is compared with a series that was solved for under the convention that was read from it.
+- An entry is marked wrong only if some power of A has a different number in front of it than in
+  that series, whether or not the fractions are in lowest terms. No such entry through the order is
+  overlooked, and one of the lowest order comes first. The counts of compared and skipped entries
+  are true.
+- Once a table has been read, it's refused only if it has no entry through the order, or no entry
+  depends on A.
+
+The proofs rely on the claims of the `big` library, but not on its gcd.
 
 **Only tested**
-- Reading equations and tables, differentiating, the check above, turning a series into a table's
-  values, and printing. So is that equal values have one form, which the comparison relies on.
+- Reading the command line, an equation, and one line of a table, which includes expanding a
+  formula, finding the linear frequency and numbering the lines. Also that a well-formed table is
+  accepted, and that one whose comment may hide an entry is refused.
+- Printing values, the heading and the report, that printed fractions are in lowest terms, and the
+  exit codes.
 - That the solver always finds a series that passes the check.
-- The notes about missing rows and other conventions.
+- The sequence of disagreements after the first, and the notes about missing rows and other
+  conventions.
 
-The tests include textbook values, a separate program that substitutes the printed series exactly,
-and a numerical integration that looks for drift over 60 turns.
+The tests include textbook values, and a separate program that substitutes the printed series
+exactly, looks for drift over 60 turns by numerical integration, and plants slips in untidy tables.
