@@ -32,6 +32,9 @@ fn disagrees(entry: Entry, derived: Coefficients) -> Bool {
 
 fn wrong_entries(theirs: Table, derived: Coefficients) -> List<Entry> {
   proved require derived.amplitude == theirs.amplitude
+  claim every j in 0..result.size {
+    every i in 0..j { result[i].label.order <= result[j].label.order }
+  }
 
   theirs.entries.filter(entry => disagrees(entry, derived)).sorted_by(entry => entry.label.rank())
 }
