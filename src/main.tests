@@ -131,6 +131,23 @@ test "compare finds a wrong entry after a comment that ends with a carriage retu
   })
 }
 
+const hidden_entry = "an unusual line break in the comment may hide an entry, so use a line feed"
+
+test "a line break in Latin-1 can't hide a wrong entry" with scenarios {
+  with_tool(() => {
+    write_file("table", concat(["amplitude: initial\nomega[0] = 1 # seen", [0x85], "omega[1] = A"]))
+    expect run_command("compare {duffing} table") == refused("the table: line 2: {hidden_entry}")
+  })
+}
+
+test "a form feed can't hide a second convention" with scenarios {
+  with_tool(() => {
+    input = "amplitude: initial\n# page 2\u{c}amplitude: fundamental\nomega[2] = -15/256 A^4\n"
+    expect run_command("compare {duffing} -", input: input)
+      == refused("the table: line 2: {hidden_entry}")
+  })
+}
+
 test "a byte that isn't UTF-8 is allowed only in a comment" with scenarios {
   with_tool(() => {
     write_file("comment", concat(["amplitude: initial\nomega[0] = 1 # Poincar", [0xe9]]))
