@@ -148,6 +148,35 @@ test "a form feed can't hide a second convention" with scenarios {
   })
 }
 
+test "no line is passed over, whatever break is before it, in UTF-8 or Latin-1" with scenarios {
+  mark = each('\n', '\r', '\u{b}', '\u{c}', '\u{85}', '\u{2028}', '\u{2029}')
+  comment = each("#", "# Poincaré", "# one\u{85}# two")
+  line = each("amplitude : swing", "A=1", " omega[1] = A", "omega^2[1] = 0.75", "x[1, 3] = A # ?")
+  text = "amplitude: initial\nx[0,1] = A\n{comment}{mark}{line}\n"
+  is_latin_1 = Int(mark) < 256 and each(false, true)
+  contents = if is_latin_1 { text.char_list().map(c => u8(Int(c))) } else { copy text.bytes }
+
+  // The table is right without that line, and wrong or unusable with it.
+  with_tool(() => {
+    write_file("table", contents)
+    expect run_command("compare {duffing} table").exit_code is 1 | 2
+  })
+}
+
+test "a comment isn't refused for bytes that only resemble a line break" with scenarios {
+  comment = each(
+    concat(["# 1 + ", [0x85], " + O(eps^3), with A = x(0)"]),  // An ellipsis, on Windows.
+    concat(["# and so on", [0x85]]),
+    concat(["# v", [0xe9], "rifi", [0xe9], " omega[1] = A"]),
+    concat(["# 2\u{22c5}omega[1] = omega^2[1]"]),  // In UTF-8, this dot ends with the byte 0x85.
+  )
+  with_tool(() => {
+    write_file("table", concat(["amplitude: initial\n", comment, "\nx[0,1] = A\n"]))
+    expect findings(run_command("compare {duffing} table"))
+      == "Compared 1 entry through eps^0: no disagreement.\n"
+  })
+}
+
 test "a byte that isn't UTF-8 is allowed only in a comment" with scenarios {
   with_tool(() => {
     write_file("comment", concat(["amplitude: initial\nomega[0] = 1 # Poincar", [0xe9]]))
