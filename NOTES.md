@@ -32,5 +32,7 @@
   The entries are still wrong under the stated one, so the exit code stays 1.
 - A table's comments may be in any encoding that extends ASCII.
 - A table's line ends at LF, CR LF or a lone CR, and so does its comment.
-- A table is refused if, within one comment, an `=` follows a vertical tab, a form feed, U+0085,
-  U+2028 or U+2029. Some programs show those as line breaks, so the comment may hide an entry.
+- A table is refused if, within one comment, an `=` or an `amplitude:` line follows a vertical tab,
+  a form feed, U+0085, U+2028 or U+2029. Some programs show those as line breaks, so the comment may
+  hide a line. The byte 0x85 is U+0085 in Latin-1 but an ellipsis on Windows, so where it isn't part
+  of a UTF-8 character, it counts only if a line of a table starts right after it.

@@ -107,8 +107,40 @@ fn parse_line(text: Str) -> Statement {
   statement
 }
 
+// Whether the text begins as a line of a table does, whatever value it goes on to give.
+fn starts_statement(text: Str) -> Bool {
+  var input = scan.new(text)
+  if input.eat_keyword("amplitude", letters) { return input.eat_token(":") }
+  if not input.eat_keyword("A", letters) {
+    _ = read_label(edit input) catch _ { return false }
+  }
+
+  input.eat_token("=")
+}
+
 fn may_hide_entry(comment: Str) -> Bool {
-  unusual_breaks.any(mark => comment.cut_text(mark).1 is some(rest) and rest.has('='))
+  unusual_breaks.any(
+    mark => comment.split_text(mark)[1..].any(piece => piece.has('=') or starts_statement(piece))
+  )
+}
+
+// An old file's comments may be in another encoding, so a byte that isn't UTF-8 becomes a mark that
+// `parse` refuses anywhere else.
+pub fn decode(contents: [u8]) -> Text {
+  var text = "", at = 0
+  while at < contents.size {
+    (character, size) = contents.decode_char(at) else (decode_stray(contents[at..]), 1)
+    text.push_char(character)
+    at += size
+  }
+
+  text
+}
+
+// The byte 0x85 is a line break in Latin-1 but an ellipsis on Windows, so what follows it decides.
+fn decode_stray(rest: [u8]) -> Char {
+  is_break = rest[0] == 0x85 and starts_statement(rest[1..].cut(0x85).0.utf8_lossy())
+  if is_break { '\u{85}' } else { '\u{fffd}' }
 }
 
 // Counts the lines that aren't blank or just a comment. It goes a byte at a time, so that it shares

@@ -36,6 +36,12 @@ test "an unusual line break can't hide an entry in a comment" {
   expect problem("{start} # n = 0{mark}page 2") == "accepted"
 }
 
+test "decoding leaves UTF-8 as it is" (text: Text) { expect decode(text.bytes) == text }
+
+test "decoding keeps every ASCII byte, whatever is beside it" (contents: List<u8>) {
+  expect decode(contents).bytes.filter(byte => byte < 128) == contents.filter(byte => byte < 128)
+}
+
 test "what derive prints reads back the same" {
   amplitude = Amplitude { convention: each(Convention.all), value: each(none, some(ratio(-2, 3))) }
   derived = coefficients.derive(oscillator.parse("x'' + 2 x = eps (1 + x)^3"), amplitude, 3)
@@ -75,6 +81,6 @@ test "a damaged table is read or refused, and never hangs" (position: u16, new_b
   if new_byte is some(byte) { input[index] = byte } else { input.truncate(index) }
   _ = tasks.isolated(
     limits: tasks.Limits { cpu: :total(1s), memory: 1 << 28 },
-    () => problem(input.utf8_lossy()),
+    () => problem(decode(input)),
   )
 }

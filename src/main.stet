@@ -57,10 +57,7 @@ fn read_amplitude(text: Str) -> Fraction {
 
 fn read_table(file: cli.FileOrDash) -> existing.Table {
   contents = io.reader_or_stdin(file.path()).read_all() catch e { fail Refusal { message: "{e}" } }
-
-  // An old file's comments may be in another encoding. Anywhere else, the parser refuses the mark
-  // that stands for such a byte.
-  existing.parse(contents.utf8_lossy()) catch problem {
+  existing.parse(existing.decode(contents)) catch problem {
     fail Refusal { message: "the table: {problem}" }
   }
 }
