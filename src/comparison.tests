@@ -37,6 +37,14 @@ test "bare fractions are compared only once A has a value" {
   expect wrong_lines(["amplitude: initial", "omega[0] = 2"]) == [2]
 }
 
+test "a bare 0 that is right for some value of A isn't marked wrong" {
+  // omega[1] is 3/2 - 3/2 A^2.
+  entered = oscillator.parse("x'' + x + eps (3 x - 4 x^3) = 0")
+  bare = "amplitude: initial\nomega[0] = 1\nomega[1] = 0"
+  expect compare(entered, existing.parse("{bare}\nA = 1"), none).wrong.is_empty()
+  expect compare(entered, existing.parse(bare), none) fails Problem.unstated_value
+}
+
 test "entries beyond the order are skipped" {
   lines: List<Text> = ["amplitude: initial", "omega[1] = 3/8 A^2", "omega[4000000000] = A"]
   result = compared(lines, 3)
