@@ -1,5 +1,6 @@
 import ./coefficients { Amplitude }
 import ./convention { Convention }
+import ./fraction { ratio }
 
 const duffing = "x'' + x + eps x^3 = 0"
 
@@ -43,6 +44,21 @@ test "a bare 0 that is right for some value of A isn't marked wrong" {
   bare = "amplitude: initial\nomega[0] = 1\nomega[1] = 0"
   expect compare(entered, existing.parse("{bare}\nA = 1"), none).wrong.is_empty()
   expect compare(entered, existing.parse(bare), none) fails Problem.unstated_value
+}
+
+test "a right entry is never marked wrong because its table leaves out the value of A" {
+  force = "{each(-3, 0, 1)} + {each(-3, 0, 3)} x + {each(0, 3)} x^2 + {each(-4, 0, 1)} x^3"
+  entered = oscillator.parse("x'' + x + eps ({force}) = 0")
+  convention = each(Convention.all)
+  value = each(ratio(1, 1), ratio(2, 1), ratio(-1, 2))
+  right = coefficients.derive(entered, Amplitude { convention, value }, 2)
+
+  // The labels come from the series in A, so they include the entries that vanish at this value.
+  for label, _ in coefficients.derive(entered, Amplitude { convention }, 2).values {
+    theirs = existing.parse("amplitude: {convention.name}\n{label} = {right.get(label)}")
+    result = compare(entered, theirs, none) catch :unstated_value { continue }
+    expect result.wrong.is_empty()
+  }
 }
 
 test "entries beyond the order are skipped" {
