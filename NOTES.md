@@ -25,7 +25,8 @@
 - Within one order, disagreements are listed as omega, omega^2, and then x by harmonic.
 - A table is refused if it gives an entry or a convention twice, has no entry to compare, or gives
   A a value and also uses A in an entry.
-- A table that never mentions A is refused if a nonzero entry ought to depend on A.
+- A table that never mentions A is refused if an entry ought to depend on A. The exception is a 0 in
+  place of a single power of A, which is wrong for any motion.
 - A missing row is pointed out only between the lowest and highest order that the table gives for
   that series.
 - Another convention is suggested if it mends the first disagreement and leaves fewer wrong entries.

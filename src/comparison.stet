@@ -3,7 +3,7 @@ import ./coefficients { Amplitude, Coefficients, Label }
 import ./convention { Convention }
 import ./existing { Entry, Table }
 import ./oscillator { Oscillator }
-import ./polynomial { Monomial }
+import ./polynomial { Monomial, Polynomial }
 
 pub data Comparison {
   derived: Coefficients,
@@ -39,10 +39,15 @@ fn wrong_entries(theirs: Table, derived: Coefficients) -> List<Entry> {
   theirs.entries.filter(entry => disagrees(entry, derived)).sorted_by(entry => entry.label.rank())
 }
 
+// Whether a number may be right for some A other than 0. It takes two terms to cancel.
+fn may_fit(number: Polynomial, derived: Polynomial) -> Bool {
+  derived.has_variable() and (not number.is_zero() or derived.terms.size > 1)
+}
+
 // A table of bare fractions may have its powers of A implied, and be right.
 fn leaves_out_amplitude(theirs: Table, derived: Coefficients, wrong: [Entry]) -> Bool {
   not theirs.entries.any(entry => entry.value.has_variable())
-    and wrong.any(entry => not entry.value.is_zero() and derived.get(entry.label).has_variable())
+    and wrong.any(entry => may_fit(entry.value, derived.get(entry.label)))
 }
 
 // Compares the entries through `order`, or all of them if it's none.
