@@ -98,6 +98,13 @@ test "another convention is suggested only if it fits better" {
   expect alternatives([stated, "omega[2] = -21/256 A^4"]) == []
 }
 
+test "an early slip doesn't hide a convention that fits better" {
+  slip = "omega[1] = 3/7 A^2"
+  fundamental: List<Text> = ["omega[2] = -15/256 A^4", "x[2,3] = -21/1024 A^5"]
+  expect alternatives(fundamental + ["amplitude: initial", slip])
+    == [Alternative { convention: :fundamental, wrong: 1 }]
+}
+
 test "a dropped row is pointed out, but not a series or an order that the table doesn't cover" {
   stated = "amplitude: initial"
   expect omissions([stated, "omega[1] = A", "omega[3] = A"]) == ["omega[2]"]
