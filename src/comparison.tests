@@ -105,6 +105,32 @@ test "an early slip doesn't hide a convention that fits better" {
     == [Alternative { convention: :fundamental, wrong: 1 }]
 }
 
+test "the conventions that are suggested are just those that would leave fewer entries wrong" (
+  stated: Convention,
+  used: Convention,
+  copied: List<(u8, Bool)>,
+) {
+  entered = oscillator.parse("x'' + x + eps (x^2 + x^3) = 0")
+  rows = coefficients.derive(entered, Amplitude { convention: used }, 4).values.entry_list()
+  var text = "x[0,1] = A\n"
+  for index, has_slip in Map.of(copied, ((pick, has_slip)) => (Int(pick) % rows.size, has_slip)) {
+    row = rows[index]
+    if row.key.order == 0 { continue }
+    text.add("{row.key} = {row.value}{if has_slip { " + A" } else { "" }}\n")
+  }
+
+  // This is what its maintainer would see on changing the table's first line.
+  tables = Convention.all.map(convention => existing.parse("amplitude: {convention.name}\n{text}"))
+  outcomes = tables.map(theirs => Alternative {
+    convention: theirs.amplitude.convention,
+    wrong: compare(entered, theirs, none).wrong.size,
+  })
+
+  theirs = tables[Int(stated)]
+  result = compare(entered, theirs, none)
+  expect result.alternatives(theirs) == outcomes.filter(each => each.wrong < result.wrong.size)
+}
+
 test "a dropped row is pointed out, but not a series or an order that the table doesn't cover" {
   stated = "amplitude: initial"
   expect omissions([stated, "omega[1] = A", "omega[3] = A"]) == ["omega[2]"]
