@@ -29,8 +29,8 @@
   place of a single power of A, which is wrong for any motion.
 - A missing row is pointed out only between the lowest and highest order that the table gives for
   that series.
-- Another convention is suggested if it mends the first disagreement and leaves fewer wrong entries.
-  The entries are still wrong under the stated one, so the exit code stays 1.
+- Another convention is suggested whenever it would leave fewer wrong entries. They're still wrong
+  under the stated one, so the exit code stays 1.
 - A table's comments may be in any encoding that extends ASCII.
 - A table's line ends at LF, CR LF or a lone CR, and so does its comment.
 - A table is refused if, within one comment, an `=` or an `amplitude:` line follows a vertical tab,

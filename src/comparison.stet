@@ -109,24 +109,26 @@ pub fn compare(oscillator: Oscillator, theirs: Table, order: u32?) -> Comparison
 // Another convention, and how many of the table's entries would be wrong under it.
 pub data Alternative { convention: Convention, wrong: Size }
 
-// Returns the other conventions that would explain the first disagreement and leave fewer wrong
-// entries, since the table may be right and its stated convention wrong.
+// Returns the other conventions that would leave fewer wrong entries, since the table may be right
+// and its stated convention wrong.
 pub fn Comparison.alternatives(self, theirs: Table) -> List<Alternative> {
-  first = @wrong.first() else return []
-  var found = List<Alternative>()
-  for convention in Convention.all {
-    if convention == theirs.amplitude.convention { continue }
-    amplitude = Amplitude { ..theirs.amplitude, convention }
+  Convention.all
+    .filter(convention => convention != theirs.amplitude.convention)
+    .filter_map(convention => {
+      amplitude = Amplitude { ..theirs.amplitude, convention }
+      Alternative { convention, wrong: try @fewer_wrong(theirs, amplitude, @derived.order) }
+    })
+}
 
-    // The low orders are much quicker to derive, and they usually rule a convention out.
-    start = coefficients.derive(@derived.oscillator, amplitude, first.label.order)
-    if disagrees(first, start) { continue }
-    whole = coefficients.derive(@derived.oscillator, amplitude, @derived.order)
-    wrong = theirs.entries.count(entry => disagrees(entry, whole))
-    if wrong < @wrong.size { found.push(Alternative { convention, wrong }) }
-  }
+// Counts the entries through `order` that would be wrong with another amplitude. Returns none if
+// that's no fewer than are wrong now.
+fn Comparison.fewer_wrong(self, theirs: Table, amplitude: Amplitude, order: u32) -> Size? {
+  // The low orders are much quicker to derive, and they usually rule a convention out.
+  if order > 0 and @fewer_wrong(theirs, amplitude, order / 2) is none { return none }
 
-  found
+  other = coefficients.derive(@derived.oscillator, amplitude, order)
+  wrong = theirs.entries.count(entry => disagrees(entry, other))
+  if wrong < @wrong.size { wrong } else { none }
 }
 
 // Returns the coefficients that aren't 0 and that the table leaves out, lowest order first. It only
