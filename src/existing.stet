@@ -186,6 +186,14 @@ spec fn is_read_from(entry: Entry, lines: [Str]) -> Bool {
     and written == entry.written
 }
 
+spec fn states_convention(line: Str, convention: Convention) -> Bool {
+  parse_line(line) returns :convention(named) and named == convention
+}
+
+spec fn states_value(line: Str, value: Fraction) -> Bool {
+  parse_line(line) returns :amplitude(number) and identical(number, value)
+}
+
 pub fn parse(text: Str) -> Table {
   // No line is lost. Each gives an entry, but for one convention and at most one value for A.
   claim if succeeds {
@@ -204,6 +212,19 @@ pub fn parse(text: Str) -> Table {
     every i in 1..result.entries.size { result.entries[i - 1].line < result.entries[i].line }
   }
 
+  // The convention, and any value for A, are the ones that the table's own lines state.
+  claim if succeeds {
+    any uncommented_lines(_) returned lines {
+      any line in lines { states_convention(line, result.amplitude.convention) }
+    }
+  }
+
+  claim if succeeds and result.amplitude.value is some(value) {
+    any uncommented_lines(_) returned lines {
+      any line in lines { states_value(line, value) }
+    }
+  }
+
   var stated: Convention? = none, number: Fraction? = none
   var entries = List<Entry>(), first_lines = Map<Text, Int>()
   lines = uncommented_lines(text.trim_prefix(byte_order_mark))
@@ -211,6 +232,8 @@ pub fn parse(text: Str) -> Table {
     invariant filled(lines[..index]) == entries.size + given(stated) + given(number)
     invariant stated is none or first_lines.has("the amplitude convention")
     invariant number is none or first_lines.has("A")
+    invariant stated is not some(named) or any line in lines { states_convention(line, named) }
+    invariant number is not some(value) or any line in lines { states_value(line, value) }
     invariant every entry in entries { entry.line <= index and is_read_from(entry, lines) }
     invariant every i in 1..entries.size { entries[i - 1].line < entries[i].line }
 
