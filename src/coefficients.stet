@@ -169,6 +169,7 @@ pub spec fn Coefficients.weight(self, label: Label, monomial: Monomial) -> Ratio
 pub fn Coefficients.get(self, label: Label) -> Polynomial {
   require label.order <= @order
   claim every monomial: Monomial { result.weight(monomial) == @weight(label, monomial) }
+  claim @amplitude.value is none or not result.has_variable()
 
   @values.get(label) else polynomial.zero()
 }

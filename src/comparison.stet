@@ -46,6 +46,8 @@ fn may_fit(number: Polynomial, derived: Polynomial) -> Bool {
 
 // A table of bare fractions may have its powers of A implied, and be right.
 fn leaves_out_amplitude(theirs: Table, derived: Coefficients, wrong: [Entry]) -> Bool {
+  claim if result { derived.amplitude.value is none }
+
   not theirs.entries.any(entry => entry.value.has_variable())
     and wrong.any(entry => may_fit(entry.value, derived.get(entry.label)))
 }
@@ -77,6 +79,9 @@ pub fn compare(oscillator: Oscillator, theirs: Table, order: u32?) -> Comparison
     }
   }
 
+  // Nothing beyond the order that was asked for is compared.
+  claim if succeeds { result.derived.order <= (order else u32.max_value()) }
+
   // Nothing is wrong at a lower order than the entry that's reported first.
   claim if succeeds {
     every entry in result.wrong { result.wrong[0].label.order <= entry.label.order }
@@ -89,10 +94,15 @@ pub fn compare(oscillator: Oscillator, theirs: Table, order: u32?) -> Comparison
       and result.compared + result.skipped == theirs.entries.size
   }
 
+  claim if succeeds {
+    result.wrong.size == theirs.entries.count(entry => disagrees(entry, result.derived))
+  }
+
   // A table is refused only if it has nothing to compare, or never mentions A.
   claim if fails {
     every entry in theirs.entries { entry.label.order > (order else u32.max_value()) }
-      or every entry in theirs.entries { not entry.value.has_variable() }
+      or (theirs.amplitude.value is none
+        and every entry in theirs.entries { not entry.value.has_variable() })
   }
 
   orders = theirs.entries
