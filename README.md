@@ -66,6 +66,8 @@ output was lost.
 
 Time is what limits the order. For `eps x^3`, order 100 takes about 2 seconds
 and order 200 about 30. A mixed force such as `eps (x^2 + x^3)` takes about 30 seconds at order 40.
+`compare` can take about three times as long if entries are wrong, since it tries the other
+conventions.
 
 ## How far to trust it
 
@@ -89,21 +91,24 @@ coefficients. So it starts at rest, and no term of it grows with time.
   checked as it's canceled.
 - Reading a table loses no line. Its entries, its one convention and any value for A are as many as
   the lines of its text that aren't blank or just a comment, and each entry comes from a line of
-  its own. What a line is taken to say is only tested.
-- A table is compared with a series that was solved for under the convention that was read from it.
+  its own. Decoding the file, and what a line is taken to say, are only tested.
+- A table is compared with a series that was solved for under the convention, and with any value of
+  A, that its own lines state.
 - An entry is marked wrong only if some power of A has a different number in front of it than in
   that series, whether or not the fractions are in lowest terms. No such entry through the order is
-  overlooked, and one of the lowest order comes first. The counts of compared and skipped entries
-  are true.
-- Once a table has been read, it's refused only if it has no entry through the order, or no entry
-  depends on A.
+  overlooked, none beyond it is compared, and one of the lowest order comes first. The counts of
+  compared, wrong and skipped entries are true.
+- Once a table has been read, it's refused only if it has no entry through the order, or if it
+  neither gives A a value nor has an entry that depends on A.
 
 The proofs rely on the claims of the `big` library, but not on its gcd.
 
 **Only tested**
 - Reading the command line, an equation, and one line of a table, which includes expanding a
   formula, finding the linear frequency and numbering the lines. Also that a well-formed table is
-  accepted, and that one whose comment may hide an entry is refused.
+  accepted, and that one whose comment may hide a line is refused.
+- That a table of bare fractions with no value for A is refused, and not marked wrong, where it may
+  be right for some A.
 - Printing values, the heading and the report, that printed fractions are in lowest terms, and the
   exit codes.
 - That the solver always finds a series that passes the check.
