@@ -111,6 +111,29 @@ test "compare points out a convention that fits better" with scenarios {
   })
 }
 
+const stiff = `"x'' + 4 x + eps x^3 = 0"`
+
+test "a table of true frequencies is accepted once it states its units" with scenarios {
+  input = "amplitude: initial\nomega[0] = 2\nomega[1] = 3/16 A^2\nomega[2] = -21/2048 A^4\n"
+  stdout = """
+    # x'' + 4 x + eps x^3 = 0, through eps^2
+    # omega = sum of omega[n] eps^n, and omega^2 = sum of omega^2[n] eps^n
+    # x = sum of x[n,k] eps^n cos(k tau), where tau = omega t
+    amplitude: initial  # A is x at tau = 0
+    frequency: absolute
+
+    Compared 3 entries through eps^2: no disagreement.
+
+    """
+  with_tool(() => {
+    expect run_command("compare {stiff} -", input: input) == refused(
+      "the table: it doesn't say what units omega is in, so add a line `frequency: relative` for units of the linear frequency, or `frequency: absolute` for the true frequency"
+    )
+    expect run_command("compare {stiff} -", input: "{input}frequency: absolute\n")
+      == CommandResult { stdout }
+  })
+}
+
 test "compare accepts what derive prints" with scenarios {
   with_tool(() => {
     write_file("table", run_command("derive {duffing} -n 3 --amplitude fundamental --at 2").stdout)
