@@ -61,6 +61,49 @@ test "a right entry is never marked wrong because its table leaves out the value
   }
 }
 
+type Small = Int where 1 <= it <= 4
+
+test "a frequency is judged only in the units that its table states" (
+  top: Small,
+  bottom: Small,
+  convention: Convention,
+  is_absolute: Bool,
+  picks: List<u8>,
+) {
+  // These are the same motion but for its speed, which `frequency` multiplies.
+  frequency = ratio(top, bottom)
+  force = "x + eps (1 + x)^3"
+  unhurried =
+    coefficients.derive(oscillator.parse("x'' + {force} = 0"), Amplitude { convention }, 3)
+  entered = oscillator.parse("{bottom}^2 x'' + {top}^2 ({force}) = 0")
+
+  spoiled = Set.of(picks.map(pick => Int(pick) % unhurried.values.size))
+  var lines = List<Text>()
+  for label, value in unhurried.values {
+    factor = match label.quantity {
+      :omega if is_absolute => "({frequency})"
+      :omega_squared if is_absolute => "({frequency})^2"
+      else => "1"
+    }
+
+    slip = if spoiled.has(lines.size) { " + A/10^40" } else { "" }
+    lines.push("{label} = {factor} * ({value}){slip}")
+  }
+
+  lines.push("amplitude: {convention.name}")
+  slips = spoiled.keys().sorted().map(index => index + 1)
+  unstated = existing.parse(lines.join("\n"))
+  if top == bottom {
+    expect compare(entered, unstated, none).wrong.map(entry => entry.line) == slips
+  } else {
+    expect compare(entered, unstated, none) fails _
+  }
+
+  lines.push("frequency: {if is_absolute { "absolute" } else { "relative" }}")
+  result = compare(entered, existing.parse(lines.join("\n")), none)
+  expect result.wrong.map(entry => entry.line) == slips
+}
+
 test "entries beyond the order are skipped" {
   lines: List<Text> = ["amplitude: initial", "omega[1] = 3/8 A^2", "omega[4000000000] = A"]
   result = compared(lines, 3)

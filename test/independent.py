@@ -74,11 +74,18 @@ def check_exactly(stiffness, forces, convention, order, amplitude, *options):
         assert measured[convention] == (amplitude if n == 0 else 0), case
 
 
-def check_comparison(rng, stiffness, forces, convention, order, amplitude):
+def check_comparison(rng, units, stiffness, forces, convention, order, amplitude):
     """The table's numbers are worked out here, from the series that's symbolic in A."""
     series = derive(stiffness, forces, convention, order, amplitude)
+    if units == "absolute":
+        root = Fraction(math.isqrt(stiffness.numerator), math.isqrt(stiffness.denominator))
+        omega = series["omega"] if root**2 == stiffness else {}  # Else it's no fraction.
+        series["omega"] = {key: root * v for key, v in omega.items()}
+        series["omega^2"] = {key: stiffness * v for key, v in series["omega^2"].items()}
+
     series["x"].setdefault((order, 99), Fraction(0))
     rows = [(None, f"amplitude: {convention}"), (None, f"A = {amplitude}"), (None, "# x[0,1] = 5")]
+    rows.append((None, f"frequency: {units}"))
     for place, name in enumerate(series):
         for (n, k), value in series[name].items():
             is_wrong = rng.random() < 0.1
@@ -98,7 +105,7 @@ def check_comparison(rng, stiffness, forces, convention, order, amplitude):
     report = result.stdout.decode()
     found = [int(line) for line in re.findall(r"^line (\d+):", report, re.M)]
     assert found == [line for _, line in wrong], (command, table)
-    assert f"Compared {len(rows) - 3} entries" in report, (command, table)
+    assert f"Compared {len(rows) - 4} entries" in report, (command, table)
     assert result.returncode == (1 if wrong else 0), (command, table)
 
 
@@ -137,7 +144,9 @@ def main():
             case = (fraction(1), forces, convention, rng.randint(0, 5), amplitude)
             check_exactly(*case)
             check_exactly(*case, f"--at={amplitude}")
-            check_comparison(rng, *case)
+            for units in ["relative", "absolute"]:
+                check_comparison(rng, units, *case)
+                check_comparison(rng, units, case[0] ** 2, *case[1:])
 
         # That's over 60 turns. The first order has to drift visibly, or this would show nothing.
         forces = [(1, 1, 3), (-1, 1, 2), (1, 2, 0)]
