@@ -139,3 +139,17 @@ pub fn Fraction.pow(self, exponent: Size) -> Fraction {
   proof rational.power_of_quotient(@numerator.value(), @denominator.value(), exponent)
   Fraction(@numerator.pow(exponent), @denominator.pow(exponent))
 }
+
+// Returns none if the root isn't a fraction. The library's root is rounded and isn't proved, so
+// this squares it again.
+pub fn Fraction.square_root(self) -> Fraction? {
+  claim if result is some(root) { root.is_square_root_of(self) }
+
+  root =
+    Fraction(@numerator.magnitude.sqrt().to_integer(), @denominator.magnitude.sqrt().to_integer())
+  if root.mul(root).has_same_value(self) { root } else { none }
+}
+
+pub spec fn Fraction.is_square_root_of(self, square: Fraction) -> Bool {
+  @numerator.value() >= 0 and @value().times(@value()) == square.value()
+}

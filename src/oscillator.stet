@@ -11,12 +11,15 @@ pub data Perturbation { coefficient: Fraction, order: u32, power: u32 } where or
 pub type Oscillator {
   pub readonly equation: Polynomial,  // What was entered, with everything moved to the left side.
   pub readonly stiffness: Fraction,
+  pub readonly linear_frequency: Fraction?,  // This is none if it isn't a fraction.
   pub readonly perturbations: List<Perturbation>,
 }
   // The check of a solution relies on x'' standing alone in its term.
   claim every monomial, _ in @equation.terms {
     monomial.acceleration == 0 or monomial == Monomial { acceleration: 1 }
   }
+
+  claim @linear_frequency is not some(root) or root.is_square_root_of(@stiffness)
 
 pub table Problem | message: Str {
   no_acceleration | "it has no x'' term"
@@ -59,5 +62,5 @@ fn from_equation(take equation: Polynomial) -> Oscillator {
     perturbations.push(Perturbation { coefficient, order: monomial.eps, power: monomial.x })
   }
 
-  Oscillator { equation, stiffness, perturbations }
+  Oscillator { equation, stiffness, linear_frequency: stiffness.square_root(), perturbations }
 }

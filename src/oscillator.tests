@@ -9,6 +9,8 @@ test "the mass and the stiffness are divided out" {
 }
 
 expect parse("-x = x''").stiffness == ratio(1, 1)
+expect parse("-18 x'' = 8 x").linear_frequency == ratio(2, 3)
+expect parse("x'' + 2 x = 0").linear_frequency is none
 expect parse("x'' + x = eps (1 + x)^2").perturbations.size == 3
 
 expect parse("x + eps x^3 = 0") fails Problem.no_acceleration
