@@ -6,9 +6,6 @@
 - **Which amplitude conventions do the tables use?** The spec names none. There are three here: the
   starting displacement, the coefficient of the fundamental, and half the swing. A table that fixes
   the amplitude in another way, such as by the energy, is refused.
-- **May a table give omega in its own units?** Here `omega[n]` is in units of the linear frequency,
-  which keeps it a fraction. So for `x'' + 4 x + eps x^3 = 0`, `omega[0] = 2` is marked wrong, and
-  only the heading explains it. A table could be made to state its units, as it does its amplitude.
 - **May a table imply A in just some of its entries?** Once one entry uses A, each is taken as
   written. So beside `x[0,1] = A`, `omega[1] = 3/8` is marked wrong for lacking its `A^2`. Refusing
   such a table would also stop `compare` from reporting a dropped power of A as a slip.
@@ -24,8 +21,9 @@
 3. The starting conditions hold exactly: the motion starts at rest, with the amplitude as stated.
 4. No term that grows with time survives.
 5. An entry of my table is marked wrong only when both sides use the same stated amplitude
-   convention, and the two values really differ.
-6. No wrong entry is missed, and the one reported first is the one of the lowest order.
+   convention and the same units of frequency, and the two values really differ.
+6. No wrong entry is missed, in either unit, and the one reported first is of the lowest order.
+7. What `derive` prints, `compare` accepts with no disagreement.
 
 ## Other rules that a user would notice
 - A decimal is refused, in an equation or a table, since it has probably been rounded.
@@ -44,7 +42,8 @@
   under the stated one, so the exit code stays 1.
 - A table's comments may be in any encoding that extends ASCII.
 - A table's line ends at LF, CR LF or a lone CR, and so does its comment.
-- A table is refused if, within one comment, an `=` or an `amplitude:` line follows a vertical tab,
-  a form feed, U+0085, U+2028 or U+2029. Some programs show those as line breaks, so the comment may
-  hide a line. The byte 0x85 is U+0085 in Latin-1 but an ellipsis on Windows, so where it isn't part
-  of a UTF-8 character, it counts only if a line of a table starts right after it.
+- A table is refused if, within one comment, an `=`, an `amplitude:` line or a `frequency:` line
+  follows a vertical tab, a form feed, U+0085, U+2028 or U+2029. Some programs show those as line
+  breaks, so the comment may hide a line. The byte 0x85 is U+0085 in Latin-1 but an ellipsis on
+  Windows, so where it isn't part of a UTF-8 character, it counts only if a line of a table starts
+  right after it.

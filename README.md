@@ -25,7 +25,8 @@ Build it with `stet release -o out/lindstedt`.
 The equation is a linear oscillator, plus any polynomial in `x` and `eps` whose terms all have a
 factor of `eps`. Write it with whole numbers, `+ - * / ^` and parentheses, as in
 `2 x'' + 3 x = eps (1 + x)^2 - eps^2 x^5/120`. If it begins with a minus, put it last, after `--`.
-Where the linear frequency isn't 1, `omega[n]` is in units of it, and the heading says so.
+Where the linear frequency isn't 1, `omega[n]` is in units of it, and the heading says so with
+the line `frequency: relative`.
 
 The motion starts at rest. `--amplitude` says what A means, and `--at 1/2` puts a number in its place.
 
@@ -57,6 +58,22 @@ A table has the format that `derive` prints, with any of the entries, in any ord
 an `amplitude:` line, and the series is derived under that convention. A table of bare fractions
 also needs a line such as `A = 1`. Name `-` to read standard input, and give `--order` to skip the
 higher entries.
+
+A table may have one `frequency:` line, anywhere, to state its units. Entries of x are the same under
+both.
+
+| Line | `omega[n]` and `omega^2[n]` are |
+|-|-|
+| `frequency: relative` | in units of the linear frequency and of its square, as `derive` prints them |
+| `frequency: absolute` | the relative values times the linear frequency and times its square |
+
+So for `x'' + 4 x + eps x^3 = 0`, `omega[0]` is 1 in a relative table and 2 in an absolute one.
+- If the linear frequency isn't 1, a table with an `omega` or `omega^2` entry to compare is refused
+  without the line. Add `frequency: relative` to one that an earlier version of `derive` printed.
+- If it isn't a fraction, as for `x'' + 2 x`, an absolute table with an `omega[n]` entry to compare
+  is refused. Give `omega^2[n]` instead. Entries that `--order` skips count for neither rule.
+- If it's 1, the line changes nothing and is never printed. Otherwise the report's heading repeats it.
+- Every value in the report is in the table's units, and other conventions are tried in those units.
 
 Wrong entries are listed lowest order first. The report also points out rows that are missing, and
 another convention if the table fits it better.

@@ -2,7 +2,7 @@
 import ./convention { Convention }
 import ./cosines { Cosines }
 import ./exactness
-import ./fraction { Fraction, whole }
+import ./fraction { Fraction }
 import ./lindstedt { Solution }
 import ./oscillator { Oscillator }
 import ./polynomial { Monomial, Polynomial }
@@ -12,6 +12,9 @@ import ./substitution
 // What A means, and the number that was put in its place, if one was.
 pub data Amplitude { convention: Convention, value: Fraction? = none }
 
+// Whether omega is in units of the linear frequency, or is the true frequency.
+pub type Units = relative | absolute
+
 pub type Quantity = omega | omega_squared | x(harmonic: Size)
 
 pub fn Quantity.series(self) -> Str {
@@ -20,6 +23,12 @@ pub fn Quantity.series(self) -> Str {
     :omega_squared => "omega^2"
     :x(_) => "x"
   }
+}
+
+// Whether the quantity's coefficients are irrational in these units, so that no table can hold
+// them.
+pub fn Quantity.is_irrational(self, oscillator: Oscillator, units: Units?) -> Bool {
+  self is :omega and units is some(:absolute) and oscillator.linear_frequency is none
 }
 
 // Names one coefficient of eps^order.
@@ -41,10 +50,13 @@ pub Label is Shown {
   }
 }
 
-// Every coefficient through `order`. Those of x that are 0 are left out.
+// Every coefficient through `order`, in `units`. Those of x that are 0 are left out, and so are any
+// that are irrational.
 pub type Coefficients {
   pub readonly oscillator: Oscillator,
   pub readonly amplitude: Amplitude,
+  // This is none for a table that states none. Values are then relative.
+  pub readonly units: Units?,
   pub readonly order: u32,
   pub readonly values: Map<Label, Polynomial>,
   pub readonly solution: ProofOnly<Solution>,
@@ -55,7 +67,7 @@ pub type Coefficients {
   claim @solution.convention == @amplitude.convention
   claim every label, _ in @values { label.order <= @order }
   claim every label: Label {
-    label.order > @order or holds_entry(@values, @solution, @amplitude, label)
+    label.order > @order or holds_entry(@values, @solution, @oscillator, @amplitude, @units, label)
   }
 
 // What a monomial is multiplied by, in the table's entry for one harmonic of a series.
@@ -65,7 +77,7 @@ pub spec fn Amplitude.weight(self, series: Cosines, harmonic: Int, monomial: Mon
   if monomial.amplitude == 0 { series.height(harmonic, number.value()) } else { integer(0) }
 }
 
-// The same, for the entry that a label names.
+// The same, for the entry that a label names, in relative units.
 pub spec fn true_weight(
   solution: Solution,
   amplitude: Amplitude,
@@ -82,15 +94,35 @@ pub spec fn true_weight(
   amplitude.weight(term, harmonic, monomial)
 }
 
+// Converts a relative value. The result means nothing for a quantity that's irrational.
+pub spec fn in_units(
+  relative: Rational,
+  quantity: Quantity,
+  oscillator: Oscillator,
+  units: Units?,
+) -> Rational {
+  if units is not some(:absolute) { return relative }
+  match quantity {
+    :omega => {
+      frequency = oscillator.linear_frequency else return integer(0)
+      relative.times(frequency.value())
+    }
+    :omega_squared => relative.times(oscillator.stiffness.value())
+    :x(_) => relative
+  }
+}
+
 // The entry has its true value, or else is left out and is 0.
 spec fn holds_entry(
   values: Map<Label, Polynomial>,
   solution: Solution,
+  oscillator: Oscillator,
   amplitude: Amplitude,
+  units: Units?,
   label: Label,
 ) -> Bool {
   every monomial: Monomial {
-    true_weight(solution, amplitude, label, monomial)
+    in_units(true_weight(solution, amplitude, label, monomial), label.quantity, oscillator, units)
       == if values.get(label) is some(value) { value.weight(monomial) } else { integer(0) }
   }
 }
@@ -108,22 +140,34 @@ fn Amplitude.evaluate(self, series: Cosines, harmonic: Size) -> Polynomial {
 fn add_order(
   edit values: Map<Label, Polynomial>,
   solution: Solution,
+  oscillator: Oscillator,
   amplitude: Amplitude,
+  units: Units?,
   order: u32,
 ) {
   proved require every label, _ in values { label.order < order }
   claim every label, _ in values { label.order <= order }
   claim every label: Label {
     if label.order == order {
-      holds_entry(values, solution, amplitude, label)
+      holds_entry(values, solution, oscillator, amplitude, units, label)
     } else {
       identical(values.get(label), (old values).get(label))
     }
   }
 
-  values[Label { order, quantity: :omega }] = amplitude.evaluate(solution.omega[order], 0)
-  values[Label { order, quantity: :omega_squared }] =
-    amplitude.evaluate(solution.omega_squared[order], 0)
+  omega = amplitude.evaluate(solution.omega[order], 0)
+  square = amplitude.evaluate(solution.omega_squared[order], 0)
+  if units is some(:absolute) {
+    if oscillator.linear_frequency is some(frequency) {
+      values[Label { order, quantity: :omega }] = omega.scale(frequency)
+    }
+
+    values[Label { order, quantity: :omega_squared }] = square.scale(oscillator.stiffness)
+  } else {
+    values[Label { order, quantity: :omega }] = omega
+    values[Label { order, quantity: :omega_squared }] = square
+  }
+
   x = solution.x[order]
   harmonics = x.harmonics()
   for done, k in harmonics {
@@ -133,7 +177,7 @@ fn add_order(
       } else if label.quantity is :x(harmonic) and not harmonics[..done].has(harmonic) {
         not values.has(label)
       } else {
-        holds_entry(values, solution, amplitude, label)
+        holds_entry(values, solution, oscillator, amplitude, units, label)
       }
     }
 
@@ -150,35 +194,43 @@ fn add_order(
   }
 }
 
-pub fn derive(oscillator: Oscillator, amplitude: Amplitude, order: u32) -> Coefficients {
+pub fn derive(
+  oscillator: Oscillator,
+  amplitude: Amplitude,
+  units: Units?,
+  order: u32,
+) -> Coefficients {
   claim identical(result.oscillator, oscillator)
-  claim result.amplitude == amplitude and result.order == order
+  claim result.amplitude == amplitude and result.units == units and result.order == order
   claim before substitution.solve_and_check(_, convention, _) { convention == amplitude.convention }
 
   solution = substitution.solve_and_check(oscillator, amplitude.convention, order)
   var values = Map<Label, Polynomial>()
-  for n in 0..=order { add_order(edit values, solution, amplitude, n) }
+  for n in 0..=order {
+    add_order(edit values, solution, oscillator, amplitude, units, n)
+  }
 
-  Coefficients { oscillator, amplitude, order, values, solution: proof_only(solution) }
+  Coefficients { oscillator, amplitude, units, order, values, solution: proof_only(solution) }
 }
 
 pub spec fn Coefficients.weight(self, label: Label, monomial: Monomial) -> Rational {
-  true_weight(@solution, @amplitude, label, monomial)
+  in_units(true_weight(@solution, @amplitude, label, monomial), label.quantity, @oscillator, @units)
 }
 
 pub fn Coefficients.get(self, label: Label) -> Polynomial {
-  require label.order <= @order
+  require label.order <= @order, not label.quantity.is_irrational(@oscillator, @units)
   claim every monomial: Monomial { result.weight(monomial) == @weight(label, monomial) }
   claim @amplitude.value is none or not result.has_variable()
 
   @values.get(label) else polynomial.zero()
 }
 
-// Says what the coefficients mean, in comments, and states the amplitude.
+// Says what the coefficients mean, in comments, and states the amplitude and the units.
 pub fn Coefficients.heading(self) -> Text {
   stiffness = @oscillator.stiffness
-  unit = if stiffness == whole(1) { "" } else { "sqrt({stiffness}) * " }
-  square_unit = if stiffness == whole(1) { "" } else { "{stiffness} * " }
+  has_factors = @oscillator.needs_units() and @units is not some(:absolute)
+  unit = if has_factors { "sqrt({stiffness}) * " } else { "" }
+  square_unit = if has_factors { "{stiffness} * " } else { "" }
   var text = """
     # {@oscillator.equation} = 0, through eps^{@order}
     # omega = {unit}sum of omega[n] eps^n, and omega^2 = {square_unit}sum of omega^2[n] eps^n
@@ -186,6 +238,7 @@ pub fn Coefficients.heading(self) -> Text {
     amplitude: {@amplitude.convention.name}  # {@amplitude.convention.meaning}
 
     """
+  if @oscillator.needs_units() and @units is some(units) { text.add("frequency: {units.name}\n") }
   if @amplitude.value is some(number) { text.add("A = {number}\n") }
   text
 }

@@ -1,9 +1,11 @@
-// Compares an existing table with the series that's derived under the table's own convention.
-import ./coefficients { Amplitude, Coefficients, Label }
+// Compares an existing table with the series that's derived in the table's own convention and
+// units.
+import ./coefficients { Amplitude, Coefficients, Label, Units }
 import ./convention { Convention }
 import ./existing { Entry, Table }
 import ./oscillator { Oscillator }
 import ./polynomial { Monomial, Polynomial }
+import ./rational
 
 pub data Comparison {
   derived: Coefficients,
@@ -15,6 +17,8 @@ pub data Comparison {
 pub table Problem    | message: Str {
   nothing_to_compare | "it has no entries through that order"
   unstated_value     | "its entries leave out A, so add their powers of A, or a line such as `A = 1`"
+  unstated_units     | "it doesn't say what units omega is in, so add a line `frequency: relative` for units of the linear frequency, or `frequency: absolute` for the true frequency"
+  irrational_omega   | "the linear frequency isn't a fraction, so with `frequency: absolute`, give omega^2[n] in place of omega[n]"
 }
 
 // Whether each power of A has the same number in front of it as in the solution.
@@ -31,7 +35,7 @@ fn disagrees(entry: Entry, derived: Coefficients) -> Bool {
 }
 
 fn wrong_entries(theirs: Table, derived: Coefficients) -> List<Entry> {
-  proved require derived.amplitude == theirs.amplitude
+  proved require derived.amplitude == theirs.amplitude and derived.units == theirs.units
   claim every j in 0..result.size {
     every i in 0..j { result[i].label.order <= result[j].label.order }
   }
@@ -52,13 +56,51 @@ fn leaves_out_amplitude(theirs: Table, derived: Coefficients, wrong: [Entry]) ->
     and wrong.any(entry => may_fit(entry.value, derived.get(entry.label)))
 }
 
+// Returns the highest order that there is to compare. It refuses a table whose frequencies can't be
+// judged, which takes no deriving.
+fn order_to_derive(oscillator: Oscillator, theirs: Table, order: u32?) -> u32 {
+  labels = theirs.entries
+    .map(entry => entry.label)
+    .filter(label => order is not some(limit) or label.order <= limit)
+  has_frequency = labels.any(label => label.quantity is :omega | :omega_squared)
+  if has_frequency and oscillator.needs_units() and theirs.units is none {
+    fail Problem.unstated_units
+  }
+
+  if labels.any(label => label.quantity.is_irrational(oscillator, theirs.units)) {
+    fail Problem.irrational_omega
+  }
+
+  labels.map(label => label.order).max() else fail Problem.nothing_to_compare
+}
+
+// Whether both sides are known to be in the same units, in which the true value can be written
+// down.
+spec fn can_judge(entry: Entry, oscillator: Oscillator, units: Units?) -> Bool {
+  if entry.label.quantity is :x(_) { return true }
+  match units {
+    none => oscillator.stiffness.value() == rational.integer(1)
+    some(:relative) => true
+    some(:absolute) =>
+      entry.label.quantity is :omega_squared or oscillator.linear_frequency is not none
+  }
+}
+
 // Compares the entries through `order`, or all of them if it's none.
 pub fn compare(oscillator: Oscillator, theirs: Table, order: u32?) -> Comparison {
   // The table is held against a solution of this oscillator.
   claim if succeeds { identical(result.derived.oscillator, oscillator) }
 
-  // Both sides use the amplitude that the table states.
+  // Both sides use the amplitude and the units that the table states.
   claim if succeeds { result.derived.amplitude == theirs.amplitude }
+  claim if succeeds { result.derived.units == theirs.units }
+
+  // No entry is judged in units that were guessed.
+  claim if succeeds {
+    every entry in theirs.entries {
+      entry.label.order > result.derived.order or can_judge(entry, oscillator, theirs.units)
+    }
+  }
 
   // Only an entry that really differs is marked wrong.
   claim if succeeds {
@@ -98,22 +140,25 @@ pub fn compare(oscillator: Oscillator, theirs: Table, order: u32?) -> Comparison
     result.wrong.size == theirs.entries.count(entry => disagrees(entry, result.derived))
   }
 
-  // A table is refused only if it has nothing to compare, or never mentions A.
+  // A table is refused only if it has nothing to compare, has a frequency that can't be judged, or
+  // never mentions A.
   claim if fails {
     every entry in theirs.entries { entry.label.order > (order else u32.max_value()) }
+      or any entry in theirs.entries {
+        entry.label.order <= (order else u32.max_value())
+          and not can_judge(entry, oscillator, theirs.units)
+      }
       or (theirs.amplitude.value is none
         and every entry in theirs.entries { not entry.value.has_variable() })
   }
 
-  orders = theirs.entries
-    .map(entry => entry.label.order)
-    .filter(n => order is not some(limit) or n <= limit)
-  highest = orders.max() else fail Problem.nothing_to_compare
-  derived = coefficients.derive(oscillator, theirs.amplitude, highest)
+  highest = order_to_derive(oscillator, theirs, order)
+  derived = coefficients.derive(oscillator, theirs.amplitude, theirs.units, highest)
   wrong = wrong_entries(theirs, derived)
   if leaves_out_amplitude(theirs, derived, wrong) { fail Problem.unstated_value }
 
-  Comparison { derived, compared: orders.size, skipped: theirs.entries.size - orders.size, wrong }
+  compared = theirs.entries.count(entry => entry.label.order <= highest)
+  Comparison { derived, compared, skipped: theirs.entries.size - compared, wrong }
 }
 
 // Another convention, and how many of the table's entries would be wrong under it.
@@ -136,7 +181,7 @@ fn Comparison.fewer_wrong(self, theirs: Table, amplitude: Amplitude, order: u32)
   // The low orders are much quicker to derive, and they usually rule a convention out.
   if order > 0 and @fewer_wrong(theirs, amplitude, order / 2) is none { return none }
 
-  other = coefficients.derive(@derived.oscillator, amplitude, order)
+  other = coefficients.derive(@derived.oscillator, amplitude, theirs.units, order)
   wrong = theirs.entries.count(entry => disagrees(entry, other))
   if wrong < @wrong.size { wrong } else { none }
 }

@@ -51,10 +51,10 @@ test "a right entry is never marked wrong because its table leaves out the value
   entered = oscillator.parse("x'' + x + eps ({force}) = 0")
   convention = each(Convention.all)
   value = each(ratio(1, 1), ratio(2, 1), ratio(-1, 2))
-  right = coefficients.derive(entered, Amplitude { convention, value }, 2)
+  right = coefficients.derive(entered, Amplitude { convention, value }, :relative, 2)
 
   // The labels come from the series in A, so they include the entries that vanish at this value.
-  for label, _ in coefficients.derive(entered, Amplitude { convention }, 2).values {
+  for label, _ in coefficients.derive(entered, Amplitude { convention }, :relative, 2).values {
     theirs = existing.parse("amplitude: {convention.name}\n{label} = {right.get(label)}")
     result = compare(entered, theirs, none) catch :unstated_value { continue }
     expect result.wrong.is_empty()
@@ -73,8 +73,12 @@ test "a frequency is judged only in the units that its table states" (
   // These are the same motion but for its speed, which `frequency` multiplies.
   frequency = ratio(top, bottom)
   force = "x + eps (1 + x)^3"
-  unhurried =
-    coefficients.derive(oscillator.parse("x'' + {force} = 0"), Amplitude { convention }, 3)
+  unhurried = coefficients.derive(
+    oscillator.parse("x'' + {force} = 0"),
+    Amplitude { convention },
+    :relative,
+    3,
+  )
   entered = oscillator.parse("{bottom}^2 x'' + {top}^2 ({force}) = 0")
 
   spoiled = Set.of(picks.map(pick => Int(pick) % unhurried.values.size))
@@ -96,7 +100,7 @@ test "a frequency is judged only in the units that its table states" (
   if top == bottom {
     expect compare(entered, unstated, none).wrong.map(entry => entry.line) == slips
   } else {
-    expect compare(entered, unstated, none) fails _
+    expect compare(entered, unstated, none) fails Problem.unstated_units
   }
 
   lines.push("frequency: {if is_absolute { "absolute" } else { "relative" }}")
@@ -112,7 +116,7 @@ test "entries beyond the order are skipped" {
 }
 
 test "exactly the entries that were spoiled are found" (convention: Convention, picks: List<u8>) {
-  derived = coefficients.derive(oscillator.parse(duffing), Amplitude { convention }, 4)
+  derived = coefficients.derive(oscillator.parse(duffing), Amplitude { convention }, :relative, 4)
   spoiled = Set.of(picks.map(pick => Int(pick) % derived.values.size))
   var lines = List<Text>()
   for label, value in derived.values {
@@ -154,7 +158,8 @@ test "the conventions that are suggested are just those that would leave fewer e
   copied: List<(u8, Bool)>,
 ) {
   entered = oscillator.parse("x'' + x + eps (x^2 + x^3) = 0")
-  rows = coefficients.derive(entered, Amplitude { convention: used }, 4).values.entry_list()
+  rows =
+    coefficients.derive(entered, Amplitude { convention: used }, :relative, 4).values.entry_list()
   var text = "x[0,1] = A\n"
   for index, has_slip in Map.of(copied, ((pick, has_slip)) => (Int(pick) % rows.size, has_slip)) {
     row = rows[index]

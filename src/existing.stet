@@ -2,7 +2,7 @@
 part proofs/existing
 
 import scan { Scanner }
-import ./coefficients { Amplitude, Label, Quantity }
+import ./coefficients { Amplitude, Label, Quantity, Units }
 import ./convention { Convention }
 import ./formula
 import ./fraction { Fraction }
@@ -11,8 +11,12 @@ import ./polynomial { Monomial, Polynomial }
 // `written` is the value as the table spells it, which is what its maintainer will recognize.
 pub data Entry { line: Int, label: Label, value: Polynomial, written: Text }
 
-// There's no default amplitude, so a Table always has the one that its text states.
-pub type Table { pub readonly amplitude: Amplitude, pub readonly entries: List<Entry> }
+// There are no defaults, so a Table always has the amplitude and the units that its text states.
+pub type Table {
+  pub readonly amplitude: Amplitude,
+  pub readonly units: Units?,
+  pub readonly entries: List<Entry>,
+}
 
 pub type Problem =
   | malformed(line: Int, column: Int, message: Text)
@@ -39,6 +43,7 @@ pub Problem is Shown {
 
 type Statement =
   | convention(Convention)
+  | units(Units)
   | amplitude(Fraction)
   | entry(Label, Polynomial, written: Text)
 
@@ -46,6 +51,7 @@ type Statement =
 fn Statement.subject(self) -> Text {
   match self {
     :convention(_) => "the amplitude convention"
+    :units(_) => "the unit of frequency"
     :amplitude(_) => "A"
     :entry(label, _, _) => "{label}"
   }
@@ -68,10 +74,18 @@ fn read_convention(edit input: Scanner) -> Convention {
     else fail input.error_at(start, "expected one of {convention_names()}")
 }
 
+fn read_units(edit input: Scanner) -> Units {
+  input.expect_token(":")
+  _ = input.skip_to_token()
+  start = input.offset()
+  Units.from_name(input.eat_while(letters))
+    else fail input.error_at(start, "expected relative or absolute")
+}
+
 fn read_label(edit input: Scanner) -> Label {
   is_x = input.eat_keyword("x", letters)
   if not is_x and not input.eat_keyword("omega", letters) {
-    fail input.error("expected amplitude, A, omega[n], omega^2[n] or x[n,k]")
+    fail input.error("expected amplitude, frequency, A, omega[n], omega^2[n] or x[n,k]")
   }
 
   var quantity: Quantity = if not is_x and input.eat_token("^2") { :omega_squared } else { :omega }
@@ -88,6 +102,7 @@ fn read_label(edit input: Scanner) -> Label {
 
 fn read_statement(edit input: Scanner) -> Statement {
   if input.eat_keyword("amplitude", letters) { return :convention(read_convention(edit input)) }
+  if input.eat_keyword("frequency", letters) { return :units(read_units(edit input)) }
   if input.eat_keyword("A", letters) {
     input.expect_token("=")
     return :amplitude(formula.read(edit input, []).coefficient(Monomial {}))
@@ -110,7 +125,10 @@ fn parse_line(text: Str) -> Statement {
 // Whether the text begins as a line of a table does, whatever value it goes on to give.
 fn starts_statement(text: Str) -> Bool {
   var input = scan.new(text)
-  if input.eat_keyword("amplitude", letters) { return input.eat_token(":") }
+  if input.eat_keyword("amplitude", letters) or input.eat_keyword("frequency", letters) {
+    return input.eat_token(":")
+  }
+
   if not input.eat_keyword("A", letters) {
     _ = read_label(edit input) catch _ { return false }
   }
@@ -190,15 +208,20 @@ spec fn states_convention(line: Str, convention: Convention) -> Bool {
   parse_line(line) returns :convention(named) and named == convention
 }
 
+spec fn states_units(line: Str, units: Units) -> Bool {
+  parse_line(line) returns :units(named) and named == units
+}
+
 spec fn states_value(line: Str, value: Fraction) -> Bool {
   parse_line(line) returns :amplitude(number) and identical(number, value)
 }
 
 pub fn parse(text: Str) -> Table {
-  // No line is lost. Each gives an entry, but for one convention and at most one value for A.
+  // No line is lost. Each gives an entry, but for one convention, and at most one unit of frequency
+  // and one value for A.
   claim if succeeds {
     statements_in(text.trim_prefix(byte_order_mark), false)
-      == result.entries.size + 1 + given(result.amplitude.value)
+      == result.entries.size + 1 + given(result.units) + given(result.amplitude.value)
   }
 
   // Each entry is what its own line says, and no line gives two.
@@ -212,10 +235,16 @@ pub fn parse(text: Str) -> Table {
     every i in 1..result.entries.size { result.entries[i - 1].line < result.entries[i].line }
   }
 
-  // The convention, and any value for A, are the ones that the table's own lines state.
+  // The convention, and any units or value for A, are the ones that the table's own lines state.
   claim if succeeds {
     any uncommented_lines(_) returned lines {
       any line in lines { states_convention(line, result.amplitude.convention) }
+    }
+  }
+
+  claim if succeeds and result.units is some(named) {
+    any uncommented_lines(_) returned lines {
+      any line in lines { states_units(line, named) }
     }
   }
 
@@ -225,14 +254,16 @@ pub fn parse(text: Str) -> Table {
     }
   }
 
-  var stated: Convention? = none, number: Fraction? = none
+  var stated: Convention? = none, units: Units? = none, number: Fraction? = none
   var entries = List<Entry>(), first_lines = Map<Text, Int>()
   lines = uncommented_lines(text.trim_prefix(byte_order_mark))
   for index, content in lines {
-    invariant filled(lines[..index]) == entries.size + given(stated) + given(number)
+    invariant filled(lines[..index]) == entries.size + given(stated) + given(units) + given(number)
     invariant stated is none or first_lines.has("the amplitude convention")
+    invariant units is none or first_lines.has("the unit of frequency")
     invariant number is none or first_lines.has("A")
     invariant stated is not some(named) or any line in lines { states_convention(line, named) }
+    invariant units is not some(named) or any line in lines { states_units(line, named) }
     invariant number is not some(value) or any line in lines { states_value(line, value) }
     invariant every entry in entries { entry.line <= index and is_read_from(entry, lines) }
     invariant every i in 1..entries.size { entries[i - 1].line < entries[i].line }
@@ -246,6 +277,7 @@ pub fn parse(text: Str) -> Table {
 
     match statement {
       :convention(named) => stated = named
+      :units(named) => units = named
       :amplitude(value) => number = value
       :entry(label, value, written) => entries.push(Entry { line, label, value, written })
     }
@@ -257,5 +289,5 @@ pub fn parse(text: Str) -> Table {
     fail Problem.fixed_amplitude(entry.line)
   }
 
-  Table { amplitude: Amplitude { convention, value: number }, entries }
+  Table { amplitude: Amplitude { convention, value: number }, units, entries }
 }

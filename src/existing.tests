@@ -30,7 +30,7 @@ test "a line and its comment end at LF, CR LF or CR, in any mixture" {
 test "an unusual line break can't hide an entry in a comment" {
   mark = each("\u{b}", "\u{c}", "\u{85}", "\u{2028}", "\u{2029}")
   start = "amplitude: initial\nomega[0] = 1"
-  expect problem("{start} # checked{mark}{each("omega[1] = A", "A = 1")}")
+  expect problem("{start} # checked{mark}{each("omega[1] = A", "A = 1", "frequency: absolute")}")
     == "line 2: an unusual line break in the comment may hide an entry, so use a line feed"
   expect parse("{start}{mark}omega[1] = A") fails Problem.malformed(2, _, _)
   expect problem("{start} # n = 0{mark}page 2") == "accepted"
@@ -44,9 +44,10 @@ test "decoding keeps every ASCII byte, whatever is beside it" (contents: List<u8
 
 test "what derive prints reads back the same" {
   amplitude = Amplitude { convention: each(Convention.all), value: each(none, some(ratio(-2, 3))) }
-  derived = coefficients.derive(oscillator.parse("x'' + 2 x = eps (1 + x)^3"), amplitude, 3)
+  derived =
+    coefficients.derive(oscillator.parse("x'' + 2 x = eps (1 + x)^3"), amplitude, :relative, 3)
   read = parse("{derived}")
-  expect read.amplitude == amplitude
+  expect read.amplitude == amplitude and read.units == :relative
   expect Map.of(read.entries, entry => (entry.label, entry.value)) == derived.values
 }
 
@@ -60,6 +61,14 @@ expect problem("amplitude: energy")
 expect problem("amplitude: initial\namplitude: swing")
   == "line 2: the amplitude convention was already given on line 1"
 
+expect parse("amplitude: swing\nx[0,1] = A").units is none
+expect parse("amplitude: swing\nx[0,1] = A\n frequency :absolute # true").units == :absolute
+expect problem("frequency: hertz") == "line 1, column 12: expected relative or absolute"
+expect parse("frequency: absolute relative") fails Problem.malformed(1, 21, _)
+
+expect problem("frequency: relative\nfrequency: {each("relative", "absolute")}")
+  == "line 2: the unit of frequency was already given on line 1"
+
 expect problem("A = 1\nA = 2") == "line 2: A was already given on line 1"
 expect problem("x[1,3] = 1\n\nx[01, 3] = 2") == "line 3: x[1,3] was already given on line 1"
 
@@ -67,7 +76,7 @@ expect problem("amplitude: initial\nx[0,1] = A\nA = 1")
   == "line 2: the table gives A a value, so an entry has to be a number"
 
 expect problem("y[1] = 2")
-  == "line 1, column 1: expected amplitude, A, omega[n], omega^2[n] or x[n,k]"
+  == "line 1, column 1: expected amplitude, frequency, A, omega[n], omega^2[n] or x[n,k]"
 
 expect problem("omega[1] = eps") == "line 1, column 12: expected a number, A or ("
 expect parse("x[1] = 2") fails Problem.malformed(1, 4, _)

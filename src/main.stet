@@ -66,7 +66,7 @@ fn derive(equation: Str, options: Derive) -> Outcome {
   entered = read_equation(equation)
   value = if options.at is some(text) { some(read_amplitude(text)) } else { none }
   amplitude = Amplitude { convention: options.amplitude, value }
-  Outcome { output: "{coefficients.derive(entered, amplitude, options.order)}" }
+  Outcome { output: "{coefficients.derive(entered, amplitude, :relative, options.order)}" }
 }
 
 fn compare(equation: Str, file: cli.FileOrDash, options: Compare) -> Outcome {

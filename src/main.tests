@@ -37,6 +37,7 @@ test "derive takes a stiffness, a convention and a number for A" with scenarios 
     # omega = sqrt(2) * sum of omega[n] eps^n, and omega^2 = 2 * sum of omega^2[n] eps^n
     # x = sum of x[n,k] eps^n cos(k tau), where tau = omega t
     amplitude: fundamental  # A is the whole coefficient of cos(tau)
+    frequency: relative
     A = -1/2
 
     omega[0] = 1
@@ -174,8 +175,15 @@ test "a form feed can't hide a second convention" with scenarios {
 test "no line is passed over, whatever break is before it, in UTF-8 or Latin-1" with scenarios {
   mark = each('\n', '\r', '\u{b}', '\u{c}', '\u{85}', '\u{2028}', '\u{2029}')
   comment = each("#", "# Poincaré", "# one\u{85}# two")
-  line = each("amplitude : swing", "A=1", " omega[1] = A", "omega^2[1] = 0.75", "x[1, 3] = A # ?")
-  text = "amplitude: initial\nx[0,1] = A\n{comment}{mark}{line}\n"
+  line = each(
+    "amplitude : swing",
+    "frequency : absolute",
+    "A=1",
+    " omega[1] = A",
+    "omega^2[1] = 0.75",
+    "x[1, 3] = A # ?",
+  )
+  text = "amplitude: initial\nfrequency: relative\nx[0,1] = A\n{comment}{mark}{line}\n"
   is_latin_1 = Int(mark) < 256 and each(false, true)
   contents = if is_latin_1 { text.char_list().map(c => u8(Int(c))) } else { copy text.bytes }
 

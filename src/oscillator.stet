@@ -1,7 +1,7 @@
 // A slightly nonlinear oscillator, read from its equation of motion.
 import scan
 import ./formula
-import ./fraction { Fraction }
+import ./fraction { Fraction, whole }
 import ./polynomial { Monomial, Polynomial }
 
 // A term of the small restoring force, `coefficient eps^order x^power`.
@@ -20,6 +20,9 @@ pub type Oscillator {
   }
 
   claim @linear_frequency is not some(root) or root.is_square_root_of(@stiffness)
+
+// Whether it matters what units omega is in. It does unless the linear frequency is 1.
+pub fn Oscillator.needs_units(self) -> Bool { not @stiffness.has_same_value(whole(1)) }
 
 pub table Problem | message: Str {
   no_acceleration | "it has no x'' term"

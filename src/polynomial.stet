@@ -121,6 +121,10 @@ pub fn Polynomial.add(take self, other: Polynomial) -> Polynomial {
 }
 
 pub fn Polynomial.scale(self, factor: Fraction) -> Polynomial {
+  claim every monomial: Monomial {
+    result.weight(monomial) == @weight(monomial).times(factor.value())
+  }
+
   var scaled = zero()
   for monomial, coefficient in @terms { scaled.add_term(coefficient.mul(factor), monomial) }
   scaled
