@@ -262,6 +262,21 @@ test "derive states its units, and compare repeats its heading" with scenarios {
   })
 }
 
+test "3/2(4) is refused, with its place, wherever a formula is read" with scenarios {
+  advice =
+    "these parentheses may or may not be part of the divisor, so write `*` or more parentheses"
+  with_tool(() => {
+    input = "amplitude: initial\nomega[0] = 1\nomega[1] = 3/2(4) A^2\n"
+    expect run_command("compare {duffing} -", input: input)
+      == refused("the table: line 3, column 15: {advice}")
+    expect run_command("compare {duffing} -", input: "A = 3/2 (4)")
+      == refused("the table: line 1, column 9: {advice}")
+    expect run_command(`derive "x'' + x + 3/2(4) eps x^3 = 0" -n 1`)
+      == refused("the equation, column 14: {advice}")
+    expect run_command("derive {duffing} -n 1 --at 3/2(4)") == refused("--at, column 4: {advice}")
+  })
+}
+
 test "compare accepts what derive prints" with scenarios {
   equation = each(duffing, stiff, `"3 x'' + 2 x + eps x^3 = 0"`)
   with_tool(() => {
