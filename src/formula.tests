@@ -105,3 +105,53 @@ test "a formula is worth the same once it's expanded" (steps: Steps, x_top: Smal
 
   expect sum == worth
 }
+
+// `worth` is the factor's value at x = 3.
+table Factor   | spelling: Str | worth: Int {
+  number       | "2"           | 2
+  power        | "2^2"         | 4
+  enclosed     | "(4)"         | 4
+  nested       | "( (3)(2) )"  | 6
+  raised_sum   | "(1 - 3)^3"   | -8
+  variable     | "x"           | 3
+  variable_sum | "((2) + x)"   | 5
+  canceled     | "(x - x + 7)" | 7
+}
+
+table Joint | symbol: Str {
+  times     | "*"
+  over      | "/"
+  beside    | ""
+}
+
+test "a product is refused just where a reader can't tell how far a divisor reaches" (
+  factors: List<(Joint, Factor, Bool)>,
+) {
+  var text = "3", worth = whole(3), is_dividing = false
+  for (joint, factor, is_spaced) in factors {
+    is_number = not factor.spelling.has('x')
+    is_enclosed = factor.spelling.starts_with("(")
+
+    // Other rules refuse these, and two names side by side would be one.
+    if joint is :over and not is_number { continue }
+    if joint is :beside and is_number and not is_enclosed { continue }
+    if is_spaced or text.ends_with("x") { text.add(" \t") }
+    if joint is :beside and is_number and is_dividing {
+      column = text.size + 1
+      text.add(factor.spelling)
+      expect expanded(text).starts_with("{column}: these parentheses may or may not be part of")
+      return
+    }
+
+    is_dividing = joint is :over
+    text.add(joint.symbol + factor.spelling)
+    worth = worth.mul(if is_dividing { ratio(1, factor.worth) } else { whole(factor.worth) })
+  }
+
+  var sum = whole(0)
+  for monomial, coefficient in parse(text, [:x]).terms {
+    sum = sum.add(coefficient.mul(raised(whole(3), monomial.x)))
+  }
+
+  expect sum == worth
+}
