@@ -9,8 +9,6 @@
 - **May a table imply A in just some of its entries?** Once one entry uses A, each is taken as
   written. So beside `x[0,1] = A`, `omega[1] = 3/8` is marked wrong for lacking its `A^2`. Refusing
   such a table would also stop `compare` from reporting a dropped power of A as a slip.
-- **Should `3/2(4)` be refused?** `/` divides by just the next factor, so that's 6, as `3/8 A^2`
-  needs. An old table that means 3/8 by it has that entry marked wrong.
 - **Should `compare` stop at the first disagreement?** It derives through the table's highest order
   before it prints anything, so that it can list every wrong entry. A miscopied order, such as
   `omega[2000]`, keeps it busy and silent for as long as you let it. `--order` gets around that.

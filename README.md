@@ -28,6 +28,10 @@ factor of `eps`. Write it with whole numbers, `+ - * / ^` and parentheses, as in
 Where the linear frequency isn't 1, `omega[n]` is in units of it, and the heading says so with
 the line `frequency: relative`.
 
+In an equation, a table or `--at`, `/` divides by just the next factor, as in `3/8 A^2` and
+`1/2 (x + x^2)`. But `3/2(4)` could mean 6 or 3/8, so a divisor can't be followed directly by
+parentheses that mention no variable, with or without spaces. Write `3/2*(4)` or `3/(2(4))`.
+
 The motion starts at rest. `--amplitude` says what A means, and `--at 1/2` puts a number in its place.
 
 | Convention | A is |

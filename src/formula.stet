@@ -8,6 +8,9 @@ import ./polynomial { ExponentTooLarge, Monomial, Polynomial, Variable }
 const digits = ascii_set("0123456789")
 const name_bytes = ascii_set_where(c => c is 'a'..='z' | 'A'..='Z' | '\'')
 
+pub const unclear_divisor =
+  "these parentheses may or may not be part of the divisor, so write `*` or more parentheses"
+
 // Reads the whole text as one formula.
 pub fn parse(text: Str, variables: [Variable]) -> Polynomial {
   var input = scan.new(text)
@@ -67,6 +70,9 @@ fn read_product(edit input: Scanner, variables: [Variable]) -> Polynomial {
     next = input.skip_to_token() else return product
     if input.eat("/") {
       product = product.scale(read_divisor(edit input, variables).inverse())
+      if input.skip_to_token() == '(' {
+        product = product.mul(read_after_divisor(edit input, variables))
+      }
     } else if input.eat("*") or next == '(' or next.is_letter() {
       product = product.mul(read_power(edit input, variables))
     } else if next.is_digit() {
@@ -86,8 +92,23 @@ fn read_divisor(edit input: Scanner, variables: [Variable]) -> Fraction {
   divisor
 }
 
+// Reads parentheses that follow a divisor with no operator between. An old table may mean 3/8 by
+// `3/2(4)`, but only a number can be a divisor, so a variable settles it, even one that cancels.
+fn read_after_divisor(edit input: Scanner, variables: [Variable]) -> Polynomial {
+  start = input.offset()
+  base = read_factor(edit input, variables)
+  mentions_variable = input.text_since(start).bytes.any(byte => byte.is_letter())
+  if not mentions_variable { fail input.error_at(start, unclear_divisor) }
+  read_exponent(edit input, base)
+}
+
 fn read_power(edit input: Scanner, variables: [Variable]) -> Polynomial {
   base = read_factor(edit input, variables)
+  read_exponent(edit input, base)
+}
+
+// Raises `base` to the exponent that comes next, if one does.
+fn read_exponent(edit input: Scanner, take base: Polynomial) -> Polynomial {
   if input.eat_token("^") { base.pow(read_count(edit input)) } else { base }
 }
 

@@ -13,6 +13,11 @@ expect expanded("1 - 2 - 3 + -4") == "-8"
 expect expanded("12/2/3") == "2"
 expect expanded("3/2^3x") == "3/8 x"
 expect expanded("2(x)(eps)") == "2 eps x"
+expect expanded("3/2*(4)") == "6"
+expect expanded("3/(2(4))") == "3/8"
+expect expanded("3(4)") == "12"
+expect expanded("1/2 (x + x^2)") == "1/2 x + 1/2 x^2"
+expect expanded("1/2 (x)^2 (4)") == "2 x^2"
 
 expect expanded("") == "1: expected a number, x, eps or ("
 expect expanded("x + A") == "5: expected a number, x, eps or ("
@@ -21,10 +26,12 @@ expect expanded("1/1 024") == "5: expected an operator before this number"
 expect expanded("x + 0.375") == "5: write a decimal as a fraction, such as 3/8"
 expect expanded("1/(x - x)") == "3: division by zero"
 expect expanded("1/x") == "3: only a number can be a divisor"
+expect expanded("3/2(4)^4294967295 x") == "4: {unclear_divisor}"
+expect expanded("1/2 (x + 3/2(4))") == "13: {unclear_divisor}"
 expect expanded("x^-1") == "3: expected a whole number from 0 to 4294967295"
 expect expanded("x^4294967296") == "3: expected a whole number from 0 to 4294967295"
 expect expanded("x^4294967295 x") == "15: an exponent is above 4294967295"
-expect expanded("(".repeat(5000)).ends_with("the parentheses are nested too deeply")
+expect expanded(each("(", "1/2(").repeat(5000)).ends_with("the parentheses are nested too deeply")
 expect parse("(x", [:x]) fails scan.ParseError { column: 3, .. }
 expect parse("x^2^3", [:x]) fails scan.ParseError { column: 4, .. }
 

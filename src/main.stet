@@ -52,7 +52,10 @@ fn read_equation(text: Str) -> Oscillator {
 }
 
 fn read_amplitude(text: Str) -> Fraction {
-  formula.parse_number(text) catch e { fail Refusal { message: "--at: {e.message}" } }
+  formula.parse_number(text) catch e {
+    place = if e.message == formula.unclear_divisor { "--at, column {e.column}" } else { "--at" }
+    fail Refusal { message: "{place}: {e.message}" }
+  }
 }
 
 fn read_table(file: cli.FileOrDash) -> existing.Table {
