@@ -277,6 +277,31 @@ test "3/2(4) is refused, with its place, wherever a formula is read" with scenar
   })
 }
 
+type NearLimit = u32 where 24 <= it <= 27
+type NearLimits = List<NearLimit> where 1 <= it.size <= 4
+
+test "an order above 25 is pointed out unless --order is given, and the report is the same" (
+  orders: NearLimits,
+  has_slip: Bool,
+) with scenarios {
+  // This series is quick to derive, and its x has nothing beyond order 0.
+  command = `compare "x'' + x + eps x = 0" -`
+  var input = "amplitude: initial\nomega[0] = {if has_slip { 2 } else { 1 }}\n"
+  var highest: u32 = 0, line = 0
+  for index, order in orders {
+    input.add("x[{order},{9 - index}] = 0\n")
+    if order > highest { (highest, line) = (order, index + 3) }
+  }
+
+  warning = "lindstedt: the table: line {line} has order {highest}, which may take a long time to derive; --order skips higher entries\n"
+  with_tool(() => {
+    quiet = run_command("{command} --order 27", input: input)
+    expect quiet.stderr == "" and quiet.exit_code == if has_slip { 1 } else { 0 }
+    expect run_command(command, input: input)
+      == CommandResult { ..quiet, stderr: if highest > 25 { warning } else { "" } }
+  })
+}
+
 test "compare accepts what derive prints" with scenarios {
   equation = each(duffing, stiff, `"3 x'' + 2 x + eps x^3 = 0"`)
   with_tool(() => {
