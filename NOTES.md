@@ -9,9 +9,6 @@
 - **May a table imply A in just some of its entries?** Once one entry uses A, each is taken as
   written. So beside `x[0,1] = A`, `omega[1] = 3/8` is marked wrong for lacking its `A^2`. Refusing
   such a table would also stop `compare` from reporting a dropped power of A as a slip.
-- **Should `compare` stop at the first disagreement?** It derives through the table's highest order
-  before it prints anything, so that it can list every wrong entry. A miscopied order, such as
-  `omega[2000]`, keeps it busy and silent for as long as you let it. `--order` gets around that.
 
 ## Rules that must always hold
 1. Every fraction is exact. Nothing is rounded, however long the numbers get.
@@ -34,6 +31,7 @@
   A a value and also uses A in an entry.
 - A table that never mentions A is refused if an entry ought to depend on A. The exception is a 0 in
   place of a single power of A, which is wrong for any motion.
+- A table that's refused before anything is derived, as for its units, gets no warning of its order.
 - A missing row is pointed out only between the lowest and highest order that the table gives for
   that series.
 - Another convention is suggested whenever it would leave fewer wrong entries. They're still wrong

@@ -82,6 +82,10 @@ So for `x'' + 4 x + eps x^3 = 0`, `omega[0]` is 1 in a relative table and 2 in a
 Wrong entries are listed lowest order first. The report also points out rows that are missing, and
 another convention if the table fits it better.
 
+`compare` derives through the table's highest order before it reports anything, so a miscopied order
+such as `omega[2000]` can keep it busy. If that order is above 25 and no `--order` is given, it first
+writes one line to standard error, with the order and the first line that has it.
+
 The exit code is 0 if no entry is wrong, 1 if one is, 2 for input that can't be used, and 3 if
 output was lost.
 

@@ -58,7 +58,7 @@ fn leaves_out_amplitude(theirs: Table, derived: Coefficients, wrong: [Entry]) ->
 
 // Returns the highest order that there is to compare. It refuses a table whose frequencies can't be
 // judged, which takes no deriving.
-fn order_to_derive(oscillator: Oscillator, theirs: Table, order: u32?) -> u32 {
+pub fn order_to_derive(oscillator: Oscillator, theirs: Table, order: u32?) -> u32 {
   labels = theirs.entries
     .map(entry => entry.label)
     .filter(label => order is not some(limit) or label.order <= limit)

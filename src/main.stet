@@ -12,6 +12,8 @@ import ./fraction { Fraction }
 import ./oscillator { Oscillator }
 import ./report
 
+const max_quiet_order = 25
+
 // Derives exact series for a slightly nonlinear oscillator, such as "x'' + x + eps x^3 = 0".
 type Command =
   | derive(equation: Text, Derive)                           // print the coefficients
@@ -72,10 +74,24 @@ fn derive(equation: Str, options: Derive) -> Outcome {
   Outcome { output: "{coefficients.derive(entered, amplitude, :relative, options.order)}" }
 }
 
+// A miscopied order can take hours to reach, so this says where it is before the wait begins.
+fn warn_of_high_order(entered: Oscillator, theirs: existing.Table) {
+  highest = comparison.order_to_derive(entered, theirs, none)
+  if highest <= max_quiet_order { return }
+  first = theirs.entries.first_where(entry => entry.label.order == highest)
+    else panic("the highest order is an entry's")
+  Log.line(
+    "lindstedt: the table: line {first.line} has order {highest}, which may take a long time to derive; --order skips higher entries"
+  )
+}
+
 fn compare(equation: Str, file: cli.FileOrDash, options: Compare) -> Outcome {
   entered = read_equation(equation)
   theirs = read_table(file)
-  result = comparison.compare(entered, theirs, options.order) catch problem {
+  result = {
+    if options.order is none { warn_of_high_order(entered, theirs) }
+    comparison.compare(entered, theirs, options.order)
+  } catch problem {
     fail Refusal { message: "the table: {problem.message}" }
   }
 

@@ -302,6 +302,31 @@ test "an order above 25 is pointed out unless --order is given, and the report i
   })
 }
 
+test "a table is refused for its units at once, however high its order" with scenarios {
+  input = "amplitude: initial\nomega[2000] = A\n{each("", "frequency: absolute")}"
+  with_tool(() => {
+    result = run_command(`compare "x'' + 2 x + eps x^3 = 0" -`, input: input)
+    expect result.exit_code == 2 and result.stderr.lines().size == 1
+  })
+}
+
+test "the warning of a high order stays out of the report" with scenarios {
+  input = "amplitude: initial\nfrequency: absolute\nomega^2[30] = 0\n"
+  stdout = """
+    # x'' + x + eps x = 0, through eps^30
+    # omega = sum of omega[n] eps^n, and omega^2 = sum of omega^2[n] eps^n
+    # x = sum of x[n,k] eps^n cos(k tau), where tau = omega t
+    amplitude: initial  # A is x at tau = 0
+
+    Compared 1 entry through eps^30: no disagreement.
+
+    """
+  with_tool(() => {
+    result = run_command(`compare "x'' + x + eps x = 0" -`, input: input)
+    expect result.exit_code == 0 and result.stdout == stdout and result.stderr.contains("--order")
+  })
+}
+
 test "compare accepts what derive prints" with scenarios {
   equation = each(duffing, stiff, `"3 x'' + 2 x + eps x^3 = 0"`)
   with_tool(() => {
