@@ -222,6 +222,11 @@ pub fn Coefficients.get(self, label: Label) -> Polynomial {
   claim every monomial: Monomial { result.weight(monomial) == @weight(label, monomial) }
   claim @amplitude.value is none or not result.has_variable()
 
+  proof rational.has_identities(@oscillator.stiffness.value())
+  proof if @oscillator.linear_frequency is some(frequency) {
+    rational.has_identities(frequency.value())
+  }
+
   @values.get(label) else polynomial.zero()
 }
 

@@ -137,7 +137,9 @@ pub fn compare(oscillator: Oscillator, theirs: Table, order: u32?) -> Comparison
   }
 
   claim if succeeds {
-    result.wrong.size == theirs.entries.count(entry => disagrees(entry, result.derived))
+    result.wrong.size == theirs.entries.count(
+      entry => entry.label.order <= result.derived.order and not is_right(entry, result.derived)
+    )
   }
 
   // A table is refused only if it has nothing to compare, has a frequency that can't be judged, or

@@ -125,8 +125,18 @@ pub fn Polynomial.scale(self, factor: Fraction) -> Polynomial {
     result.weight(monomial) == @weight(monomial).times(factor.value())
   }
 
+  proof rational.has_identities(factor.value())
   var scaled = zero()
-  for monomial, coefficient in @terms { scaled.add_term(coefficient.mul(factor), monomial) }
+  for monomial, coefficient in @terms {
+    invariant every other: Monomial {
+      scaled.weight(other)
+        == if _rest.has(other) { integer(0) } else { @weight(other).times(factor.value()) }
+    }
+
+    proof rational.has_identities(coefficient.value().times(factor.value()))
+    scaled.add_term(coefficient.mul(factor), monomial)
+  }
+
   scaled
 }
 
