@@ -1,14 +1,7 @@
 # Notes
 
 ## Open questions about the spec
-- **Is a row that a table leaves out a disagreement?** Old tables are often cut short on purpose, or
-  give only the frequency. So a missing row is pointed out, but only a listed entry can be wrong.
-- **Which amplitude conventions do the tables use?** The spec names none. There are three here: the
-  starting displacement, the coefficient of the fundamental, and half the swing. A table that fixes
-  the amplitude in another way, such as by the energy, is refused.
-- **May a table imply A in just some of its entries?** Once one entry uses A, each is taken as
-  written. So beside `x[0,1] = A`, `omega[1] = 3/8` is marked wrong for lacking its `A^2`. Refusing
-  such a table would also stop `compare` from reporting a dropped power of A as a slip.
+None.
 
 ## Rules that must always hold
 1. Every fraction is exact. Nothing is rounded, however long the numbers get.

@@ -32,7 +32,8 @@ In an equation, a table or `--at`, `/` divides by just the next factor, as in `3
 `1/2 (x + x^2)`. But `3/2(4)` could mean 6 or 3/8, so a divisor can't be followed directly by
 parentheses that mention no variable, with or without spaces. Write `3/2*(4)` or `3/(2(4))`.
 
-The motion starts at rest. `--amplitude` says what A means, and `--at 1/2` puts a number in its place.
+The motion starts at rest. `--amplitude` says what A means, and `--at 1/2` puts a number in its
+place.
 
 | Convention | A is |
 |-|-|
@@ -60,11 +61,11 @@ The motion starts at rest. `--amplitude` says what A means, and `--at 1/2` puts 
 
 A table has the format that `derive` prints, with any of the entries, in any order. It has to have
 an `amplitude:` line, and the series is derived under that convention. A table of bare fractions
-also needs a line such as `A = 1`. Name `-` to read standard input, and give `--order` to skip the
-higher entries.
+also needs a line such as `A = 1`, but once one entry uses A, each is taken as written. Name `-` to
+read standard input, and give `--order` to skip the higher entries.
 
-A table may have one `frequency:` line, anywhere, to state its units. Entries of x are the same under
-both.
+A table may have one `frequency:` line, anywhere, to state its units. Entries of x are the same
+under both.
 
 | Line | `omega[n]` and `omega^2[n]` are |
 |-|-|
@@ -76,15 +77,15 @@ So for `x'' + 4 x + eps x^3 = 0`, `omega[0]` is 1 in a relative table and 2 in a
   without the line. Add `frequency: relative` to one that an earlier version of `derive` printed.
 - If it isn't a fraction, as for `x'' + 2 x`, an absolute table with an `omega[n]` entry to compare
   is refused. Give `omega^2[n]` instead. Entries that `--order` skips count for neither rule.
-- If it's 1, the line changes nothing and is never printed. Otherwise the report's heading repeats it.
+- If it's 1, the line changes nothing and is never printed. Otherwise the heading repeats it.
 - Every value in the report is in the table's units, and other conventions are tried in those units.
 
-Wrong entries are listed lowest order first. The report also points out rows that are missing, and
-another convention if the table fits it better.
+Wrong entries are listed lowest order first. The report also points out rows that are missing, which
+don't count as wrong, and another convention if the table fits it better.
 
 `compare` derives through the table's highest order before it reports anything, so a miscopied order
-such as `omega[2000]` can keep it busy. If that order is above 25 and no `--order` is given, it first
-writes one line to standard error, with the order and the first line that has it.
+such as `omega[2000]` can keep it busy. If that order is above 25 and no `--order` is given, it
+first writes one line to standard error, with the order and the first line that has it.
 
 The exit code is 0 if no entry is wrong, 1 if one is, 2 for input that can't be used, and 3 if
 output was lost.
@@ -96,7 +97,7 @@ conventions.
 
 ## How far to trust it
 
-**Checked on every run,** before anything is printed
+**Checked on every run,** before a series or a report is printed
 - Substituting the series into the equation leaves no error through the order.
 - The amplitude is exactly A under the stated convention.
 - omega doesn't change with time, and the series of omega^2 is its square.
@@ -109,36 +110,44 @@ coefficients. So it starts at rest, and no term of it grows with time.
   them in rational numbers. The proof starts from the equation as it was read, and stops short of
   showing that the solver's series passes.
 - Each value that `derive` prints or `compare` uses is the true coefficient of a series that passed
-  the check for this oscillator and convention, also with a number in place of A. Any coefficient
-  through the order that's left out is 0. The proof stops where a value is turned into text.
+  the check for this oscillator and convention, in relative or absolute units, also with a number in
+  place of A. Any coefficient through the order that's left out is 0, but for an absolute omega for
+  which no fraction was found. The proof stops where a value is turned into text.
+- The linear frequency that an absolute omega is multiplied by is the positive square root of the
+  stiffness. That's checked as it's found, by squaring it.
 - Adding, subtracting, multiplying and twice differentiating trigonometric series is exact, and so
   are sums, products, inverses and powers of fractions. That each common factor really divides is
   checked as it's canceled.
-- Reading a table loses no line. Its entries, its one convention and any value for A are as many as
-  the lines of its text that aren't blank or just a comment, and each entry comes from a line of
-  its own. Decoding the file, and what a line is taken to say, are only tested.
+- Reading a table loses no line. Its entries, its one convention and any units or value for A are as
+  many as the lines of its text that aren't blank or just a comment, and each entry comes from a
+  line of its own. Decoding the file, and what a line is taken to say, are only tested.
 - A table is compared with a series that was solved for under the convention, and with any value of
-  A, that its own lines state.
+  A, that its own lines state, and in any units that they state. If they state none, no frequency is
+  judged unless the linear frequency is 1.
 - An entry is marked wrong only if some power of A has a different number in front of it than in
   that series, whether or not the fractions are in lowest terms. No such entry through the order is
   overlooked, none beyond it is compared, and one of the lowest order comes first. The counts of
   compared, wrong and skipped entries are true.
-- Once a table has been read, it's refused only if it has no entry through the order, or if it
-  neither gives A a value nor has an entry that depends on A.
+- Once a table has been read, it's refused only if it has no entry through the order, if it
+  neither gives A a value nor has an entry that depends on A, or if it has a frequency to compare
+  whose units are needed and unstated, or an absolute omega for which no fraction was found.
 
-The proofs rely on the claims of the `big` library, but not on its gcd.
+The proofs rely on the claims of the `big` library, but not on its gcd or its square root.
 
 **Only tested**
 - Reading the command line, an equation, and one line of a table, which includes expanding a
-  formula, finding the linear frequency and numbering the lines. Also that a well-formed table is
-  accepted, and that one whose comment may hide a line is refused.
+  formula, refusing `3/2(4)`, finding the stiffness and numbering the lines. Also that a well-formed
+  table is accepted, and that one whose comment may hide a line is refused.
+- That the linear frequency is found whenever it's a fraction.
 - That a table of bare fractions with no value for A is refused, and not marked wrong, where it may
   be right for some A.
-- Printing values, the heading and the report, that printed fractions are in lowest terms, and the
-  exit codes.
+- Printing values, the heading and the report, that printed fractions are in lowest terms, the
+  warning of a high order, and the exit codes.
+- That `compare` accepts what `derive` prints.
 - That the solver always finds a series that passes the check.
 - The sequence of disagreements after the first, and the notes about missing rows and other
   conventions.
 
 The tests include textbook values, and a separate program that substitutes the printed series
-exactly, looks for drift over 60 turns by numerical integration, and plants slips in untidy tables.
+exactly, looks for drift over 60 turns by numerical integration, and plants slips in untidy tables
+of both units.
