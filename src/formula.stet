@@ -1,7 +1,9 @@
-// Reads a formula, such as `x + eps*(x^2 - x^3/6)` or `-21/256 A^4`, as a polynomial.
+// Reads a formula, such as `x + eps*(x^2 - x^3/6)` or `-21/256 A^4`, as a polynomial. With
+// `read_expression`, it may also divide by its variables, as `(1 - eps^2)/x^3` does.
 import big { Integer }
 import scan { Scanner }
 import system
+import ./expression { Expression }
 import ./fraction { Fraction, whole }
 import ./polynomial { ExponentTooLarge, Monomial, Polynomial, Variable }
 
@@ -10,6 +12,12 @@ const name_bytes = ascii_set_where(c => c is 'a'..='z' | 'A'..='Z' | '\'')
 
 pub const unclear_divisor =
   "these parentheses may or may not be part of the divisor, so write `*` or more parentheses"
+
+const unclear_factor =
+  "this factor may or may not be part of the divisor, so write `*` or more parentheses"
+
+// What a formula may hold.
+data Grammar { variables: [Variable], divides_by_variables: Bool }
 
 // Reads the whole text as one formula.
 pub fn parse(text: Str, variables: [Variable]) -> Polynomial {
@@ -24,7 +32,19 @@ pub fn parse_number(text: Str) -> Fraction { parse(text, []).coefficient(Monomia
 
 // Reads as much as belongs to one formula, which may use only these variables.
 pub fn read(edit input: Scanner, variables: [Variable]) -> Polynomial {
-  read_sum(edit input, variables) catch e {
+  grammar = Grammar { variables, divides_by_variables: false }
+  :expanded(value) = take read_formula(edit input, grammar)
+    else panic("a formula that divides only by numbers is a polynomial")
+  value
+}
+
+// The same, but a divisor may be any formula without x''. Whether it's 0 is left to the caller.
+pub fn read_expression(edit input: Scanner, variables: [Variable]) -> Expression {
+  read_formula(edit input, Grammar { variables, divides_by_variables: true })
+}
+
+fn read_formula(edit input: Scanner, grammar: Grammar) -> Expression {
+  read_sum(edit input, grammar) catch e {
     match e {
       scan.ParseError(error) => fail error
       ExponentTooLarge(_) => fail input.error("an exponent is above {u32.max_value()}")
@@ -42,39 +62,39 @@ pub fn read_count(edit input: Scanner) -> u32 {
   fail input.error_at(start, "expected a whole number from 0 to {u32.max_value()}")
 }
 
-fn read_sum(edit input: Scanner, variables: [Variable]) -> Polynomial {
+fn read_sum(edit input: Scanner, grammar: Grammar) -> Expression {
   max_depth 1000  // Far more than any formula needs, and well within the stack.
 
-  var sum = read_signed(edit input, variables)
+  var sum = read_signed(edit input, grammar)
   loop {
     if input.eat_token("+") {
-      sum = sum.add(read_signed(edit input, variables))
+      sum = sum.add(read_signed(edit input, grammar))
     } else if input.eat_token("-") {
-      sum = sum.add(read_signed(edit input, variables).neg())
+      sum = sum.add(read_signed(edit input, grammar).neg())
     } else {
       return sum
     }
   }
 }
 
-fn read_signed(edit input: Scanner, variables: [Variable]) -> Polynomial {
-  if input.eat_token("-") { return read_product(edit input, variables).neg() }
+fn read_signed(edit input: Scanner, grammar: Grammar) -> Expression {
+  if input.eat_token("-") { return read_product(edit input, grammar).neg() }
   _ = input.eat_token("+")
-  read_product(edit input, variables)
+  read_product(edit input, grammar)
 }
 
 // The `*` may be left out, but not before a number, or "1 024" would be read as 24.
-fn read_product(edit input: Scanner, variables: [Variable]) -> Polynomial {
-  var product = read_power(edit input, variables)
+fn read_product(edit input: Scanner, grammar: Grammar) -> Expression {
+  var product = read_power(edit input, grammar)
   loop {
     next = input.skip_to_token() else return product
     if input.eat("/") {
-      product = product.scale(read_divisor(edit input, variables).inverse())
+      product = read_quotient(edit input, grammar, product)
       if input.skip_to_token() == '(' {
-        product = product.mul(read_after_divisor(edit input, variables))
+        product = product.mul(read_after_divisor(edit input, grammar))
       }
     } else if input.eat("*") or next == '(' or next.is_letter() {
-      product = product.mul(read_power(edit input, variables))
+      product = product.mul(read_power(edit input, grammar))
     } else if next.is_digit() {
       fail input.error("expected an operator before this number")
     } else {
@@ -83,38 +103,55 @@ fn read_product(edit input: Scanner, variables: [Variable]) -> Polynomial {
   }
 }
 
-fn read_divisor(edit input: Scanner, variables: [Variable]) -> Fraction {
+// Reads a divisor, and divides `dividend` by it.
+fn read_quotient(edit input: Scanner, grammar: Grammar, take dividend: Expression) -> Expression {
   _ = input.skip_to_token()
   start = input.offset()
-  divisor = read_power(edit input, variables).to_constant()
-    else fail input.error_at(start, "only a number can be a divisor")
-  if divisor.is_zero() { fail input.error_at(start, "division by zero") }
-  divisor
+  divisor = read_power(edit input, grammar)
+  if grammar.divides_by_variables and mentions_variable(input.text_since(start)) {
+    if input.skip_to_token() is some('(' | '0'..='9' | 'a'..='z' | 'A'..='Z') {
+      fail input.error(unclear_factor)
+    }
+  }
+
+  number = divisor.to_constant()
+  if number is some(value) and not value.is_zero() { return dividend.scale(value.inverse()) }
+  if not grammar.divides_by_variables {
+    message = if number is none { "only a number can be a divisor" } else { "division by zero" }
+    fail input.error_at(start, message)
+  }
+
+  if divisor.has_acceleration() {
+    fail input.error_at(start, "x'' can only be multiplied by a number, and can't be in a divisor")
+  }
+
+  dividend.mul(:inverse(divisor, start))
 }
 
+fn mentions_variable(text: Str) -> Bool { text.bytes.any(byte => byte.is_letter()) }
+
 // Reads parentheses that follow a divisor with no operator between. An old table may mean 3/8 by
-// `3/2(4)`, but only a number can be a divisor, so a variable settles it, even one that cancels.
-fn read_after_divisor(edit input: Scanner, variables: [Variable]) -> Polynomial {
+// `3/2(4)`, but a variable settles it, as in `1/2 (x + x^2)`, even one that cancels.
+fn read_after_divisor(edit input: Scanner, grammar: Grammar) -> Expression {
   start = input.offset()
-  base = read_factor(edit input, variables)
-  mentions_variable = input.text_since(start).bytes.any(byte => byte.is_letter())
-  if not mentions_variable { fail input.error_at(start, unclear_divisor) }
+  base = read_factor(edit input, grammar)
+  if not mentions_variable(input.text_since(start)) { fail input.error_at(start, unclear_divisor) }
   read_exponent(edit input, base)
 }
 
-fn read_power(edit input: Scanner, variables: [Variable]) -> Polynomial {
-  base = read_factor(edit input, variables)
+fn read_power(edit input: Scanner, grammar: Grammar) -> Expression {
+  base = read_factor(edit input, grammar)
   read_exponent(edit input, base)
 }
 
 // Raises `base` to the exponent that comes next, if one does.
-fn read_exponent(edit input: Scanner, take base: Polynomial) -> Polynomial {
+fn read_exponent(edit input: Scanner, take base: Expression) -> Expression {
   if input.eat_token("^") { base.pow(read_count(edit input)) } else { base }
 }
 
-fn read_factor(edit input: Scanner, variables: [Variable]) -> Polynomial {
+fn read_factor(edit input: Scanner, grammar: Grammar) -> Expression {
   if input.eat_token("(") {
-    inner = read_sum(edit input, variables)
+    inner = read_sum(edit input, grammar)
     input.expect_token(")")
     return inner
   }
@@ -127,12 +164,14 @@ fn read_factor(edit input: Scanner, variables: [Variable]) -> Polynomial {
     fail input.error_at(start, "write a decimal as a fraction, such as 3/8")
   }
 
-  if number is some(n) { return polynomial.constant(Fraction(n, Integer.from_int(1))) }
+  if number is some(n) {
+    return :expanded(polynomial.constant(Fraction(n, Integer.from_int(1))))
+  }
 
   name = input.eat_while(name_bytes)
-  variable = variables.first_where(each => each.symbol == name)
-    else fail input.error_at(start, expected_factor(variables))
-  polynomial.term(whole(1), variable.monomial())
+  variable = grammar.variables.first_where(each => each.symbol == name)
+    else fail input.error_at(start, expected_factor(grammar.variables))
+  :expanded(polynomial.term(whole(1), variable.monomial()))
 }
 
 fn expected_factor(variables: [Variable]) -> Text {

@@ -162,3 +162,42 @@ test "a product is refused just where a reader can't tell how far a divisor reac
 
   expect sum == worth
 }
+
+fn divided(text: Str) -> Text {
+  var input = scan.new(text)
+  value = read_expression(edit input, [:acceleration, :x, :eps]) catch e {
+    return "{e.column}: {e.message}"
+  }
+
+  input.expect_end()
+  (top, bottom) = value.to_quotient()
+  "{top} over {bottom}"
+}
+
+expect divided("(1 - eps^2)/x^3 - 1/x^2") == "x^2 - x^3 - eps^2 x^2 over x^5"
+expect divided("1/2 x^2") == "1/2 x^2 over 1"
+expect divided("1/2 (1 + 1/x)") == "1/2 + 1/2 x over x"
+expect divided("1/x*(1 + x)") == "1 + x over x"
+expect divided("1/(x (1 + x))") == "1 over x + x^2"
+expect divided("1/x/2 eps") == "1/2 eps over x"
+expect divided("-(1/x) (2/(1 + eps))^2") == "-4 over x + 2 eps x + eps^2 x"
+expect divided("1/(1 - 1/x)") == "x over -1 + x"
+expect divided("x''/(x'' - x'' + 2)") == "1/2 x'' over 1"
+
+expect divided("3/2(4)/x") == "4: {unclear_divisor}"
+expect divided("1/x^-1") == "5: expected a whole number from 0 to 4294967295"
+expect divided("1/(x^4294967295 x)") == "18: an exponent is above 4294967295"
+expect divided("1/(".repeat(5000)).ends_with("the parentheses are nested too deeply")
+
+expect divided(each("1/x''", "1/(1 + x''/x)"))
+  == "3: x'' can only be multiplied by a number, and can't be in a divisor"
+
+test "a divisor that mentions a variable needs an operator before the next factor" {
+  start = "1/{each("x", "eps^2", "(1 + x)", "(1/x)^2", "(x - x + 2)")}{each(" ", " \t ")}"
+  factor = each("x", "eps", "2", "(4)", "(1 + x)")
+  expect divided(start + factor) == "{start.size + 1}: {unclear_factor}"
+  expect divided("{start}*{factor}").contains(" over ")
+}
+
+expect divided(each("1/x^2x", "1/x^2(x)")) == "6: {unclear_factor}"
+expect expanded("1/(x - x + 2) x") == "1/2 x"
