@@ -237,7 +237,7 @@ pub fn Coefficients.heading(self) -> Text {
   unit = if has_factors { "sqrt({stiffness}) * " } else { "" }
   square_unit = if has_factors { "{stiffness} * " } else { "" }
   var text = """
-    # {@oscillator.equation} = 0, through eps^{@order}
+    # {@oscillator.title}, through eps^{@order}
     # omega = {unit}sum of omega[n] eps^n, and omega^2 = {square_unit}sum of omega^2[n] eps^n
     # x = sum of x[n,k] eps^n cos(k tau), where tau = omega t
     amplitude: {@amplitude.convention.name}  # {@amplitude.convention.meaning}

@@ -2,6 +2,7 @@
 import ./convention { Convention }
 import ./cosines { Cosines, Point }
 import ./expansion
+import ./expression { Expression }
 import ./fraction { Fraction }
 import ./lindstedt { Solution }
 import ./oscillator { Oscillator }
@@ -49,33 +50,67 @@ pub spec fn acceleration(oscillator: Oscillator, solution: Solution, at: Point) 
   )
 }
 
-// The coefficient of eps^n in one monomial of an equation, which is x'' or else `eps^j x^p`.
+// The coefficient of eps^n in one monomial of an equation.
 pub spec fn monomial_at(
   monomial: Monomial,
   x: [Rational],
   acceleration: [Rational],
   n: Int,
 ) -> Rational {
-  series = if monomial.acceleration > 0 { acceleration } else { expansion.power(x, monomial.x) }
+  series = expansion.product(
+    expansion.power(acceleration, monomial.acceleration),
+    expansion.power(x, monomial.x),
+  )
   series.get(n - monomial.eps) else integer(0)
 }
 
-// The coefficient of eps^n in the sum of an equation's terms.
-pub spec fn error_at(
+// The coefficient of eps^n in the sum of a polynomial's terms.
+pub spec fn polynomial_at(
   terms: [MapEntry<Monomial, Fraction>],
   x: [Rational],
   acceleration: [Rational],
   n: Int,
 ) -> Rational {
   term = terms.last() else return integer(0)
-  error_at(terms[..terms.size - 1], x, acceleration, n)
+  polynomial_at(terms[..terms.size - 1], x, acceleration, n)
     .plus(monomial_at(term.key, x, acceleration, n).times(term.value.value()))
 }
 
-// What's left at eps^n, once the solution is substituted into the equation.
-pub spec fn error(oscillator: Oscillator, solution: Solution, at: Point, n: Int) -> Rational {
-  terms = oscillator.equation.terms.entry_list()
-  error_at(terms, values(solution.x, at), acceleration(oscillator, solution, at), n)
+// The series of an expression. It's none if a divisor is 0 where eps is.
+pub spec fn series_of(value: Expression, x: [Rational], acceleration: [Rational]) -> [Rational]? {
+  match value {
+    :expanded(expanded) =>
+      range_list(0, x.size).map(n => polynomial_at(expanded.terms.entry_list(), x, acceleration, n))
+    :sum(terms) => sum_of(terms, x, acceleration)
+    :product(factors) => product_of(factors, x, acceleration)
+    :power(base, exponent) => expansion.power(try series_of(base, x, acceleration), exponent)
+    :inverse(inner, _) => {
+      divisor = try series_of(inner, x, acceleration)
+      if divisor.first() == integer(0) { return none }
+      expansion.inverse(divisor, divisor.size)
+    }
+  }
+}
+
+pub spec fn sum_of(terms: [Expression], x: [Rational], acceleration: [Rational]) -> [Rational]? {
+  if terms.size == 0 { return expansion.zero(x.size) }
+  earlier = try sum_of(terms[..terms.size - 1], x, acceleration)
+  expansion.sum(earlier, try series_of(terms[terms.size - 1], x, acceleration))
+}
+
+pub spec fn product_of(
+  factors: [Expression],
+  x: [Rational],
+  acceleration: [Rational],
+) -> [Rational]? {
+  if factors.size == 0 { return expansion.one(x.size) }
+  earlier = try product_of(factors[..factors.size - 1], x, acceleration)
+  expansion.product(earlier, try series_of(factors[factors.size - 1], x, acceleration))
+}
+
+// What's left at each order, once the solution is substituted into the equation.
+pub spec fn error(oscillator: Oscillator, solution: Solution, at: Point) -> [Rational]? {
+  series_of(oscillator.equation, values(solution.x, at), acceleration(oscillator, solution, at))
 }
 
 // The series solves the equation through this order, and has the stated amplitude.
@@ -86,7 +121,5 @@ pub spec fn solves(solution: Solution, oscillator: Oscillator, order: Int) -> Bo
     and every at: Point {
       keeps_amplitude(solution, at) and keeps_frequency(solution, at)
     }
-    and every at: Point {
-      every n in 0..=order { error(oscillator, solution, at, n) == integer(0) }
-    }
+    and every at: Point { error(oscillator, solution, at) == expansion.zero(order + 1) }
 }

@@ -9,10 +9,17 @@ pub spec fn product_at(a: [Rational], b: [Rational], n: Int) -> Rational {
   a[0].times(b[n]).plus(product_at(a[1..], b, n - 1))
 }
 
+// Adds two series that have the same number of orders.
+pub spec fn sum(a: [Rational], b: [Rational]) -> [Rational] {
+  range_list(0, a.size).map(n => a[n].plus(b.get(n) else integer(0)))
+}
+
 // Multiplies two series that have the same number of orders, and keeps that many.
 pub spec fn product(a: [Rational], b: [Rational]) -> [Rational] {
   range_list(0, a.size).map(n => product_at(a, b, n))
 }
+
+pub spec fn zero(size: Int) -> [Rational] { range_list(0, size).map(_ => integer(0)) }
 
 pub spec fn one(size: Int) -> [Rational] {
   range_list(0, size).map(n => integer(if n == 0 { 1 } else { 0 }))
@@ -22,4 +29,14 @@ pub spec fn power(x: [Rational], exponent: Int) -> [Rational] {
   claim result.size == x.size
 
   if exponent <= 0 { one(x.size) } else { product(x, power(x, exponent - 1)) }
+}
+
+// The first `size` orders of 1/a, by long division.
+pub spec fn inverse(a: [Rational], size: Int) -> [Rational] {
+  claim result.size == if a.size == 0 { 0 } else { max(size, 0) }
+
+  if size <= 0 or a.size == 0 { return [] }
+  if size == 1 { return [a[0].inverse()] }
+  earlier = inverse(a, size - 1)
+  earlier + [product_at(a[1..], earlier, size - 2).times(a[0].inverse()).times(integer(-1))]
 }

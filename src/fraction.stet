@@ -129,6 +129,7 @@ pub fn Fraction.mul(self, other: Fraction) -> Fraction {
 pub fn Fraction.inverse(self) -> Fraction {
   require not @is_zero()
   claim result.equals(@denominator.value(), @numerator.value())
+  claim result.value() == @value().inverse()
 
   Fraction(@denominator, @numerator)
 }

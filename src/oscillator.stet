@@ -1,5 +1,6 @@
 // A slightly nonlinear oscillator, read from its equation of motion.
 import scan
+import ./expression { Expression }
 import ./formula
 import ./fraction { Fraction, whole }
 import ./polynomial { Monomial, Polynomial }
@@ -9,16 +10,12 @@ pub data Perturbation { coefficient: Fraction, order: u32, power: u32 } where or
 
 // The equation is `x'' + stiffness (x + the perturbations) = 0`, once it's divided by the mass.
 pub type Oscillator {
-  pub readonly equation: Polynomial,  // What was entered, with everything moved to the left side.
+  pub readonly equation: Expression,  // What was entered, with everything moved to the left side.
+  pub readonly title: Text,           // The equation as a heading shows it.
   pub readonly stiffness: Fraction,
   pub readonly linear_frequency: Fraction?,  // This is none if it isn't a fraction.
   pub readonly perturbations: List<Perturbation>,
 }
-  // The check of a solution relies on x'' standing alone in its term.
-  claim every monomial, _ in @equation.terms {
-    monomial.acceleration == 0 or monomial == Monomial { acceleration: 1 }
-  }
-
   claim @linear_frequency is not some(root) or root.is_square_root_of(@stiffness)
 
 // Whether it matters what units omega is in. It does unless the linear frequency is 1.
@@ -65,5 +62,12 @@ fn from_equation(take equation: Polynomial) -> Oscillator {
     perturbations.push(Perturbation { coefficient, order: monomial.eps, power: monomial.x })
   }
 
-  Oscillator { equation, stiffness, linear_frequency: stiffness.square_root(), perturbations }
+  title = "{equation} = 0"
+  Oscillator {
+    equation: :expanded(equation),
+    title,
+    stiffness,
+    linear_frequency: stiffness.square_root(),
+    perturbations,
+  }
 }

@@ -2,7 +2,7 @@ import ./fraction { ratio }
 
 test "the mass and the stiffness are divided out" {
   oscillator = parse("2 x'' = -3 x + eps^2 x^5")
-  expect "{oscillator.equation}" == "2 x'' + 3 x - eps^2 x^5"
+  expect oscillator.title == "2 x'' + 3 x - eps^2 x^5 = 0"
   expect oscillator.stiffness == ratio(3, 2)
   expect oscillator.perturbations
     == [Perturbation { coefficient: ratio(-1, 3), order: 2, power: 5 }]

@@ -30,6 +30,11 @@ pub spec fn Rational.times(self, other: Rational) -> Rational {
 
 pub spec fn Rational.minus(self, other: Rational) -> Rational { @plus(other.times(integer(-1))) }
 
+// The inverse of 0 is taken to be 0.
+pub spec fn Rational.inverse(self) -> Rational {
+  if @top < 0 { quotient(-@bottom, -@top) } else { quotient(@bottom, @top) }
+}
+
 pub spec fn Rational.power(self, exponent: Int) -> Rational {
   if exponent <= 0 { integer(1) } else { @times(@power(exponent - 1)) }
 }

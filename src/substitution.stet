@@ -2,12 +2,13 @@
 // arithmetic of series with the solver, and on purpose nothing else.
 import ./convention { Convention }
 import ./cosines { Cosines, Mode, Point }
-import ./exactness { acceleration, error_at, monomial_at, values }
+import ./exactness { monomial_at, polynomial_at, values }
 import ./expansion { product_at }
+import ./expression { Expression }
 import ./fraction { ratio, whole }
 import ./lindstedt { Solution }
 import ./oscillator { Oscillator }
-import ./polynomial { Monomial }
+import ./polynomial { Monomial, Polynomial }
 import ./rational { integer }
 
 // Returns the coefficient of eps^n in the product of two series in eps.
@@ -63,6 +64,16 @@ fn product(a: [Cosines], b: [Cosines]) -> List<Cosines> {
   List.filled_by(a.size, n => product_term(a, b, n))
 }
 
+// Adds two series in eps that have the same number of orders.
+fn add(a: [Cosines], b: [Cosines]) -> List<Cosines> {
+  claim result.size == a.size
+  claim every at: Point {
+    values(result, at) == expansion.sum(values(a, at), values(b, at))
+  }
+
+  List.filled_by(a.size, n => a[n].add(b[n]))
+}
+
 fn power(x: [Cosines], exponent: u32) -> List<Cosines> {
   claim result.size == x.size
   claim every at: Point {
@@ -83,67 +94,86 @@ fn power(x: [Cosines], exponent: u32) -> List<Cosines> {
   if exponent % 2 == 0 { square } else { product(square, x) }
 }
 
-// Returns the series of one monomial, but for its factor of eps.
-fn substitute(monomial: Monomial, oscillator: Oscillator, solution: Solution) -> List<Cosines> {
-  require monomial.eps < solution.x.size
-  proved require solution.omega_squared.size == solution.x.size
-  claim result.size >= solution.x.size - monomial.eps
+// Panics unless the series begins with a number other than 0.
+fn inverse(divisor: [Cosines]) -> List<Cosines> {
+  claim result.size == divisor.size
   claim every at: Point {
-    every n in 0..solution.x.size - monomial.eps {
+    values(divisor, at).first() != integer(0)
+      and values(result, at) == expansion.inverse(values(divisor, at), divisor.size)
+  }
+
+  first = divisor[0].number(0, whole(0))
+  if first.is_zero() or not divisor[0].has_same_value(cosines.constant(first)) {
+    panic("a divisor is a number other than 0 where eps is 0")
+  }
+
+  var series: List<Cosines> = [cosines.constant(first.inverse())]
+  for n in 1..divisor.size {
+    invariant series.size == n
+    invariant every at: Point {
+      values(series, at) == expansion.inverse(values(divisor, at), n)
+    }
+
+    series.push(product_term(divisor[1..], series, n - 1).scale(first.inverse()).neg())
+  }
+
+  series
+}
+
+// The series that are put in place of x and x''.
+data Motion { x: [Cosines], acceleration: List<Cosines> } where acceleration.size == x.size
+
+// Returns the series of one monomial, but for its factor of eps.
+fn substitute_monomial(monomial: Monomial, motion: Motion) -> List<Cosines> {
+  require monomial.eps < motion.x.size
+  claim result.size >= motion.x.size - monomial.eps
+  claim every at: Point {
+    every n in 0..motion.x.size - monomial.eps {
       result[n].value(at) == monomial_at(
         monomial,
-        values(solution.x, at),
-        acceleration(oscillator, solution, at),
+        values(motion.x, at),
+        values(motion.acceleration, at),
         n + monomial.eps,
       )
     }
   } by {
-    expansion.power_of_prefix(values(solution.x, at), solution.x.size - monomial.eps, monomial.x)
-    prove values(solution.x[..solution.x.size - monomial.eps], at)
-      == values(solution.x, at)[..solution.x.size - monomial.eps]
+    expansion.power_of_prefix(values(motion.x, at), motion.x.size - monomial.eps, monomial.x)
+    prove values(motion.x[..motion.x.size - monomial.eps], at)
+      == values(motion.x, at)[..motion.x.size - monomial.eps]
   }
 
-  x = solution.x
+  x = motion.x
   if monomial.acceleration == 0 { return power(x[..x.size - monomial.eps], monomial.x) }
-  scaled = x.map(each => each.second_derivative().scale(oscillator.stiffness))
-  prove every at: Point {
-    values(scaled, at) == x.map(each => each.acceleration(at).times(oscillator.stiffness.value()))
-  }
-
-  product(solution.omega_squared, scaled)
+  inertia = power(motion.acceleration, monomial.acceleration)
+  if monomial.x == 0 { inertia } else { product(inertia, power(x, monomial.x)) }
 }
 
-// Returns what's left of the equation at each order.
-fn residual(oscillator: Oscillator, solution: Solution) -> List<Cosines> {
-  proved require solution.omega_squared.size == solution.x.size
-  claim result.size == solution.x.size
+fn substitute_polynomial(value: Polynomial, motion: Motion) -> List<Cosines> {
+  claim result.size == motion.x.size
   claim every at: Point {
     every n, error in result {
-      error.value(at) == exactness.error(oscillator, solution, at, n)
+      error.value(at) == polynomial_at(
+        value.terms.entry_list(),
+        values(motion.x, at),
+        values(motion.acceleration, at),
+        n,
+      )
     }
   }
 
-  terms = oscillator.equation.terms.entry_list()
-  var left = List.filled(solution.x.size, cosines.zero())
+  terms = value.terms.entry_list()
+  var left = List.filled(motion.x.size, cosines.zero())
   for done, term in terms {
-    invariant left.size == solution.x.size
+    invariant left.size == motion.x.size
     invariant every at: Point {
       every n, error in left {
-        error.value(at) == error_at(
-          terms[..done],
-          values(solution.x, at),
-          acceleration(oscillator, solution, at),
-          n,
-        )
+        error.value(at)
+          == polynomial_at(terms[..done], values(motion.x, at), values(motion.acceleration, at), n)
       }
     }
 
     shift = term.key.eps
-    series = if shift < left.size {
-      substitute(term.key, oscillator, solution)
-    } else {
-      List<Cosines>()
-    }
+    series = if shift < left.size { substitute_monomial(term.key, motion) } else { List<Cosines>() }
 
     next = List.filled_by(left.size, n => if n < shift {
       left[n]
@@ -154,7 +184,7 @@ fn residual(oscillator: Oscillator, solution: Solution) -> List<Cosines> {
     prove every at: Point {
       every n, error in next {
         error.value(at) == left[n].value(at).plus(
-          monomial_at(term.key, values(solution.x, at), acceleration(oscillator, solution, at), n)
+          monomial_at(term.key, values(motion.x, at), values(motion.acceleration, at), n)
             .times(term.value.value())
         )
       }
@@ -169,6 +199,84 @@ fn residual(oscillator: Oscillator, solution: Solution) -> List<Cosines> {
   }
 
   left
+}
+
+fn substitute(value: Expression, motion: Motion) -> List<Cosines> {
+  claim result.size == motion.x.size
+  claim every at: Point {
+    exactness.series_of(value, values(motion.x, at), values(motion.acceleration, at))
+      == values(result, at)
+  }
+
+  match value {
+    :expanded(expanded) => substitute_polynomial(expanded, motion)
+    :sum(terms) => substitute_sum(terms, motion)
+    :product(factors) => substitute_product(factors, motion)
+    :power(base, exponent) => power(substitute(base, motion), exponent)
+    :inverse(divisor, _) => inverse(substitute(divisor, motion))
+  }
+}
+
+fn substitute_sum(terms: [Expression], motion: Motion) -> List<Cosines> {
+  claim result.size == motion.x.size
+  claim every at: Point {
+    exactness.sum_of(terms, values(motion.x, at), values(motion.acceleration, at))
+      == values(result, at)
+  }
+
+  var total = List.filled(motion.x.size, cosines.zero())
+  for done, term in terms {
+    invariant total.size == motion.x.size
+    invariant every at: Point {
+      exactness.sum_of(terms[..done], values(motion.x, at), values(motion.acceleration, at))
+        == values(total, at)
+    }
+
+    total = add(total, substitute(term, motion))
+  }
+
+  total
+}
+
+fn substitute_product(factors: [Expression], motion: Motion) -> List<Cosines> {
+  claim result.size == motion.x.size
+  claim every at: Point {
+    exactness.product_of(factors, values(motion.x, at), values(motion.acceleration, at))
+      == values(result, at)
+  }
+
+  var total = power(motion.x, 0)
+  for done, factor in factors {
+    invariant total.size == motion.x.size
+    invariant every at: Point {
+      exactness.product_of(factors[..done], values(motion.x, at), values(motion.acceleration, at))
+        == values(total, at)
+    }
+
+    total = product(total, substitute(factor, motion))
+  }
+
+  total
+}
+
+// Returns what's left of the equation at each order.
+fn residual(oscillator: Oscillator, solution: Solution) -> List<Cosines> {
+  proved require solution.omega_squared.size == solution.x.size
+  claim result.size == solution.x.size
+  claim every at: Point {
+    exactness.error(oscillator, solution, at) == values(result, at)
+  }
+
+  x = solution.x
+  scaled = x.map(each => each.second_derivative().scale(oscillator.stiffness))
+  prove every at: Point {
+    values(scaled, at) == x.map(each => each.acceleration(at).times(oscillator.stiffness.value()))
+  }
+
+  substitute(oscillator.equation, Motion {
+    x,
+    acceleration: product(solution.omega_squared, scaled),
+  })
 }
 
 fn measure_amplitude(x: Cosines, convention: Convention) -> Cosines {

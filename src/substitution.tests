@@ -1,3 +1,6 @@
+import scan
+import ./formula
+
 type Order = u32 where 1 <= it <= 3
 type Power = Int where 0 <= it <= 5
 type Positive = Int where 1 <= it <= 9
@@ -44,3 +47,19 @@ test "a series that is too short, or solves another equation, is caught" {
   expect not is_solution(solution, oscillator.parse("{mixed} + eps^2 x"), 2)
   expect is_solution(solution, oscillator.parse("{mixed} + eps^3 x"), 2)
 }
+
+// Substitutes x = 1 + eps A cos(tau) and x'' = eps, through eps^2.
+fn substituted(text: Str) -> Text {
+  (zero, one) = (cosines.zero(), cosines.constant(whole(1)))
+  x: List<Cosines> = [one, cosines.single(whole(1), Mode { harmonic: 1, power: 1 }), zero]
+  var input = scan.new(text)
+  value = formula.read_expression(edit input, [:acceleration, :x, :eps])
+  substitute(value, Motion { x, acceleration: [zero, one, zero] })
+    .map(order => order.harmonics().map(k => "{k}: {order.polynomial(k)}").join(", "))
+    .join("; ")
+}
+
+expect substituted("1/x") == "0: 1; 1: -A; 0: 1/2 A^2, 2: 1/2 A^2"
+expect substituted("(2/x)^2 - 4/x^2") == "; ; "
+expect substituted("x/(x - 3 + eps)*(x - 3 + eps)") == substituted("x")
+expect substituted("x x'' + x''^2") == "; 0: 1; 0: 1, 1: A"
