@@ -59,6 +59,16 @@ pub fn Expression.has_acceleration(self) -> Bool {
   }
 }
 
+// Leaves out the terms of a sum that don't mention x''.
+pub fn Expression.terms_in_acceleration(self) -> Expression {
+  :sum(terms) = self else return copy self
+  :sum(terms.filter_map(term => if term.has_acceleration() {
+    some(term.terms_in_acceleration())
+  } else {
+    none
+  }))
+}
+
 // Returns a numerator and a denominator, which may have a common factor.
 pub fn Expression.to_quotient(self) -> (Polynomial, Polynomial) {
   one = polynomial.constant(whole(1))

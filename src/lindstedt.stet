@@ -11,7 +11,7 @@
 import ./convention { Convention }
 import ./cosines { Cosines, Mode }
 import ./fraction { Fraction, ratio, whole }
-import ./oscillator { Oscillator }
+import ./oscillator { Oscillator, Perturbation }
 
 // Item n of each list is the coefficient of eps^n.
 pub data Solution {
@@ -51,14 +51,14 @@ fn cosine(coefficient: Fraction, harmonic: Size) -> Cosines {
 }
 
 // Returns the forcing of the first order that `known` doesn't have.
-fn next_forcing(oscillator: Oscillator, known: Solution, edit powers: Powers) -> Cosines {
+fn next_forcing(perturbations: [Perturbation], known: Solution, edit powers: Powers) -> Cosines {
   n = known.x.size
   var forcing = cosines.zero()
   for i in 1..n {
     forcing = forcing.sub(known.omega_squared[i].mul(known.x[n - i].second_derivative()))
   }
 
-  for term in oscillator.perturbations {
+  for term in perturbations {
     if term.order > n { continue }
     forcing = forcing.sub(powers.get(known.x, term.power, n - term.order).scale(term.coefficient))
   }
@@ -90,6 +90,7 @@ fn next_omega(omega: [Cosines], square: Cosines) -> Cosines {
 pub fn solve(oscillator: Oscillator, convention: Convention, order: u32) -> Solution {
   claim result.convention == convention
 
+  perturbations = oscillator.perturbations(order)
   var powers = Powers {}
   var solution = Solution {
     convention,
@@ -99,7 +100,7 @@ pub fn solve(oscillator: Oscillator, convention: Convention, order: u32) -> Solu
   }
 
   for _ in 0..order {
-    forcing = next_forcing(oscillator, solution, edit powers)
+    forcing = next_forcing(perturbations, solution, edit powers)
 
     // Under each convention, the true solution's frequency is a polynomial in A at every order.
     correction = forcing.coefficient(1).divide_by_amplitude()

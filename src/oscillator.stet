@@ -3,18 +3,25 @@ import scan
 import ./expression { Expression }
 import ./formula
 import ./fraction { Fraction, whole }
-import ./polynomial { Monomial, Polynomial }
+import ./polynomial { Monomial, Polynomial, Variable }
+import ./taylor
 
-// A term of the small restoring force, `coefficient eps^order x^power`.
-pub data Perturbation { coefficient: Fraction, order: u32, power: u32 } where order >= 1
+const variables: [Variable; 3] = [:acceleration, :x, :eps]
+const inertia = Monomial { acceleration: 1 }
+const linear = Monomial { x: 1 }
 
-// The equation is `x'' + stiffness (x + the perturbations) = 0`, once it's divided by the mass.
+// A term of the restoring force, `coefficient eps^order y^power`. It's small, or else constant.
+pub data Perturbation { coefficient: Fraction, order: u32, power: u32 }
+  where order >= 1 or power == 0
+
+// The equation is `y'' + stiffness (y + the perturbations) = 0`, once it's divided by the mass. For
+// a motion about C, x is `C + eps y`, and otherwise x is just y.
 pub type Oscillator {
   pub readonly equation: Expression,  // What was entered, with everything moved to the left side.
   pub readonly title: Text,           // The equation as a heading shows it.
+  pub readonly about: Fraction?,
   pub readonly stiffness: Fraction,
   pub readonly linear_frequency: Fraction?,  // This is none if it isn't a fraction.
-  pub readonly perturbations: List<Perturbation>,
 }
   claim @linear_frequency is not some(root) or root.is_square_root_of(@stiffness)
 
@@ -25,6 +32,9 @@ pub table Problem | message: Str {
   no_acceleration | "it has no x'' term"
   varying_mass    | "x'' can only be multiplied by a number"
   no_oscillation  | "with eps = 0 it has to oscillate, as x'' + x = 0 does"
+  not_at_rest     | "the point that it's taken about isn't a rest point, since with eps = 0 the force there isn't 0"
+  no_pull         | "with eps = 0 it has to oscillate about that point, but the force's linear part doesn't pull back"
+  large_exponent  | "an exponent is too large, once the terms in x'' are multiplied out"
   not_small       | "every term but those in x'' and x needs a factor of eps"
 }
 
@@ -32,42 +42,116 @@ pub Problem is Shown {
   fn text(self) -> Text { @message }
 }
 
-// Reads an equation such as `x'' + x + eps x^3 = 0`.
-pub fn parse(text: Str) -> Oscillator {
-  var input = scan.new(text)
-  left = formula.read(edit input, [:acceleration, :x, :eps])
-  input.expect_token("=")
-  right = formula.read(edit input, [:acceleration, :x, :eps])
-  input.expect_end()
-  from_equation(left.add(right.neg()))
+// Reads an equation such as `x'' + x + eps x^3 = 0`. Only one that's taken about a point may have a
+// large term or a divisor such as x^2.
+pub fn parse(text: Str, about: Fraction? = none) -> Oscillator {
+  claim if succeeds { identical(result.about, about) }
+
+  if about is some(center) { parse_about(text, center) } else { parse_polynomial(text) }
 }
 
-fn from_equation(take equation: Polynomial) -> Oscillator {
-  inertia = Monomial { acceleration: 1 }
-  linear = Monomial { x: 1 }
-  if equation.terms.any((monomial, _) => monomial.acceleration > 0 and monomial != inertia) {
-    fail Problem.varying_mass
-  }
+fn parse_polynomial(text: Str) -> Oscillator {
+  var input = scan.new(text)
+  left = formula.read(edit input, variables)
+  input.expect_token("=")
+  right = formula.read(edit input, variables)
+  input.expect_end()
+  terms = left.add(right.neg())
 
-  mass = equation.terms.get(inertia) else fail Problem.no_acceleration
-  spring = equation.terms.get(linear) else fail Problem.no_oscillation
+  mass = mass_of(:expanded(terms))
+  spring = terms.terms.get(linear) else fail Problem.no_oscillation
   stiffness = spring.mul(mass.inverse())
   if stiffness.is_negative() { fail Problem.no_oscillation }
-
-  var perturbations = List<Perturbation>()
-  for monomial, value in equation.terms {
-    if monomial == inertia or monomial == linear { continue }
-    if monomial.eps == 0 { fail Problem.not_small }
-    coefficient = value.mul(spring.inverse())
-    perturbations.push(Perturbation { coefficient, order: monomial.eps, power: monomial.x })
+  if terms.terms.any(
+    (monomial, _) => monomial.eps == 0 and monomial != inertia and monomial != linear
+  ) {
+    fail Problem.not_small
   }
 
-  title = "{equation} = 0"
+  title = "{terms} = 0"
   Oscillator {
-    equation: :expanded(equation),
+    equation: :expanded(terms),
     title,
+    about: none,
     stiffness,
     linear_frequency: stiffness.square_root(),
-    perturbations,
   }
+}
+
+fn parse_about(text: Str, center: Fraction) -> Oscillator {
+  var input = scan.new(text)
+  left = formula.read_expression(edit input, variables)
+  input.expect_token("=")
+  right = formula.read_expression(edit input, variables)
+  input.expect_end()
+  equation = left.add(right.neg())
+
+  force = taylor.expand(equation, center, 1) catch e {
+    fail input.error_at(e.offset, "division by zero at x = {center} with eps = 0")
+  }
+
+  mass = mass_of(equation)
+  if not force[0].is_zero() { fail Problem.not_at_rest }
+  stiffness = force[1].coefficient(linear).mul(mass.inverse())
+  if stiffness.is_zero() or stiffness.is_negative() { fail Problem.no_pull }
+
+  title = text.words().list().join(" ")
+  Oscillator {
+    equation,
+    title,
+    about: center,
+    stiffness,
+    linear_frequency: stiffness.square_root(),
+  }
+}
+
+// Returns the number that multiplies x'', once the equation is multiplied out. No divisor may be 0.
+fn mass_of(equation: Expression) -> Fraction {
+  (top, bottom) = equation.terms_in_acceleration().to_quotient() catch _ {
+    fail Problem.large_exponent
+  }
+
+  var factor = polynomial.zero()
+  for monomial, value in top.terms {
+    if monomial.acceleration > 1 { fail Problem.varying_mass }
+    if monomial.acceleration == 1 {
+      factor.add_term(value, Monomial { ..monomial, acceleration: 0 })
+    }
+  }
+
+  if factor.is_zero() { fail Problem.no_acceleration }
+  sample = bottom.terms.entry_list()[0]
+  mass = factor.coefficient(sample.key).mul(sample.value.inverse())
+  if not factor.has_same_value(bottom.scale(mass)) { fail Problem.varying_mass }
+  mass
+}
+
+// Returns the left side in terms of y, with every term through eps^order but perhaps that in y''.
+fn Oscillator.left_side(self, order: u32) -> Polynomial {
+  center = @about else {
+    :expanded(terms) = @equation else panic("only an equation about a point has a quotient")
+    return terms
+  }
+
+  // The force at C is 0, so the whole equation can be divided by eps.
+  force = taylor.expand(@equation, center, Int(order) + 1) catch _ {
+    panic("no divisor is 0, or the equation would have been refused")
+  }
+
+  var side = polynomial.zero()
+  for n, part in force[1..] {
+    for monomial, value in part.terms { side.add_term(value, Monomial { ..monomial, eps: u32(n) }) }
+  }
+
+  side
+}
+
+// Lists the perturbations, at least through eps^order.
+pub fn Oscillator.perturbations(self, order: u32) -> List<Perturbation> {
+  side = @left_side(order)
+  unit = side.coefficient(linear).inverse()
+  side.terms.filter_map((monomial, value) => {
+    if monomial == inertia or monomial == linear { return none }
+    Perturbation { coefficient: value.mul(unit), order: monomial.eps, power: monomial.x }
+  })
 }

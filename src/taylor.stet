@@ -15,6 +15,9 @@ fn single(value: Fraction, size: Size) -> Series {
   List.filled_by(size, n => if n == 0 { polynomial.constant(value) } else { polynomial.zero() })
 }
 
+// These keep as many orders as `a` has.
+fn add(a: Series, b: Series) -> Series { List.filled_by(a.size, n => a[n].add(b[n])) }
+
 fn product(a: Series, b: Series) -> Series {
   List.filled_by(a.size, n => {
     var sum = polynomial.zero()
@@ -48,10 +51,8 @@ fn shifted(value: Polynomial, x: Series) -> Series {
   var sum = single(whole(0), x.size)
   for monomial, coefficient in value.terms {
     if monomial.acceleration > 0 or monomial.eps >= x.size { continue }
-    powers = power(x, monomial.x)
-    for n in Int(monomial.eps)..x.size {
-      sum[n] = sum[n].add(powers[n - monomial.eps].scale(coefficient))
-    }
+    delay = List.filled(monomial.eps, polynomial.zero())
+    sum = add(sum, delay + power(x, monomial.x).map(part => part.scale(coefficient)))
   }
 
   sum
@@ -62,10 +63,7 @@ fn substituted(value: Expression, x: Series) -> Series {
     :expanded(terms) => shifted(terms, x)
     :sum(terms) => {
       var sum = single(whole(0), x.size)
-      for term in terms {
-        for n, part in substituted(term, x) { sum[n] = sum[n].add(part) }
-      }
-
+      for term in terms { sum = add(sum, substituted(term, x)) }
       sum
     }
     :product(factors) => {
@@ -82,5 +80,7 @@ fn substituted(value: Expression, x: Series) -> Series {
 pub fn expand(value: Expression, center: Fraction, order: Size) -> List<Polynomial> {
   var x = single(center, order + 1)
   if order > 0 { x[1] = polynomial.term(whole(1), Monomial { x: 1 }) }
-  substituted(value, x)
+  substituted(value, x) catch polynomial.ExponentTooLarge {} {
+    panic("a degree is at most the order")
+  }
 }
