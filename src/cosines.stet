@@ -347,15 +347,22 @@ pub fn Cosines.half_turn_later(self) -> Cosines {
   Cosines { terms, denominator: @denominator }
 }
 
-// Returns none if a term has no factor of A.
-pub fn Cosines.divide_by_amplitude(self) -> Cosines? {
-  var terms = List<Term>()
-  for term in @terms {
-    power = try Size.of(term.mode.power - 1)
-    terms.push(Term { ..term, mode: Mode { ..term.mode, power } })
+// Divides a series that doesn't depend on tau by `A - root`. Returns none if there's a remainder.
+pub fn Cosines.divide_by_amplitude_minus(self, root: Fraction) -> Cosines? {
+  require @is_steady()
+
+  dividend = @polynomial(0)
+  degree = @terms.map(term => term.mode.power).max() else return zero()
+  var result = zero(), carry = whole(0)
+  for power in reverse 0..=degree {
+    if not carry.is_zero() {
+      result = result.add(single(carry, Mode { harmonic: 0, power }))
+    }
+
+    carry = carry.mul(root).add(dividend.coefficient(Monomial { amplitude: u32(power) }))
   }
 
-  Cosines { terms, denominator: @denominator }
+  if carry.is_zero() { result } else { none }
 }
 
 // Lists the harmonics that have a term, lowest first.

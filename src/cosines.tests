@@ -50,3 +50,10 @@ test "a coefficient with several powers of A, and a number in its place" {
   expect x.number(3, whole(0)) == ratio(1, 2)
   expect x.polynomial(2).is_zero() and x.number(2, whole(5)).is_zero()
 }
+
+test "dividing by A - root undoes multiplying by it" (samples: List<Sample>, top: i8) {
+  (steady, root) = (series(samples).at_start(), ratio(top, 3))
+  multiple = steady.mul(single(whole(1), Mode { harmonic: 0, power: 1 }).sub(constant(root)))
+  expect multiple.divide_by_amplitude_minus(root) is some(found) and shown(found) == shown(steady)
+  expect multiple.add(constant(whole(1))).divide_by_amplitude_minus(root) is none
+}

@@ -24,11 +24,16 @@ pub spec fn amplitude_of(x: Cosines, convention: Convention, amplitude: Int) -> 
   }
 }
 
-// The amplitude is A for any eps, so the higher orders add nothing to it.
-pub spec fn keeps_amplitude(solution: Solution, at: Point) -> Bool {
+// The amplitude is A for any eps, so the higher orders add nothing to it. About C, x is just C at
+// order 0, and the amplitude of the rest is eps A.
+pub spec fn keeps_amplitude(solution: Solution, about: Fraction?, at: Point) -> Bool {
   every n, x in solution.x {
-    amplitude_of(x, solution.convention, at.amplitude)
-      == integer(if n == 0 { at.amplitude } else { 0 })
+    if n == 0 and about is some(center) {
+      x.value(at) == center.value()
+    } else {
+      amplitude_of(x, solution.convention, at.amplitude)
+        == integer(if n == (if about is none { 0 } else { 1 }) { at.amplitude } else { 0 })
+    }
   }
 }
 
@@ -113,13 +118,15 @@ pub spec fn error(oscillator: Oscillator, solution: Solution, at: Point) -> [Rat
   series_of(oscillator.equation, values(solution.x, at), acceleration(oscillator, solution, at))
 }
 
-// The series solves the equation through this order, and has the stated amplitude.
+// The series solves the equation through this order, and has the stated amplitude. About C it does
+// so through the next order too, since any omega[order] would pass without that.
 pub spec fn solves(solution: Solution, oscillator: Oscillator, order: Int) -> Bool {
-  solution.x.size == order + 1
-    and solution.omega.size == order + 1
-    and solution.omega_squared.size == order + 1
+  size = if oscillator.about is none { order + 1 } else { order + 2 }
+  solution.x.size == size
+    and solution.omega.size == size
+    and solution.omega_squared.size == size
     and every at: Point {
-      keeps_amplitude(solution, at) and keeps_frequency(solution, at)
+      keeps_amplitude(solution, oscillator.about, at) and keeps_frequency(solution, at)
     }
-    and every at: Point { error(oscillator, solution, at) == expansion.zero(order + 1) }
+    and every at: Point { error(oscillator, solution, at) == expansion.zero(size) }
 }

@@ -4,10 +4,14 @@
 // equation is `omega^2 x'' + x + the perturbations = 0`, where each prime is now d/dtau. Its part
 // in eps^n is
 //
-//     x[n]'' + x[n] = forcing + omega^2[n] A cos(tau)
+//     x[n]'' + x[n] = forcing + omega^2[n] B cos(tau)
 //
-// and the forcing depends only on lower orders. Any cos(tau) on the right would resonate, and put
-// `tau sin(tau)` in x[n], so omega^2[n] is chosen to cancel it.
+// where B cos(tau) is the part of x[0] that moves, and the forcing depends only on lower orders.
+// Any cos(tau) on the right would resonate, and put `tau sin(tau)` in x[n], so omega^2[n] is chosen
+// to cancel it.
+//
+// About a point C, all of that is done for (x - C) / eps. B is then A, less any part of the
+// amplitude that a constant force accounts for.
 import ./convention { Convention }
 import ./cosines { Cosines, Mode }
 import ./fraction { Fraction, ratio, whole }
@@ -87,6 +91,13 @@ fn next_omega(omega: [Cosines], square: Cosines) -> Cosines {
   rest.scale(ratio(1, 2))
 }
 
+fn Solution.push_frequency(edit self, take square: Cosines) {
+  @omega.push(next_omega(@omega, square))
+  @omega_squared.push(square)
+}
+
+// About a point, omega[n] first acts on the equation at eps^(n + 1). So the result then goes one
+// order further, for the check to substitute, and that order isn't to be shown.
 pub fn solve(oscillator: Oscillator, convention: Convention, order: u32) -> Solution {
   claim result.convention == convention
 
@@ -96,19 +107,27 @@ pub fn solve(oscillator: Oscillator, convention: Convention, order: u32) -> Solu
     convention,
     omega: [cosines.constant(whole(1))],
     omega_squared: [cosines.constant(whole(1))],
-    x: [cosines.single(whole(1), Mode { harmonic: 1, power: 1 })],
+    x: [],
   }
+
+  shift = response(next_forcing(perturbations, solution, edit powers), convention)
+  solution.x.push(shift.add(cosines.single(whole(1), Mode { harmonic: 1, power: 1 })))
+  resting_amplitude = shift.number(1, whole(0)).neg()  // B is 0 for this value of A.
 
   for _ in 0..order {
     forcing = next_forcing(perturbations, solution, edit powers)
 
     // Under each convention, the true solution's frequency is a polynomial in A at every order.
-    correction = forcing.coefficient(1).divide_by_amplitude()
-      else panic("the resonant term is a multiple of A")
-    square = correction.neg()
-    solution.omega.push(next_omega(solution.omega, square))
-    solution.omega_squared.push(square)
+    correction = forcing.coefficient(1).divide_by_amplitude_minus(resting_amplitude)
+      else panic("the resonant term is a multiple of B")
+    solution.push_frequency(correction.neg())
     solution.x.push(response(forcing, convention))
+  }
+
+  if oscillator.about is some(center) {
+    // The frequency's new order is a placeholder. It only multiplies C'', so any value would do.
+    solution.x.insert(0, cosines.constant(center))
+    solution.push_frequency(cosines.zero())
   }
 
   solution

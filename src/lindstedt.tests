@@ -56,3 +56,34 @@ test "order 0 is the linear oscillator" {
   solution = solved(duffing, each(Convention.all), 0)
   expect shown(solution.omega) == "1" and solution.x.map(x => harmonics(x)) == ["1: A"]
 }
+
+fn solved_about(equation: Str, center: Int, convention: Convention, order: u32) -> Solution {
+  solve(oscillator.parse(equation, whole(center)), convention, order)
+}
+
+test "an orbit keeps Kepler's third law" {
+  // Its semimajor axis is 1/(1 - e^2), and half the swing is e/(1 - e^2). So with s for that, the
+  // axis is 1 + s^2 - s^4 + ..., and omega^2 is its power -3.
+  solution = solved_about("x'' = 1/x^3 - 1/x^2", 1, :swing, 4)
+  expect shown(solution.omega_squared[..5]) == "1, 0, -3 A^2, 0, 9 A^4"
+}
+
+test "a force of order eps at the point gives x = 3 + eps (2 + (A - 2) cos(tau))" {
+  equation = "x'' + x = 3 + 2 eps"
+  expect solved_about(equation, 3, :initial, 1).x.map(x => harmonics(x))
+    == ["0: 3", "0: 2, 1: -2 + A", ""]
+  expect solved_about(equation, 3, each(:swing, :fundamental), 1).x.map(x => harmonics(x))
+    == ["0: 3", "0: 2, 1: A", ""]
+}
+
+test "the perihelion's advance is (1 - 4 eps)^(1/4), for a circular orbit" {
+  solution = solved_about("x'' + x = 1 + eps x^2", 1, :swing, 4)
+  expect solution.omega[..5].map(omega => "{omega.number(0, whole(0))}")
+    == ["1", "-1", "-3/2", "-7/2", "-77/8"]
+}
+
+test "about 0, a large cubic force is Duffing's with eps^2 for eps" {
+  solution = solved_about("x'' + x + x^3 = 0", 0, :initial, 4)
+  expect shown(solution.omega[..5]) == "1, 0, 3/8 A^2, 0, -21/256 A^4"
+  expect harmonics(solution.x[3]) == "1: -1/32 A^3, 3: 1/32 A^3"
+}

@@ -5,7 +5,7 @@ import ./cosines { Cosines, Mode, Point }
 import ./exactness { monomial_at, polynomial_at, values }
 import ./expansion { product_at }
 import ./expression { Expression }
-import ./fraction { ratio, whole }
+import ./fraction { Fraction, ratio, whole }
 import ./lindstedt { Solution }
 import ./oscillator { Oscillator }
 import ./polynomial { Monomial, Polynomial }
@@ -292,14 +292,19 @@ fn measure_amplitude(x: Cosines, convention: Convention) -> Cosines {
 }
 
 // The motion starts at rest without a check, since a cosine's slope at 0 is 0.
-fn has_stated_amplitude(solution: Solution) -> Bool {
+fn has_stated_amplitude(solution: Solution, about: Fraction?) -> Bool {
   claim every at: Point {
-    if result { exactness.keeps_amplitude(solution, at) }
+    if result { exactness.keeps_amplitude(solution, about, at) }
   } by {
     rational.has_identities(integer(at.amplitude))
   }
 
-  amplitudes = solution.x.map(x => measure_amplitude(x, solution.convention))
+  if about is some(center) and not solution.x[0].has_same_value(cosines.constant(center)) {
+    return false
+  }
+
+  first = if about is none { 0 } else { 1 }
+  amplitudes = solution.x[first..].map(x => measure_amplitude(x, solution.convention))
   amplitudes[0].has_same_value(cosines.single(whole(1), Mode { harmonic: 0, power: 1 }))
     and amplitudes[1..].all(each => each.is_zero())
 }
@@ -320,11 +325,11 @@ fn has_steady_frequency(solution: Solution) -> Bool {
 pub fn is_solution(solution: Solution, oscillator: Oscillator, order: u32) -> Bool {
   claim if result { exactness.solves(solution, oscillator, order) }
 
-  size = Int(order) + 1
+  size = Int(order) + if oscillator.about is none { 1 } else { 2 }
   solution.x.size == size
     and solution.omega.size == size
     and solution.omega_squared.size == size
-    and has_stated_amplitude(solution)
+    and has_stated_amplitude(solution, oscillator.about)
     and has_steady_frequency(solution)
     and residual(oscillator, solution).all(error => error.is_zero())
 }

@@ -63,3 +63,57 @@ expect substituted("1/x") == "0: 1; 1: -A; 0: 1/2 A^2, 2: 1/2 A^2"
 expect substituted("(2/x)^2 - 4/x^2") == "; ; "
 expect substituted("x/(x - 3 + eps)*(x - 3 + eps)") == substituted("x")
 expect substituted("x x'' + x''^2") == "; 0: 1; 0: 1, 1: A"
+
+type Small = Int where -3 <= it <= 3
+type Low = u32 where it <= 3
+
+test "any series about a point passes, and a higher order changes none of it" (
+  center: Small,
+  stiffness: Positive,
+  numbers: [Small; 5],
+  convention: Convention,
+  order: Low,
+) {
+  [a, b, c, d, e] = numbers
+  u = "(x - {center}/2)"
+  force =
+    "({stiffness} {u} + {a} eps + {b} {u}^2)/(1 + {c} {u} + {d} eps) + {e} eps (x/(1 + x^2))^2"
+  entered = oscillator.parse("2 x'' + {force} = 0", ratio(center, 2))
+  (low, high) =
+    (lindstedt.solve(entered, convention, order), lindstedt.solve(entered, convention, 4))
+  expect is_solution(low, entered, order) and is_solution(high, entered, 4)
+  for n in 0..=order {
+    expect low.x[n].has_same_value(high.x[n]) and low.omega[n].has_same_value(high.omega[n])
+  }
+}
+
+const orbit = "x'' = 2/x^3 - 1/x^2 - eps/x^4"
+
+test "about a point, any one wrong coefficient of x is caught" {
+  entered = oscillator.parse(orbit, whole(2))
+  var solution = lindstedt.solve(entered, each(Convention.all), 2)
+  slip = cosines.single(ratio(1, 1000), Mode { harmonic: each(0..4), power: each(0, 1) })
+  n = each(0..3)
+  solution.x[n] = solution.x[n].add(slip)
+  expect not is_solution(solution, entered, 2)
+}
+
+test "about a point, a wrong last omega is caught, even with a square to match" {
+  (entered, order) = (oscillator.parse(orbit, whole(2)), each<u32>(1, 2, 3))
+  var solution = lindstedt.solve(entered, each(Convention.all), order)
+  solution.omega[order] = solution.omega[order].add(cosines.constant(ratio(1, 1000)))
+  solution.omega_squared = product(solution.omega, solution.omega)
+  expect not is_solution(solution, entered, order)
+}
+
+test "a series about another rest point, or with another convention, is caught" {
+  wells = "x'' - x + x^3 = 0"
+  entered = oscillator.parse(wells, whole(1))
+  solution = solve_and_check(entered, :initial, 3)
+  expect not is_solution(solution, oscillator.parse(wells, whole(-1)), 3)
+  expect not is_solution(
+    Solution { ..solution, convention: each(:swing, :fundamental) },
+    entered,
+    3,
+  )
+}
