@@ -230,20 +230,22 @@ pub fn Coefficients.get(self, label: Label) -> Polynomial {
   @values.get(label) else polynomial.zero()
 }
 
-// Says what the coefficients mean, in comments, and states the amplitude and the units.
+// Says what the coefficients mean, in comments, and states the amplitude, the units and any C.
 pub fn Coefficients.heading(self) -> Text {
   stiffness = @oscillator.stiffness
   has_factors = @oscillator.needs_units() and @units is not some(:absolute)
   unit = if has_factors { "sqrt({stiffness}) * " } else { "" }
   square_unit = if has_factors { "{stiffness} * " } else { "" }
+  meaning = @amplitude.convention.meaning(@oscillator.about is not none)
   var text = """
     # {@oscillator.title}, through eps^{@order}
     # omega = {unit}sum of omega[n] eps^n, and omega^2 = {square_unit}sum of omega^2[n] eps^n
     # x = sum of x[n,k] eps^n cos(k tau), where tau = omega t
-    amplitude: {@amplitude.convention.name}  # {@amplitude.convention.meaning}
+    amplitude: {@amplitude.convention.name}  # {meaning}
 
     """
   if @oscillator.needs_units() and @units is some(units) { text.add("frequency: {units.name}\n") }
+  if @oscillator.about is some(center) { text.add("about: {center}\n") }
   if @amplitude.value is some(number) { text.add("A = {number}\n") }
   text
 }

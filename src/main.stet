@@ -23,6 +23,7 @@ data Derive {
   order: u32,                        // the highest power of eps
   amplitude: Convention = :initial,  // A is x(0), the coefficient of cos(tau), or half the swing
   at: Text?,                         // put this fraction in place of A
+  about: Text?,                      // oscillate about this x, with amplitude eps A
 }
 
 data Compare {
@@ -32,7 +33,7 @@ data Compare {
 Command is cli.Cli
 
 Derive is cli.Cli {
-  order as "-n --order N", amplitude as "--amplitude", at as "--at A"
+  order as "-n --order N", amplitude as "--amplitude", at as "--at A", about as "--about C"
 }
 
 Compare is cli.Cli { order as "-n --order N" }
@@ -42,8 +43,8 @@ data Outcome { output: Text, has_wrong_entry: Bool = false }
 // Something is wrong with what the user gave, and `message` says what.
 data Refusal { message: Text }
 
-fn read_equation(text: Str) -> Oscillator {
-  oscillator.parse(text) catch e {
+fn read_equation(text: Str, about: Fraction?) -> Oscillator {
+  oscillator.parse(text, about) catch e {
     message = match e {
       scan.ParseError(error) => "the equation, column {error.column}: {error.message}"
       oscillator.Problem(problem) => "the equation: {problem}"
@@ -53,10 +54,11 @@ fn read_equation(text: Str) -> Oscillator {
   }
 }
 
-fn read_amplitude(text: Str) -> Fraction {
+fn read_number(option: Str, given: Text?) -> Fraction? {
+  text = try given
   formula.parse_number(text) catch e {
-    place = if e.message == formula.unclear_divisor { "--at, column {e.column}" } else { "--at" }
-    fail Refusal { message: "{place}: {e.message}" }
+    column = if e.message == formula.unclear_divisor { ", column {e.column}" } else { "" }
+    fail Refusal { message: "{option}{column}: {e.message}" }
   }
 }
 
@@ -68,8 +70,8 @@ fn read_table(file: cli.FileOrDash) -> existing.Table {
 }
 
 fn derive(equation: Str, options: Derive) -> Outcome {
-  entered = read_equation(equation)
-  value = if options.at is some(text) { some(read_amplitude(text)) } else { none }
+  entered = read_equation(equation, read_number("--about", options.about))
+  value = read_number("--at", options.at)
   amplitude = Amplitude { convention: options.amplitude, value }
   Outcome { output: "{coefficients.derive(entered, amplitude, :relative, options.order)}" }
 }
@@ -86,7 +88,7 @@ fn warn_of_high_order(entered: Oscillator, theirs: existing.Table) {
 }
 
 fn compare(equation: Str, file: cli.FileOrDash, options: Compare) -> Outcome {
-  entered = read_equation(equation)
+  entered = read_equation(equation, none)
   theirs = read_table(file)
   result = {
     if options.order is none { warn_of_high_order(entered, theirs) }

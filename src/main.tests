@@ -432,3 +432,146 @@ test "a reader that goes away ends the tool with 141" with scenarios {
     expect process.wait_for_exit(1m) == 141
   })
 }
+
+const radius = `"x'' = (1 - eps^2)/x^3 - 1/x^2"`
+
+test "derive gives r/a in powers of the eccentricity" with scenarios {
+  stdout = """
+    # x'' = (1 - eps^2)/x^3 - 1/x^2, through eps^4
+    # omega = sum of omega[n] eps^n, and omega^2 = sum of omega^2[n] eps^n
+    # x = sum of x[n,k] eps^n cos(k tau), where tau = omega t
+    amplitude: initial  # eps A is x - x[0,0] at tau = 0
+    about: 1
+    A = -1
+
+    omega[0] = 1
+    omega^2[0] = 1
+    x[0,0] = 1
+
+    omega[1] = 0
+    omega^2[1] = 0
+    x[1,1] = -1
+
+    omega[2] = 0
+    omega^2[2] = 0
+    x[2,0] = 1/2
+    x[2,2] = -1/2
+
+    omega[3] = 0
+    omega^2[3] = 0
+    x[3,1] = 3/8
+    x[3,3] = -3/8
+
+    omega[4] = 0
+    omega^2[4] = 0
+    x[4,2] = 1/3
+    x[4,4] = -1/3
+
+    """
+  with_tool(() => {
+    expect run_command("derive {radius} --about 1 --order 4 --at -1") == CommandResult { stdout }
+  })
+}
+
+test "derive gives the perihelion's advance" with scenarios {
+  stdout = """
+    # x'' + x = 1 + eps x^2, through eps^3
+    # omega = sum of omega[n] eps^n, and omega^2 = sum of omega^2[n] eps^n
+    # x = sum of x[n,k] eps^n cos(k tau), where tau = omega t
+    amplitude: initial  # eps A is x - x[0,0] at tau = 0
+    about: 1
+
+    omega[0] = 1
+    omega^2[0] = 1
+    x[0,0] = 1
+
+    omega[1] = -1
+    omega^2[1] = -2
+    x[1,0] = 1
+    x[1,1] = -1 + A
+
+    omega[2] = -3/2
+    omega^2[2] = -2
+    x[2,0] = 2
+    x[2,1] = -2
+
+    omega[3] = -7/2
+    omega^2[3] = -4
+    x[3,0] = 11/2 - A + 1/2 A^2
+    x[3,1] = -16/3 + 2/3 A - 1/3 A^2
+    x[3,2] = -1/6 + 1/3 A - 1/6 A^2
+
+    """
+  with_tool(() => {
+    expect run_command(`derive "x'' + x = 1 + eps x^2" --about 1 --order 3`)
+      == CommandResult { stdout }
+  })
+}
+
+test "the heading has the equation as typed, on one line, and C in lowest terms" with scenarios {
+  equation = " x''  = 2/x^3 - 1/x^2\n  - eps/x^4 "
+  stdout = """
+    # x'' = 2/x^3 - 1/x^2 - eps/x^4, through eps^2
+    # omega = sqrt(1/8) * sum of omega[n] eps^n, and omega^2 = 1/8 * sum of omega^2[n] eps^n
+    # x = sum of x[n,k] eps^n cos(k tau), where tau = omega t
+    amplitude: swing  # eps A is half the difference between x at tau = 0 and at tau = pi
+    frequency: relative
+    about: 2
+
+    omega[0] = 1
+    omega^2[0] = 1
+    x[0,0] = 2
+
+    omega[1] = 1/4
+    omega^2[1] = 1/2
+    x[1,0] = -1/2
+    x[1,1] = A
+
+    omega[2] = 3/32 - 3/8 A^2
+    omega^2[2] = 1/4 - 3/4 A^2
+    x[2,0] = -1/8 + 3/4 A^2
+    x[2,2] = -1/4 A^2
+
+    """
+  with_tool(() => {
+    expect run_command("derive \"{equation}\" --about 4/2 --order 2 --amplitude swing")
+      == CommandResult { stdout }
+  })
+}
+
+test "at order 0, x is just C" with scenarios {
+  with_tool(() => {
+    expect findings(run_command(`derive "x'' + 2 x + 1 = eps" --about -1/2 -n 0`))
+      == "omega[0] = 1\nomega^2[0] = 1\nx[0,0] = -1/2\n"
+    expect findings(run_command("derive {duffing} --about 0 -n 0"))
+      == "omega[0] = 1\nomega^2[0] = 1\n"
+  })
+}
+
+test "a motion that starts at its own rest point still has a frequency" with scenarios {
+  with_tool(() => {
+    result = run_command(`derive "x'' + x = 1 + eps x^2" --about 1 -n 1 --at 1`)
+    expect findings(result).ends_with("omega[1] = -1\nomega^2[1] = -2\nx[1,0] = 1\n")
+  })
+}
+
+test "derive refuses what it can't take about a point" with scenarios {
+  with_tool(() => {
+    expect run_command("derive {radius} --about 0 --order 2")
+      == refused("the equation, column 19: division by zero at x = 0 with eps = 0")
+    expect run_command("derive {radius} --about 2 --order 2") == refused(
+      "the equation: the point that it's taken about isn't a rest point, since with eps = 0 the force there isn't 0"
+    )
+    expect run_command(`derive "x'' = 1 - 1/x" --about 1 --order 2`) == refused(
+      "the equation: with eps = 0 it has to oscillate about that point, but the force's linear part doesn't pull back"
+    )
+    expect run_command(`derive "x'' + 1/x^2 (x - 1) = 0" --about 1 --order 2`) == refused(
+      "the equation, column 13: this factor may or may not be part of the divisor, so write `*` or more parentheses"
+    )
+    expect run_command("derive {radius} -n 1 --about 1/0") == refused("--about: division by zero")
+    expect run_command("derive {radius} -n 1 --about eps")
+      == refused("--about: expected a number or (")
+    expect run_command("derive {radius} -n 1 --about 4/2(2)")
+      == refused("--about, column 4: {formula.unclear_divisor}")
+  })
+}
