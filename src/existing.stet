@@ -11,10 +11,12 @@ import ./polynomial { Monomial, Polynomial }
 // `written` is the value as the table spells it, which is what its maintainer will recognize.
 pub data Entry { line: Int, label: Label, value: Polynomial, written: Text }
 
-// There are no defaults, so a Table always has the amplitude and the units that its text states.
+// There are no defaults, so a Table always has the amplitude, the units and the C that its text
+// states.
 pub type Table {
   pub readonly amplitude: Amplitude,
   pub readonly units: Units?,
+  pub readonly about: Fraction?,
   pub readonly entries: List<Entry>,
 }
 
@@ -44,6 +46,7 @@ pub Problem is Shown {
 type Statement =
   | convention(Convention)
   | units(Units)
+  | about(Fraction)
   | amplitude(Fraction)
   | entry(Label, Polynomial, written: Text)
 
@@ -52,6 +55,7 @@ fn Statement.subject(self) -> Text {
   match self {
     :convention(_) => "the amplitude convention"
     :units(_) => "the unit of frequency"
+    :about(_) => "the point to oscillate about"
     :amplitude(_) => "A"
     :entry(label, _, _) => "{label}"
   }
@@ -103,6 +107,11 @@ fn read_label(edit input: Scanner) -> Label {
 fn read_statement(edit input: Scanner) -> Statement {
   if input.eat_keyword("amplitude", letters) { return :convention(read_convention(edit input)) }
   if input.eat_keyword("frequency", letters) { return :units(read_units(edit input)) }
+  if input.eat_keyword("about", letters) {
+    input.expect_token(":")
+    return :about(formula.read(edit input, []).coefficient(Monomial {}))
+  }
+
   if input.eat_keyword("A", letters) {
     input.expect_token("=")
     return :amplitude(formula.read(edit input, []).coefficient(Monomial {}))
@@ -125,7 +134,7 @@ fn parse_line(text: Str) -> Statement {
 // Whether the text begins as a line of a table does, whatever value it goes on to give.
 fn starts_statement(text: Str) -> Bool {
   var input = scan.new(text)
-  if input.eat_keyword("amplitude", letters) or input.eat_keyword("frequency", letters) {
+  if ["amplitude", "frequency", "about"].any(keyword => input.eat_keyword(keyword, letters)) {
     return input.eat_token(":")
   }
 
@@ -140,6 +149,16 @@ fn may_hide_entry(comment: Str) -> Bool {
   unusual_breaks.any(
     mark => comment.split_text(mark)[1..].any(piece => piece.has('=') or starts_statement(piece))
   )
+}
+
+// Whether a line begins with `about:`, even in a table that's refused, or hidden in a comment.
+pub fn has_about_line(text: Str) -> Bool {
+  var broken: Text = text.trim_prefix(byte_order_mark)
+  for mark in unusual_breaks { broken = broken.replace(mark, "\n") }
+  broken.split_in(line_ends).any(line => {
+    var input = scan.new(line)
+    input.eat_keyword("about", letters) and input.eat_token(":")
+  })
 }
 
 // An old file's comments may be in another encoding, so a byte that isn't UTF-8 becomes a mark that
@@ -212,16 +231,24 @@ spec fn states_units(line: Str, units: Units) -> Bool {
   parse_line(line) returns :units(named) and named == units
 }
 
+spec fn states_center(line: Str, center: Fraction) -> Bool {
+  parse_line(line) returns :about(number) and identical(number, center)
+}
+
 spec fn states_value(line: Str, value: Fraction) -> Bool {
   parse_line(line) returns :amplitude(number) and identical(number, value)
 }
 
 pub fn parse(text: Str) -> Table {
-  // No line is lost. Each gives an entry, but for one convention, and at most one unit of frequency
-  // and one value for A.
+  // No line is lost. Each gives an entry, but for one convention, and at most one unit of
+  // frequency, one C and one value for A.
   claim if succeeds {
     statements_in(text.trim_prefix(byte_order_mark), false)
-      == result.entries.size + 1 + given(result.units) + given(result.amplitude.value)
+      == result.entries.size
+        + 1
+        + given(result.units)
+        + given(result.about)
+        + given(result.amplitude.value)
   }
 
   // Each entry is what its own line says, and no line gives two.
@@ -235,7 +262,7 @@ pub fn parse(text: Str) -> Table {
     every i in 1..result.entries.size { result.entries[i - 1].line < result.entries[i].line }
   }
 
-  // The convention, and any units or value for A, are the ones that the table's own lines state.
+  // The convention, and any units, C or value for A, are the ones that the table's own lines state.
   claim if succeeds {
     any uncommented_lines(_) returned lines {
       any line in lines { states_convention(line, result.amplitude.convention) }
@@ -248,22 +275,34 @@ pub fn parse(text: Str) -> Table {
     }
   }
 
+  claim if succeeds and result.about is some(center) {
+    any uncommented_lines(_) returned lines {
+      any line in lines { states_center(line, center) }
+    }
+  }
+
   claim if succeeds and result.amplitude.value is some(value) {
     any uncommented_lines(_) returned lines {
       any line in lines { states_value(line, value) }
     }
   }
 
-  var stated: Convention? = none, units: Units? = none, number: Fraction? = none
+  var stated: Convention? = none
+  var units: Units? = none
+  var about: Fraction? = none
+  var number: Fraction? = none
   var entries = List<Entry>(), first_lines = Map<Text, Int>()
   lines = uncommented_lines(text.trim_prefix(byte_order_mark))
   for index, content in lines {
-    invariant filled(lines[..index]) == entries.size + given(stated) + given(units) + given(number)
+    invariant filled(lines[..index])
+      == entries.size + given(stated) + given(units) + given(about) + given(number)
     invariant stated is none or first_lines.has("the amplitude convention")
     invariant units is none or first_lines.has("the unit of frequency")
+    invariant about is none or first_lines.has("the point to oscillate about")
     invariant number is none or first_lines.has("A")
     invariant stated is not some(named) or any line in lines { states_convention(line, named) }
     invariant units is not some(named) or any line in lines { states_units(line, named) }
+    invariant about is not some(center) or any line in lines { states_center(line, center) }
     invariant number is not some(value) or any line in lines { states_value(line, value) }
     invariant every entry in entries { entry.line <= index and is_read_from(entry, lines) }
     invariant every i in 1..entries.size { entries[i - 1].line < entries[i].line }
@@ -278,6 +317,7 @@ pub fn parse(text: Str) -> Table {
     match statement {
       :convention(named) => stated = named
       :units(named) => units = named
+      :about(center) => about = center
       :amplitude(value) => number = value
       :entry(label, value, written) => entries.push(Entry { line, label, value, written })
     }
@@ -289,5 +329,5 @@ pub fn parse(text: Str) -> Table {
     fail Problem.fixed_amplitude(entry.line)
   }
 
-  Table { amplitude: Amplitude { convention, value: number }, units, entries }
+  Table { amplitude: Amplitude { convention, value: number }, units, about, entries }
 }

@@ -30,8 +30,9 @@ test "a line and its comment end at LF, CR LF or CR, in any mixture" {
 test "an unusual line break can't hide an entry in a comment" {
   mark = each("\u{b}", "\u{c}", "\u{85}", "\u{2028}", "\u{2029}")
   start = "amplitude: initial\nomega[0] = 1"
-  expect problem("{start} # checked{mark}{each("omega[1] = A", "A = 1", "frequency: absolute")}")
-    == "line 2: an unusual line break in the comment may hide an entry, so use a line feed"
+  expect problem(
+    "{start} # checked{mark}{each("omega[1] = A", "A = 1", "frequency: absolute", "about: 1")}"
+  ) == "line 2: an unusual line break in the comment may hide an entry, so use a line feed"
   expect parse("{start}{mark}omega[1] = A") fails Problem.malformed(2, _, _)
   expect problem("{start} # n = 0{mark}page 2") == "accepted"
 }
@@ -93,3 +94,15 @@ test "a damaged table is read or refused, and never hangs" (position: u16, new_b
     () => problem(decode(input)),
   )
 }
+
+expect parse("amplitude: swing\nx[0,1] = A").about is none
+expect parse("amplitude: swing\nx[0,1] = A\n about : -(1 + 2)/6 # C").about == ratio(-1, 2)
+
+expect problem("about: 1\nabout: {each(1, 2)}")
+  == "line 2: the point to oscillate about was already given on line 1"
+
+expect problem("about: A") == "line 1, column 8: expected a number or ("
+expect problem("about: 1.5") == "line 1, column 8: write a decimal as a fraction, such as 3/8"
+expect problem("about: 3/2(4)") == "line 1, column 11: {formula.unclear_divisor}"
+expect parse("about = 1") fails Problem.malformed(1, 7, _)
+expect problem("about: 1\nx[1,1] = 1/A") == "line 2, column 12: only a number can be a divisor"

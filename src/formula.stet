@@ -13,6 +13,8 @@ const name_bytes = ascii_set_where(c => c is 'a'..='z' | 'A'..='Z' | '\'')
 pub const unclear_divisor =
   "these parentheses may or may not be part of the divisor, so write `*` or more parentheses"
 
+pub const variable_divisor = "only a number can be a divisor"
+
 const unclear_factor =
   "this factor may or may not be part of the divisor, so write `*` or more parentheses"
 
@@ -117,7 +119,7 @@ fn read_quotient(edit input: Scanner, grammar: Grammar, take dividend: Expressio
   number = divisor.to_constant()
   if number is some(value) and not value.is_zero() { return dividend.scale(value.inverse()) }
   if not grammar.divides_by_variables {
-    message = if number is none { "only a number can be a divisor" } else { "division by zero" }
+    message = if number is none { variable_divisor } else { "division by zero" }
     fail input.error_at(start, message)
   }
 

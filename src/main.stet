@@ -41,16 +41,23 @@ Compare is cli.Cli { order as "-n --order N" }
 data Outcome { output: Text, has_wrong_entry: Bool = false }
 
 // Something is wrong with what the user gave, and `message` says what.
-data Refusal { message: Text }
+data Refusal {
+  message: Text,
+  may_need_about: Bool = false,  // It's an equation that might be accepted about some point.
+}
 
 fn read_equation(text: Str, about: Fraction?) -> Oscillator {
   oscillator.parse(text, about) catch e {
-    message = match e {
-      scan.ParseError(error) => "the equation, column {error.column}: {error.message}"
-      oscillator.Problem(problem) => "the equation: {problem}"
+    fail match e {
+      scan.ParseError(error) => Refusal {
+        message: "the equation, column {error.column}: {error.message}",
+        may_need_about: error.message.starts_with(formula.variable_divisor),
+      }
+      oscillator.Problem(problem) => Refusal {
+        message: "the equation: {problem}",
+        may_need_about: problem is :not_small | :no_oscillation,
+      }
     }
-
-    fail Refusal { message }
   }
 }
 
@@ -62,10 +69,35 @@ fn read_number(option: Str, given: Text?) -> Fraction? {
   }
 }
 
-fn read_table(file: cli.FileOrDash) -> existing.Table {
+fn read_text(file: cli.FileOrDash) -> Text {
   contents = io.reader_or_stdin(file.path()).read_all() catch e { fail Refusal { message: "{e}" } }
-  existing.parse(existing.decode(contents)) catch problem {
-    fail Refusal { message: "the table: {problem}" }
+  existing.decode(contents)
+}
+
+fn read_table(text: Str) -> existing.Table {
+  existing.parse(text) catch problem { fail Refusal { message: "the table: {problem}" } }
+}
+
+// Reads the equation about the table's C, if it has one. An equation that no C could mend is
+// refused without waiting for the table.
+fn read_both(equation: Str, file: cli.FileOrDash) -> (Oscillator, existing.Table) {
+  claim if succeeds { identical(result.0.about, result.1.about) }
+
+  plain = read_equation(equation, none) catch refusal {
+    if not refusal.may_need_about { fail refusal }
+    theirs = read_table_to_mend(refusal, file)
+    return (read_equation(equation, theirs.about), theirs)
+  }
+
+  theirs = read_table(read_text(file))
+  (if theirs.about is none { plain } else { read_equation(equation, theirs.about) }, theirs)
+}
+
+// If the table can't be used either, the equation's refusal stands, unless the table gives a C.
+fn read_table_to_mend(refusal: Refusal, file: cli.FileOrDash) -> existing.Table {
+  text = read_text(file) catch _ { fail refusal }
+  read_table(text) catch other {
+    fail if existing.has_about_line(text) { other } else { refusal }
   }
 }
 
@@ -88,8 +120,7 @@ fn warn_of_high_order(entered: Oscillator, theirs: existing.Table) {
 }
 
 fn compare(equation: Str, file: cli.FileOrDash, options: Compare) -> Outcome {
-  entered = read_equation(equation, none)
-  theirs = read_table(file)
+  (entered, theirs) = read_both(equation, file)
   result = {
     if options.order is none { warn_of_high_order(entered, theirs) }
     comparison.compare(entered, theirs, options.order)

@@ -371,6 +371,7 @@ test "no line is passed over, whatever break is before it, in UTF-8 or Latin-1" 
   line = each(
     "amplitude : swing",
     "frequency : absolute",
+    "about : 1",
     "A=1",
     " omega[1] = A",
     "omega^2[1] = 0.75",
@@ -573,5 +574,166 @@ test "derive refuses what it can't take about a point" with scenarios {
       == refused("--about: expected a number or (")
     expect run_command("derive {radius} -n 1 --about 4/2(2)")
       == refused("--about, column 4: {formula.unclear_divisor}")
+  })
+}
+
+test "compare finds the slips in a table of r/a" with scenarios {
+  contents = """
+    # r/a in powers of e
+    amplitude: swing
+    about: 1
+    A = -1
+    x[0,0] = 1
+    x[2,0] = 1/2
+    x[1,1] = -1
+    x[3,1] = 3/8
+    x[5,1] = -5/192
+    x[2,2] = -1/2
+    x[4,2] = 1/3
+    x[6,2] = -1/16
+    x[3,3] = -3/8
+    x[5,3] = 45/182
+    x[4,4] = -1/3
+    x[6,4] = -2/5
+    x[5,5] = -125/384
+    x[6,6] = -27/80
+
+    """
+  stdout = """
+    # x'' = (1 - eps^2)/x^3 - 1/x^2, through eps^6
+    # omega = sum of omega[n] eps^n, and omega^2 = sum of omega^2[n] eps^n
+    # x = sum of x[n,k] eps^n cos(k tau), where tau = omega t
+    amplitude: swing  # eps A is half the difference between x at tau = 0 and at tau = pi
+    about: 1
+    A = -1
+
+    line 14: x[5,3]
+      table:   45/182
+      derived: 45/128
+
+    line 16: x[6,4]
+      table:   -2/5
+      derived: 2/5
+
+    Compared 14 entries through eps^6: 2 wrong, first at line 14, x[5,3].
+
+    """
+  with_tool(() => {
+    write_file("radius.txt", contents)
+    expect run_command("compare {radius} radius.txt") == CommandResult { exit_code: 1, stdout }
+  })
+}
+
+test "units and other conventions are taken about the table's C, even from its last line"
+    with scenarios {
+  command = `compare "x'' = 4/x^3 - 1/x^2" -`
+  input = """
+    amplitude: initial
+    frequency: absolute
+    omega[0] = 1/8
+    x[0,0] = 4
+    omega[1] = 0
+    x[1,1] = A
+    omega[2] = -3/256 A^2
+    x[2,0] = 3/8 A^2
+    x[2,2] = -1/8 A^2
+    omega[3] = 0
+    about: 4
+
+    """
+  stdout = """
+    # x'' = 4/x^3 - 1/x^2, through eps^3
+    # omega = sum of omega[n] eps^n, and omega^2 = sum of omega^2[n] eps^n
+    # x = sum of x[n,k] eps^n cos(k tau), where tau = omega t
+    amplitude: initial  # eps A is x - x[0,0] at tau = 0
+    frequency: absolute
+    about: 4
+
+    line 10: omega[3]
+      table:   0
+      derived: 3/512 A^3
+
+    Compared 8 entries through eps^3: 1 wrong, first at line 10, omega[3].
+    Not in the table: 1 nonzero coefficient, first x[2,1] = -1/4 A^2.
+    The stated convention may be mistaken: with `amplitude: fundamental`, 0 entries would be wrong.
+    The stated convention may be mistaken: with `amplitude: swing`, 0 entries would be wrong.
+
+    """
+  with_tool(() => {
+    expect run_command(command, input: input) == CommandResult { exit_code: 1, stdout }
+    expect run_command(command, input: input.replace("frequency: absolute", "")).stderr
+      .contains("what units omega is in")
+  })
+}
+
+test "compare reaches order 20 of r/a" with scenarios {
+  input = """
+    about: 1
+    amplitude: initial
+    A = -1
+    omega[20] = 0
+    x[20,2] = 1/1448500838400
+    x[20,20] = -61035156250/14849255421
+
+    """
+  stdout = """
+    # x'' = (1 - eps^2)/x^3 - 1/x^2, through eps^20
+    # omega = sum of omega[n] eps^n, and omega^2 = sum of omega^2[n] eps^n
+    # x = sum of x[n,k] eps^n cos(k tau), where tau = omega t
+    amplitude: initial  # eps A is x - x[0,0] at tau = 0
+    about: 1
+    A = -1
+
+    Compared 3 entries through eps^20: no disagreement.
+    Not in the table: 8 nonzero coefficients, first x[20,4] = -4/29469825.
+
+    """
+  with_tool(() => {
+    expect run_command("compare {radius} -", input: input) == CommandResult { stdout }
+  })
+}
+
+test "compare accepts what derive prints about a point" with scenarios {
+  (equation, center) =
+    each((radius, "1"), (duffing, "0"), ("\"x''\u{c}= 2/x^3\r+ 1/x^2\n- eps/x^4\"", "-2"))
+  options =
+    "-n {each(0, 3)} --amplitude {each(Convention.all).name} {each("", "--at 0", "--at -1/2")}"
+  with_tool(() => {
+    derived = run_command("derive {equation} --about {center} {options}")
+    result = run_command("compare {equation} -", input: derived.stdout)
+    expect result.exit_code == 0 and findings(result).ends_with(": no disagreement.\n")
+    expect result.stdout.cut_text("\n\n").0 == derived.stdout.cut_text("\n\n").0
+  })
+}
+
+test "a table's own fault is reported, if its equation needs the table's C" with scenarios {
+  command = "compare {each(radius, `"x'' = 1 - x^2"`, `"x'' + x = 1"`)} -"
+  with_tool(() => {
+    expect run_command(command, input: "x[0,0] = 1.0\rabout: 1")
+      == refused("the table: line 1, column 10: write a decimal as a fraction, such as 3/8")
+    expect run_command(command, input: "\u{feff}about: 1/0")
+      == refused("the table: line 1, column 10: division by zero")
+    expect run_command(command, input: "amplitude: swing\n# page 2\u{c}about: 1\nx[0,0] = 1")
+      == refused("the table: line 2: {hidden_entry}")
+  })
+}
+
+test "without a C, the equation's fault is reported before the table's" with scenarios {
+  (equation, message) = each(
+    ("x'' - x = 0", "the equation: with eps = 0 it has to oscillate, as x'' + x = 0 does"),
+    ("x'' + x/(1 + eps) = 0", "the equation, column 9: only a number can be a divisor"),
+    ("x + 1 = 0", "the equation: it has no x'' term"),
+  )
+  with_tool(() => {
+    write_file("broken", "# about: 1\nx[0,1] = 0.5")
+    write_file("sound", "amplitude: swing\nx[0,1] = A")
+    expect run_command("compare \"{equation}\" {each("missing", "broken", "sound")}")
+      == refused(message)
+  })
+}
+
+test "an equation that no C could mend is refused without waiting for the table" with scenarios {
+  with_tool(() => {
+    expect start_command(`compare "x'' + y = 0" -`).wait_for_exit(1m) == 2
   })
 }
