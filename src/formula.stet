@@ -15,6 +15,9 @@ pub const unclear_divisor =
 
 pub const variable_divisor = "only a number can be a divisor"
 
+pub const about_advice =
+  "unless the motion is taken about a point, with `--about C` or a table's line `about: C`"
+
 const unclear_factor =
   "this factor may or may not be part of the divisor, so write `*` or more parentheses"
 
@@ -116,18 +119,24 @@ fn read_quotient(edit input: Scanner, grammar: Grammar, take dividend: Expressio
     }
   }
 
-  number = divisor.to_constant()
-  if number is some(value) and not value.is_zero() { return dividend.scale(value.inverse()) }
-  if not grammar.divides_by_variables {
-    message = if number is none { variable_divisor } else { "division by zero" }
-    fail input.error_at(start, message)
+  if divisor.to_constant() is some(value) and not value.is_zero() {
+    return dividend.scale(value.inverse())
   }
+
+  if not grammar.divides_by_variables { fail input.error_at(start, why_not_divisor(divisor)) }
 
   if divisor.has_acceleration() {
     fail input.error_at(start, "x'' can only be multiplied by a number, and can't be in a divisor")
   }
 
   dividend.mul(:inverse(divisor, start))
+}
+
+// For a divisor that isn't a number other than 0.
+fn why_not_divisor(divisor: Expression) -> Text {
+  if divisor.to_constant() is not none { return "division by zero" }
+  has_x = divisor is :expanded(value) and value.terms.any((monomial, _) => monomial.x > 0)
+  if has_x { "{variable_divisor}, {about_advice}" } else { variable_divisor }
 }
 
 fn mentions_variable(text: Str) -> Bool { text.bytes.any(byte => byte.is_letter()) }

@@ -25,7 +25,8 @@ expect expanded("eps x'") == "5: expected a number, x, eps or ("
 expect expanded("1/1 024") == "5: expected an operator before this number"
 expect expanded("x + 0.375") == "5: write a decimal as a fraction, such as 3/8"
 expect expanded("1/(x - x)") == "3: division by zero"
-expect expanded("1/x") == "3: only a number can be a divisor"
+expect expanded("1/x") == "3: only a number can be a divisor, {about_advice}"
+expect expanded("x/(1 + eps)") == "3: only a number can be a divisor"
 expect expanded("3/2(4)^4294967295 x") == "4: {unclear_divisor}"
 expect expanded("1/2 (x + 3/2(4))") == "13: {unclear_divisor}"
 expect expanded("x^-1") == "3: expected a whole number from 0 to 4294967295"

@@ -95,10 +95,17 @@ fn read_both(equation: Str, file: cli.FileOrDash) -> (Oscillator, existing.Table
 
 // If the table can't be used either, the equation's refusal stands, unless the table gives a C.
 fn read_table_to_mend(refusal: Refusal, file: cli.FileOrDash) -> existing.Table {
-  text = read_text(file) catch _ { fail refusal }
+  text = read_text(file) catch other { fail refusal.beside(other) }
   read_table(text) catch other {
-    fail if existing.has_about_line(text) { other } else { refusal }
+    fail if existing.has_about_line(text) { other } else { refusal.beside(other) }
   }
+}
+
+// Advice to add an `about:` line would puzzle someone who had only misspelled it, or the table's
+// name.
+fn Refusal.beside(self, other: Refusal) -> Refusal {
+  if not @message.ends_with(formula.about_advice) { return self }
+  Refusal { message: "{@message}; also, {other.message}" }
 }
 
 fn derive(equation: Str, options: Derive) -> Outcome {

@@ -3,6 +3,9 @@ import server/scenarios { CommandResult, run_command, start_command, write_file 
 
 const duffing = `"x'' + x + eps x^3 = 0"`
 
+const advice_of_about =
+  "unless the motion is taken about a point, with `--about C` or a table's line `about: C`"
+
 fn with_tool(scene: fn()) { scenarios.run(main, autostart: false, scene) }
 
 fn refused(message: Str) -> CommandResult {
@@ -59,8 +62,9 @@ test "derive refuses what it can't use" with scenarios {
   with_tool(() => {
     expect run_command(`derive "x'' + x + y = 0" -n 1`)
       == refused("the equation, column 11: expected a number, x'', x, eps or (")
-    expect run_command(`derive "x'' + x + x^3 = 0" -n 1`)
-      == refused("the equation: every term but those in x'' and x needs a factor of eps")
+    expect run_command(`derive "x'' + x + x^3 = 0" -n 1`) == refused(
+      "the equation: every term but those in x'' and x needs a factor of eps, {advice_of_about}"
+    )
     expect run_command("derive {duffing} -n 1 --at 1/0") == refused("--at: division by zero")
     expect run_command("derive {duffing} -n -1").exit_code == 2
     expect run_command("derive {duffing}").exit_code == 2
@@ -735,5 +739,25 @@ test "without a C, the equation's fault is reported before the table's" with sce
 test "an equation that no C could mend is refused without waiting for the table" with scenarios {
   with_tool(() => {
     expect start_command(`compare "x'' + y = 0" -`).wait_for_exit(1m) == 2
+  })
+}
+
+test "an orbit with no C is pointed to --about and about:" with scenarios {
+  (equation, fault) = each(
+    (radius, "the equation, column 19: only a number can be a divisor"),
+    (
+      `"x'' + x = 1 + eps x^2"`,
+      "the equation: every term but those in x'' and x needs a factor of eps",
+    ),
+  )
+  message = "{fault}, {advice_of_about}"
+  with_tool(() => {
+    expect run_command("derive {equation} -n 1") == refused(message)
+    expect run_command("compare {equation} -", input: "amplitude: swing\nx[0,0] = 1")
+      == refused(message)
+    expect run_command("compare {equation} old")
+      == refused("{message}; also, \"old\": no such file or folder")
+    expect run_command("compare {equation} -", input: "about 1").stderr
+      .contains("{message}; also, the table: line 1, column 7")
   })
 }

@@ -39,7 +39,9 @@ pub table Problem | message: Str {
 }
 
 pub Problem is Shown {
-  fn text(self) -> Text { @message }
+  fn text(self) -> Text {
+    if self is :not_small { "{@message}, {formula.about_advice}" } else { @message }
+  }
 }
 
 // Reads an equation such as `x'' + x + eps x^3 = 0`. Only one that's taken about a point may have a
