@@ -4,6 +4,7 @@
 One substitutes the printed series exactly, with cos(k tau) written as (z^k + z^-k) / 2. One
 integrates the motion numerically for many turns, and looks for drift from the series. And one
 copies a series out as an untidy table with some slips in it, which `compare` has to find.
+About a point, Python itself reads the force, and r/a is held against Bessel's closed form.
 """
 import math
 import os
@@ -29,7 +30,11 @@ def equation(stiffness, forces):
 
 
 def derive(stiffness, forces, convention, order, amplitude, *options):
-    command = ["derive", equation(stiffness, forces), f"-n{order}", "--amplitude", convention]
+    return derive_text(equation(stiffness, forces), convention, order, amplitude, *options)
+
+
+def derive_text(text, convention, order, amplitude, *options):
+    command = ["derive", text, f"-n{order}", "--amplitude", convention]
     output = subprocess.check_output([os.environ["PROGRAM"], *command, *options], text=True)
     series = {"omega": {}, "omega^2": {}, "x": {}}
     for name, n, k, value in re.findall(r"^(\S+)\[(\d+),?(\d*)\] = (.*)$", output, re.M):
@@ -45,6 +50,13 @@ def multiply(a, b, order):
             if m + n <= order:
                 product[m + n, j + k] += u * v
     return product
+
+
+def measure(x, n, convention):
+    at_zero = sum(v for (m, k), v in x.items() if m == n)
+    at_pi = sum(v * (-1) ** abs(k) for (m, k), v in x.items() if m == n)
+    measured = {"initial": at_zero, "fundamental": 2 * x[n, 1], "swing": (at_zero - at_pi) / 2}
+    return measured[convention]
 
 
 def check_exactly(stiffness, forces, convention, order, amplitude, *options):
@@ -68,10 +80,7 @@ def check_exactly(stiffness, forces, convention, order, amplitude, *options):
     assert not any(error.values()), case
 
     for n in range(order + 1):
-        at_zero = sum(v for (m, k), v in x.items() if m == n)
-        at_pi = sum(v * (-1) ** abs(k) for (m, k), v in x.items() if m == n)
-        measured = {"initial": at_zero, "fundamental": 2 * x[n, 1], "swing": (at_zero - at_pi) / 2}
-        assert measured[convention] == (amplitude if n == 0 else 0), case
+        assert measure(x, n, convention) == (amplitude if n == 0 else 0), case
 
 
 def check_comparison(rng, units, stiffness, forces, convention, order, amplitude):
@@ -130,6 +139,107 @@ def largest_drift(stiffness, forces, convention, order, eps=0.05, step=0.005, st
     return drift
 
 
+class Series:
+    """A series through eps^order, with the keys of `multiply`, that Python's operators work on."""
+
+    def __init__(self, terms, order):
+        self.terms = {key: Fraction(v) for key, v in terms.items() if v and key[0] <= order}
+        self.order = order
+
+    def __add__(self, other):
+        keys = self.terms.keys() | other.terms.keys()
+        return Series({k: self.terms.get(k, 0) + other.terms.get(k, 0) for k in keys}, self.order)
+
+    def __neg__(self):
+        return Series({key: -v for key, v in self.terms.items()}, self.order)
+
+    def __sub__(self, other):
+        return self + -other
+
+    def __mul__(self, other):
+        return Series(multiply(self.terms, other.terms, self.order), self.order)
+
+    def __pow__(self, exponent):
+        return math.prod([self] * exponent, start=Series({(0, 0): 1}, self.order))
+
+    def __truediv__(self, other):  # By the geometric series.
+        scale = Series({(0, 0): 1 / other.terms.get((0, 0), 0)}, self.order)
+        ratio, total = other**0 - other * scale, other**0
+        for _ in range(self.order):
+            total = other**0 + ratio * total
+        return self * total * scale
+
+
+def value_of(formula, x):
+    python = re.sub(r"(?<![\^\d])\d+", r"number(\g<0>)", formula).replace("^", "**")
+    eps = Series({(1, 0): 1}, x.order)
+    return eval(python, {"x": x, "eps": eps, "number": lambda n: Series({(0, 0): n}, x.order)})
+
+
+def random_formula(rng, depth):
+    if depth == 0:
+        return rng.choice(["x", "x", "eps", str(rng.randint(1, 4))])
+    a, b = random_formula(rng, depth - 1), random_formula(rng, rng.randrange(depth))
+    return rng.choice([f"({a} + {b})", f"({a} - {b})", f"{a}*{b}", f"{a}/({b})", f"({a})^2/x^3"])
+
+
+def check_about(formula, center, convention, order, amplitude):
+    """Tries x'' = the formula less its value at the center. Returns whether that oscillates."""
+    case = (formula, center, convention, order, amplitude)
+    try:
+        rest = value_of(formula, Series({(0, 0): center}, 0)).terms.get((0, 0), 0)
+        # The power of z marks the part that comes from moving x.
+        stiffness = -value_of(formula, Series({(0, 0): center, (1, 1): 1}, 1)).terms.get((1, 1), 0)
+        refusal = None if stiffness > 0 else "has to oscillate"
+    except ZeroDivisionError:
+        rest, refusal = 0, "division by zero"
+
+    force = f"{formula} - ({rest})"
+    if refusal:
+        command = [os.environ["PROGRAM"], "derive", f"x'' = {force}", f"--about={center}", "-n1"]
+        result = subprocess.run(command, capture_output=True, text=True)
+        assert result.returncode == 2 and refusal in result.stderr, case
+        return False
+
+    # The next order of x is needed to settle the last omega, and has to leave the rest alone.
+    series, longer = (
+        derive_text(f"x'' = {force}", convention, n, amplitude, f"--about={center}")
+        for n in [order, order + 1]
+    )
+    for name, entries in longer.items():
+        assert series[name] == {key: v for key, v in entries.items() if key[0] <= order}, case
+
+    x = defaultdict(Fraction)
+    for (n, k), value in longer["x"].items():
+        x[n, k] += value / 2
+        x[n, -k] += value / 2
+
+    square = multiply(series["omega"], series["omega"], order)
+    assert square == series["omega^2"] and series["omega"][0, 0] == 1, case
+    left = multiply(square, {(n, k): -k * k * stiffness * v for (n, k), v in x.items()}, order + 1)
+    assert Series(left, order + 1).terms == value_of(force, Series(x, order + 1)).terms, case
+
+    assert Series(x, 0).terms == Series({(0, 0): center}, 0).terms, case
+    for n in range(1, order + 2):
+        assert measure(x, n, convention) == (amplitude if n == 1 else 0), case
+    return True
+
+
+def check_radius(order):
+    """r/a is 1 + e^2/2 - 2 e times the sum of J_k'(k e) cos(k M) / k."""
+    expected = {(0, 0): 1, (2, 0): Fraction(1, 2)}
+    for k in range(1, order + 1):
+        for m in range((order - k) // 2 + 1):
+            n = k + 2 * m
+            bessel = (-1) ** m * Fraction(k, 2) ** n / math.factorial(m) / math.factorial(k + m)
+            expected[n, k] = -2 * n * bessel / k**2
+
+    text = "x'' = (1 - eps^2)/x^3 - 1/x^2"
+    series = derive_text(text, "initial", order, Fraction(-1), "--about=1", "--at=-1")
+    assert series["x"] == expected
+    assert series["omega"] == {(n, 0): n == 0 for n in range(order + 1)}
+
+
 def main():
     rng = random.Random(1)
 
@@ -152,6 +262,14 @@ def main():
         forces = [(1, 1, 3), (-1, 1, 2), (1, 2, 0)]
         assert largest_drift(2, forces, convention, 10) < 1e-7
         assert largest_drift(2, forces, convention, 1) > 1e-3
+
+    check_radius(20)
+    solved = 0
+    for convention in ["initial", "fundamental", "swing"] * 100:
+        center = Fraction(rng.randint(-4, 4), 2)
+        formula = f"{random_formula(rng, 3)} - {random_formula(rng, 2)}"
+        solved += check_about(formula, center, convention, rng.randint(0, 4), fraction(-9))
+    assert solved > 50
 
 
 main()

@@ -4,7 +4,8 @@ set -eu
 
 try() {
   equation=$1 order=$2
-  "$PROGRAM" derive "$equation" --order "$order" > right
+  shift 2
+  "$PROGRAM" derive "$equation" --order "$order" "$@" > right
   "$PROGRAM" compare "$equation" right | grep -q "through eps^$order: no disagreement"
 
   sed "/^omega\[$order\]/s|/|1/|" right > miscopied
@@ -17,3 +18,15 @@ try() {
 try "x'' + x + eps x^3 = 0" 100
 try "x'' + x + eps (x^2 + x^3) = 0" 20
 try "x'' + x + eps x^101 = 0" 5
+try "x'' = 2/x^3 - 1/x^2 - eps/x^4" 16 --about 2
+try "x'' = 1/x^4294967295 - 1/x^4294967294" 6 --about 1
+
+# Order 20 of r/a has to take under 10 seconds.
+timeout 10 "$PROGRAM" derive "x'' = (1 - eps^2)/x^3 - 1/x^2" --about 1 --order 20 > right
+grep -q '^x\[20,20\] = -61035156250/14849255421 A^20$' right
+
+# The deepest and the longest formulas fit on the stack.
+deep=$(printf '1/(2 - %.0s' $(seq 998))x$(printf ')^1%.0s' $(seq 998))
+long=$(printf '1/x + %.0s' $(seq 20000))
+"$PROGRAM" derive "x'' = 1 - $deep" --about 1 --order 2 > out
+"$PROGRAM" derive "x'' = $long -20000" --about 1 --order 2 > out
