@@ -40,3 +40,15 @@ pub spec fn inverse(a: [Rational], size: Int) -> [Rational] {
   earlier = inverse(a, size - 1)
   earlier + [product_at(a[1..], earlier, size - 2).times(a[0].inverse()).times(integer(-1))]
 }
+
+// The check divides just as `inverse` does, so this says what it's for: dividing is exact.
+pub proof fn inverse_cancels(a: [Rational]) {
+  require a.size > 0, a[0] != integer(0)
+  claim product(a, inverse(a, a.size)) == one(a.size)
+
+  prove every n in 0..a.size {
+    product_at(a, inverse(a, a.size), n) == integer(if n == 0 { 1 } else { 0 })
+  } by {
+    inverse_cancels_at(a, n)
+  }
+}

@@ -129,7 +129,14 @@ pub fn Fraction.mul(self, other: Fraction) -> Fraction {
 pub fn Fraction.inverse(self) -> Fraction {
   require not @is_zero()
   claim result.equals(@denominator.value(), @numerator.value())
-  claim result.value() == @value().inverse()
+  claim result.value() == @value().inverse() by {
+    rational.invert_quotient(
+      @numerator.value(),
+      @denominator.value(),
+      result.numerator.value(),
+      result.denominator.value(),
+    )
+  }
 
   Fraction(@denominator, @numerator)
 }

@@ -69,6 +69,40 @@ pub proof fn multiply_quotients(a: Int, b: Int, c: Int, d: Int) {
   same_quotient(x.top * y.top, x.bottom * y.bottom, a * c, b * d)
 }
 
+pub proof fn invert_quotient(a: Int, b: Int, c: Int, d: Int) {
+  require b > 0, d > 0, a * c == b * d
+
+  claim quotient(a, b).inverse() == quotient(c, d)
+
+  x = quotient(a, b)
+  prove x.top * c == x.bottom * d by { cancel(x.top * c, x.bottom * d, b) }
+  if x.top < 0 {
+    same_quotient(-x.bottom, -x.top, c, d)
+  } else {
+    same_quotient(x.bottom, x.top, c, d)
+  }
+}
+
+pub proof fn inverse_cancels(x: Rational) {
+  require x != integer(0)
+  claim x.times(x.inverse()) == integer(1)
+
+  has_identities(x)
+  same_quotient(x.top, x.bottom, 0, 1)
+  (top, bottom) = if x.top < 0 { (-x.bottom, -x.top) } else { (x.bottom, x.top) }
+  multiply_quotients(x.top, x.bottom, top, bottom)
+  same_quotient(x.top * top, x.bottom * bottom, 1, 1)
+}
+
+pub proof fn negative_cancels(x: Rational) {
+  claim x.times(integer(-1)).plus(x) == integer(0)
+
+  has_identities(x)
+  multiply_quotients(x.top, x.bottom, -1, 1)
+  add_alike(-x.top, x.top, x.bottom)
+  same_quotient(0, x.bottom, 0, 1)
+}
+
 pub proof fn power_of_quotient(a: Int, b: Int, exponent: Int) {
   require b > 0
 

@@ -137,6 +137,8 @@ fn substitute_monomial(monomial: Monomial, motion: Motion) -> List<Cosines> {
       )
     }
   } by {
+    expansion.one_times(expansion.power(values(motion.x, at), monomial.x))
+    expansion.first_power(expansion.power(values(motion.acceleration, at), monomial.acceleration))
     expansion.power_of_prefix(values(motion.x, at), motion.x.size - monomial.eps, monomial.x)
     prove values(motion.x[..motion.x.size - monomial.eps], at)
       == values(motion.x, at)[..motion.x.size - monomial.eps]

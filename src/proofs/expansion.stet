@@ -1,4 +1,5 @@
-// Why a power of a series can be found by squaring, from just its low orders.
+// Why a power of a series can be found by squaring, from just its low orders, and why long division
+// gives an inverse.
 part of expansion
 
 proof fn zero_times(a: [Rational], b: [Rational], n: Int) {
@@ -12,7 +13,7 @@ proof fn zero_times(a: [Rational], b: [Rational], n: Int) {
   }
 }
 
-proof fn one_times(x: [Rational]) {
+pub proof fn one_times(x: [Rational]) {
   claim product(one(x.size), x) == x
 
   prove every n in 0..x.size { product_at(one(x.size), x, n) == x[n] } by {
@@ -142,5 +143,37 @@ pub proof fn power_of_prefix(x: [Rational], size: Int, exponent: Int) {
     prove every n in 0..size { product_at(x[..size], short, n) == product_at(x, long, n) } by {
       product_of_prefixes(x[..size], short, x, long, n)
     }
+  }
+}
+
+proof fn inverse_grows(a: [Rational], size: Int, longer: Int) {
+  require a.size > 0, 0 <= size <= longer
+  claim inverse(a, size).is_prefix_of(inverse(a, longer))
+  decreases longer
+
+  if size < longer { inverse_grows(a, size, longer - 1) }
+}
+
+proof fn inverse_cancels_at(a: [Rational], n: Int) {
+  require 0 <= n < a.size, a[0] != integer(0)
+  claim product_at(a, inverse(a, a.size), n) == integer(if n == 0 { 1 } else { 0 })
+
+  b = inverse(a, a.size)
+  inverse_grows(a, n, a.size)
+  inverse_grows(a, n + 1, a.size)
+  rational.inverse_cancels(a[0])
+  rational.has_identities(integer(1))
+  if n > 0 {
+    rest = product_at(a[1..], b, n - 1)
+    product_of_prefixes(a[1..], inverse(a, n), a[1..], b, n - 1)
+    prove b[n] == rest.times(a[0].inverse()).times(integer(-1))
+    prove a[0].times(b[n]) == rest.times(integer(-1)) by {
+      rational.products_regroup(a[0], rest.times(a[0].inverse()), integer(-1))
+      rational.products_regroup(rest, a[0].inverse(), a[0])
+      rational.products_regroup(a[0], a[0].inverse(), rest)
+      rational.has_identities(rest)
+    }
+
+    rational.negative_cancels(rest)
   }
 }
