@@ -75,7 +75,6 @@ pub proof fn invert_quotient(a: Int, b: Int, c: Int, d: Int) {
   claim quotient(a, b).inverse() == quotient(c, d)
 
   x = quotient(a, b)
-  prove x.top * c == x.bottom * d by { cancel(x.top * c, x.bottom * d, b) }
   if x.top < 0 {
     same_quotient(-x.bottom, -x.top, c, d)
   } else {
@@ -88,7 +87,6 @@ pub proof fn inverse_cancels(x: Rational) {
   claim x.times(x.inverse()) == integer(1)
 
   has_identities(x)
-  same_quotient(x.top, x.bottom, 0, 1)
   (top, bottom) = if x.top < 0 { (-x.bottom, -x.top) } else { (x.bottom, x.top) }
   multiply_quotients(x.top, x.bottom, top, bottom)
   same_quotient(x.top * top, x.bottom * bottom, 1, 1)

@@ -228,7 +228,6 @@ fn substitute_sum(terms: [Expression], motion: Motion) -> List<Cosines> {
 
   var total = List.filled(motion.x.size, cosines.zero())
   for done, term in terms {
-    invariant total.size == motion.x.size
     invariant every at: Point {
       exactness.sum_of(terms[..done], values(motion.x, at), values(motion.acceleration, at))
         == values(total, at)
@@ -248,15 +247,7 @@ fn substitute_product(factors: [Expression], motion: Motion) -> List<Cosines> {
   }
 
   var total = power(motion.x, 0)
-  for done, factor in factors {
-    invariant total.size == motion.x.size
-    invariant every at: Point {
-      exactness.product_of(factors[..done], values(motion.x, at), values(motion.acceleration, at))
-        == values(total, at)
-    }
-
-    total = product(total, substitute(factor, motion))
-  }
+  for factor in factors { total = product(total, substitute(factor, motion)) }
 
   total
 }

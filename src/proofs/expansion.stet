@@ -165,12 +165,9 @@ proof fn inverse_cancels_at(a: [Rational], n: Int) {
   rational.has_identities(integer(1))
   if n > 0 {
     rest = product_at(a[1..], b, n - 1)
-    product_of_prefixes(a[1..], inverse(a, n), a[1..], b, n - 1)
-    prove b[n] == rest.times(a[0].inverse()).times(integer(-1))
     prove a[0].times(b[n]) == rest.times(integer(-1)) by {
       rational.products_regroup(a[0], rest.times(a[0].inverse()), integer(-1))
       rational.products_regroup(rest, a[0].inverse(), a[0])
-      rational.products_regroup(a[0], a[0].inverse(), rest)
       rational.has_identities(rest)
     }
 
