@@ -22,11 +22,11 @@ Build it with `stet release -o out/lindstedt`.
     x[1,1] = -1/32 A^3
     x[1,3] = 1/32 A^3
 
-The equation is a linear oscillator, plus any polynomial in `x` and `eps` whose terms all have a
-factor of `eps`. Write it with whole numbers, `+ - * / ^` and parentheses, as in
+Without `--about`, the equation is a linear oscillator, plus any polynomial in `x` and `eps` whose
+terms all have a factor of `eps`. Write it with whole numbers, `+ - * / ^` and parentheses, as in
 `2 x'' + 3 x = eps (1 + x)^2 - eps^2 x^5/120`. If it begins with a minus, put it last, after `--`.
-Where the linear frequency isn't 1, `omega[n]` is in units of it, and the heading says so with
-the line `frequency: relative`.
+Where the linear frequency isn't 1, `omega[n]` is in units of it, and the heading says so with the
+line `frequency: relative`.
 
 In an equation, a table or `--at`, `/` divides by just the next factor, as in `3/8 A^2` and
 `1/2 (x + x^2)`. But `3/2(4)` could mean 6 or 3/8, so a divisor can't be followed directly by
@@ -95,11 +95,54 @@ and order 200 about 30. A mixed force such as `eps (x^2 + x^3)` takes about 30 s
 `compare` can take about three times as long if entries are wrong, since it tries the other
 conventions.
 
+## An orbit, as it's written
+
+With `derive --about C`, or a line `about: C` anywhere in a table, the motion is a small oscillation
+about x = C. Terms then need no factor of `eps`, and a divisor may be any formula in `x` and `eps`.
+This checks r/a in powers of the eccentricity:
+
+    $ out/lindstedt compare "x'' = (1 - eps^2)/x^3 - 1/x^2" examples/radius.txt
+    # x'' = (1 - eps^2)/x^3 - 1/x^2, through eps^6
+    # omega = sum of omega[n] eps^n, and omega^2 = sum of omega^2[n] eps^n
+    # x = sum of x[n,k] eps^n cos(k tau), where tau = omega t
+    amplitude: swing  # eps A is half the difference between x at tau = 0 and at tau = pi
+    about: 1
+    A = -1
+
+    line 14: x[5,3]
+      table:   45/182
+      derived: 45/128
+
+    line 16: x[6,4]
+      table:   -2/5
+      derived: 2/5
+
+    Compared 14 entries through eps^6: 2 wrong, first at line 14, x[5,3].
+
+To print that series, run `derive` with `--about 1 --at -1`. For the perihelion's advance, take
+`x'' + x = 1 + eps x^2` about 1.
+
+- C is any fraction, written as for `--at`. At order 0, x is just `x[0,0]`, which is C.
+- The motion starts at rest, and under each convention the amplitude of x - C is exactly eps A.
+- A force of order eps at C is allowed, and gives `x[1,0]`.
+- Order N gives x, omega and omega^2 through eps^N. Raising the order never changes an entry.
+- `/` still divides by just the next factor. But `1/x (1 + x)` is refused: after a divisor that
+  mentions a variable, write `*` or more parentheses.
+- At x = C with eps = 0, no divisor may be 0, even one that would cancel. The force has to be 0
+  there, and its linear part has to pull back. That part gives the linear frequency, which is 1/8
+  for `x'' = 4/x^3 - 1/x^2` about 4.
+- The heading gives the equation as it was typed, and other conventions are tried about the same C.
+
+Order 20 of r/a takes about 0.2 seconds, order 40 about 12, and order 50 about 50.
+
 ## How far to trust it
 
 **Checked on every run,** before a series or a report is printed
-- Substituting the series into the equation leaves no error through the order.
-- The amplitude is exactly A under the stated convention.
+- Substituting the series into the equation leaves no error through the order. About C, the series
+  is taken one order further for this, since that's what settles the last omega. It's substituted
+  into the equation with its divisors, and not into an expansion of the force.
+- The amplitude is exactly A under the stated convention. About C, x is C at order 0, and the
+  amplitude of the rest is exactly eps A.
 - omega doesn't change with time, and the series of omega^2 is its square.
 
 A series that failed would stop the program. A series can only hold cosines with constant
@@ -107,8 +150,8 @@ coefficients. So it starts at rest, and no term of it grows with time.
 
 **Proved**
 - That check accepts only a series of which those three things are true. src/exactness.stet states
-  them in rational numbers. The proof starts from the equation as it was read, and stops short of
-  showing that the solver's series passes.
+  them in rational numbers. The proof starts from the equation as it was read, with its polynomials
+  multiplied out, and stops short of showing that the solver's series passes.
 - Each value that `derive` prints or `compare` uses is the true coefficient of a series that passed
   the check for this oscillator and convention, in relative or absolute units, also with a number in
   place of A. Any coefficient through the order that's left out is 0, but for an absolute omega for
@@ -118,19 +161,22 @@ coefficients. So it starts at rest, and no term of it grows with time.
 - Adding, subtracting, multiplying and twice differentiating trigonometric series is exact, and so
   are sums, products, inverses and powers of fractions. That each common factor really divides is
   checked as it's canceled.
-- Reading a table loses no line. Its entries, its one convention and any units or value for A are as
-  many as the lines of its text that aren't blank or just a comment, and each entry comes from a
+- The check divides by a series exactly. That the divisor isn't 0 where eps is 0 is checked as it
+  divides.
+- Reading a table loses no line. Its entries, its one convention and any units, C or value for A are
+  as many as the lines of its text that aren't blank or just a comment, and each entry comes from a
   line of its own. Decoding the file, and what a line is taken to say, are only tested.
-- A table is compared with a series that was solved for under the convention, and with any value of
-  A, that its own lines state, and in any units that they state. If they state none, no frequency is
-  judged unless the linear frequency is 1.
+- A table is compared with a series that was solved for under the convention, and with any C and
+  value of A, that its own lines state, and in any units that they state. If they state none, no
+  frequency is judged unless the linear frequency is 1.
 - An entry is marked wrong only if some power of A has a different number in front of it than in
   that series, whether or not the fractions are in lowest terms. No such entry through the order is
   overlooked, none beyond it is compared, and one of the lowest order comes first. The counts of
   compared, wrong and skipped entries are true.
-- Once a table has been read, it's refused only if it has no entry through the order, if it
-  neither gives A a value nor has an entry that depends on A, or if it has a frequency to compare
-  whose units are needed and unstated, or an absolute omega for which no fraction was found.
+- Once it and its equation have been read, a table is refused only if it has no entry through the
+  order, if it neither gives A a value nor has an entry that depends on A, or if it has a frequency
+  to compare whose units are needed and unstated, or an absolute omega for which no fraction was
+  found.
 
 The proofs rely on the claims of the `big` library, but not on its gcd or its square root.
 
@@ -138,6 +184,8 @@ The proofs rely on the claims of the `big` library, but not on its gcd or its sq
 - Reading the command line, an equation, and one line of a table, which includes expanding a
   formula, refusing `3/2(4)`, finding the stiffness and numbering the lines. Also that a well-formed
   table is accepted, and that one whose comment may hide a line is refused.
+- Which equations are refused about C, and in what order.
+- That only the right last omega can pass the check, and that raising the order changes no entry.
 - That the linear frequency is found whenever it's a fraction.
 - That a table of bare fractions with no value for A is refused, and not marked wrong, where it may
   be right for some A.
@@ -150,4 +198,5 @@ The proofs rely on the claims of the `big` library, but not on its gcd or its sq
 
 The tests include textbook values, and a separate program that substitutes the printed series
 exactly, looks for drift over 60 turns by numerical integration, and plants slips in untidy tables
-of both units.
+of both units. About a point, it substitutes into random forces as Python reads them, and holds r/a
+through order 20 against its closed form in Bessel functions.
