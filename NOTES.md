@@ -1,7 +1,12 @@
 # Notes
 
 ## Open questions about the spec
-None.
+- Should `compare` read `period[n]`? The ticket for `--period` keeps every answer without the option
+  as it was, and `compare` refused such a row. But rule 7 has it accept what `derive` prints, and
+  rule 6 has it miss no wrong entry. The rules were kept, so it reads those rows and judges them.
+- What is `period[n]` in a table that says `frequency: absolute`? It could be in units of the linear
+  period, or the true period over 2 pi. Until that's settled, a table with a period to compare is
+  still refused unless it says `frequency: relative` or the linear frequency is 1, by rule 5.
 
 ## Rules that must always hold
 1. Every fraction is exact. Nothing is rounded, however long the numbers get.
@@ -16,6 +21,8 @@ None.
 7. What `derive` prints, `compare` accepts with no disagreement.
 8. Every entry, the last omega included, is exactly that of the force as I wrote it. Raising the
    order never changes one.
+9. The printed series of the period, times that of omega, is exactly 1 through the order.
+10. `--period` only adds lines. Every line that's printed without it is printed with it, unchanged.
 
 ## Other rules that a user would notice
 - A decimal is refused, in an equation or a table, since it has probably been rounded.
@@ -32,8 +39,9 @@ None.
   gives the table's fault too.
 - An order, a harmonic or an exponent has to fit in 32 bits, and parentheses nest under 1,000 deep.
 - `derive` leaves out the coefficients of x that are 0, even `x[0,0]` about 0, and prints those of
-  the frequency.
-- Within one order, disagreements are listed as omega, omega^2, and then x by harmonic.
+  the frequency and the period.
+- Within one order, disagreements are listed as omega, omega^2, the period, and then x by harmonic.
+- A report's heading has the line on the period only if a period is compared.
 - A table is refused if it gives an entry, a convention or C twice, has no entry to compare, or
   gives A a value and also uses A in an entry.
 - A table that never mentions A is refused if an entry ought to depend on A. The exception is a 0 in
