@@ -89,7 +89,7 @@ fn read_units(edit input: Scanner) -> Units {
 fn read_label(edit input: Scanner) -> Label {
   is_x = input.eat_keyword("x", letters)
   if not is_x and not input.eat_keyword("omega", letters) {
-    fail input.error("expected amplitude, frequency, A, omega[n], omega^2[n] or x[n,k]")
+    fail input.error("expected amplitude, frequency, about, A, omega[n], omega^2[n] or x[n,k]")
   }
 
   var quantity: Quantity = if not is_x and input.eat_token("^2") { :omega_squared } else { :omega }

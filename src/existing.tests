@@ -77,7 +77,7 @@ expect problem("amplitude: initial\nx[0,1] = A\nA = 1")
   == "line 2: the table gives A a value, so an entry has to be a number"
 
 expect problem("y[1] = 2")
-  == "line 1, column 1: expected amplitude, frequency, A, omega[n], omega^2[n] or x[n,k]"
+  == "line 1, column 1: expected amplitude, frequency, about, A, omega[n], omega^2[n] or x[n,k]"
 
 expect problem("omega[1] = eps") == "line 1, column 12: expected a number, A or ("
 expect parse("x[1] = 2") fails Problem.malformed(1, 4, _)

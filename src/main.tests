@@ -430,6 +430,15 @@ test "compare marks nothing wrong in a table that it can't use" with scenarios {
   })
 }
 
+test "the message for an unknown line lists every kind of line" with scenarios {
+  with_tool(() => {
+    write_file("table.txt", "amplitude: initial\ncenter: 0\nomega[0] = 1\n")
+    expect run_command("compare {duffing} table.txt") == refused(
+      "the table: line 2, column 1: expected amplitude, frequency, about, A, omega[n], omega^2[n] or x[n,k]"
+    )
+  })
+}
+
 test "a reader that goes away ends the tool with 141" with scenarios {
   with_tool(() => {
     process = start_command("derive {duffing} -n 1")
