@@ -5,6 +5,7 @@ import ./exactness
 import ./fraction { Fraction }
 import ./lindstedt { Solution }
 import ./oscillator { Oscillator }
+import ./period
 import ./polynomial { Monomial, Polynomial }
 import ./rational { Rational, integer }
 import ./substitution
@@ -12,15 +13,17 @@ import ./substitution
 // What A means, and the number that was put in its place, if one was.
 pub data Amplitude { convention: Convention, value: Fraction? = none }
 
-// Whether omega is in units of the linear frequency, or is the true frequency.
+// Whether omega is in units of the linear frequency, or is the true frequency. The period is
+// always in units of the linear one.
 pub type Units = relative | absolute
 
-pub type Quantity = omega | omega_squared | x(harmonic: Size)
+pub type Quantity = omega | omega_squared | period | x(harmonic: Size)
 
 pub fn Quantity.series(self) -> Str {
   match self {
     :omega => "omega"
     :omega_squared => "omega^2"
+    :period => "period"
     :x(_) => "x"
   }
 }
@@ -37,8 +40,9 @@ pub data Label { order: u32, quantity: Quantity }
 // Sorts labels in the order that a derivation finds them, since a slip spoils what follows it.
 pub fn Label.rank(self) -> (u32, Int) {
   match @quantity {
-    :omega => (@order, -2)
-    :omega_squared => (@order, -1)
+    :omega => (@order, -3)
+    :omega_squared => (@order, -2)
+    :period => (@order, -1)
     :x(harmonic) => (@order, harmonic)
   }
 }
@@ -51,13 +55,14 @@ pub Label is Shown {
 }
 
 // Every coefficient through `order`, in `units`. Those of x that are 0 are left out, and so are any
-// that are irrational.
+// that are irrational. Those of the period are there only if `has_period`.
 pub type Coefficients {
   pub readonly oscillator: Oscillator,
   pub readonly amplitude: Amplitude,
   // This is none for a table that states none. Values are then relative.
   pub readonly units: Units?,
   pub readonly order: u32,
+  pub readonly has_period: Bool,
   pub readonly values: Map<Label, Polynomial>,
   pub readonly solution: ProofOnly<Solution>,
 }
@@ -87,6 +92,7 @@ pub spec fn true_weight(
   (series, harmonic) = match label.quantity {
     :omega => (solution.omega, 0)
     :omega_squared => (solution.omega_squared, 0)
+    :period => (solution.period, 0)
     :x(k) => (solution.x, Int(k))
   }
 
@@ -108,7 +114,7 @@ pub spec fn in_units(
       relative.times(frequency.value())
     }
     :omega_squared => relative.times(oscillator.stiffness.value())
-    :x(_) => relative
+    :period | :x(_) => relative
   }
 }
 
@@ -168,6 +174,10 @@ fn add_order(
     values[Label { order, quantity: :omega_squared }] = square
   }
 
+  if not solution.period.is_empty() {
+    values[Label { order, quantity: :period }] = amplitude.evaluate(solution.period[order], 0)
+  }
+
   x = solution.x[order]
   harmonics = x.harmonics()
   for done, k in harmonics {
@@ -199,18 +209,32 @@ pub fn derive(
   amplitude: Amplitude,
   units: Units?,
   order: u32,
+  has_period: Bool = false,
 ) -> Coefficients {
   claim identical(result.oscillator, oscillator)
   claim result.amplitude == amplitude and result.units == units and result.order == order
+  claim result.has_period == has_period
   claim before substitution.solve_and_check(_, convention, _) { convention == amplitude.convention }
 
-  solution = substitution.solve_and_check(oscillator, amplitude.convention, order)
+  var solution = substitution.solve_and_check(oscillator, amplitude.convention, order)
+  if has_period {
+    solution.period = period.from_omega(solution.omega[..Int(order) + 1])
+  }
+
   var values = Map<Label, Polynomial>()
   for n in 0..=order {
     add_order(edit values, solution, oscillator, amplitude, units, n)
   }
 
-  Coefficients { oscillator, amplitude, units, order, values, solution: proof_only(solution) }
+  Coefficients {
+    oscillator,
+    amplitude,
+    units,
+    order,
+    has_period,
+    values,
+    solution: proof_only(solution),
+  }
 }
 
 pub spec fn Coefficients.weight(self, label: Label, monomial: Monomial) -> Rational {
@@ -219,6 +243,7 @@ pub spec fn Coefficients.weight(self, label: Label, monomial: Monomial) -> Ratio
 
 pub fn Coefficients.get(self, label: Label) -> Polynomial {
   require label.order <= @order, not label.quantity.is_irrational(@oscillator, @units)
+  require @has_period or label.quantity is not :period
   claim every monomial: Monomial { result.weight(monomial) == @weight(label, monomial) }
   claim @amplitude.value is none or not result.has_variable()
 
@@ -240,6 +265,14 @@ pub fn Coefficients.heading(self) -> Text {
   var text = """
     # {@oscillator.title}, through eps^{@order}
     # omega = {unit}sum of omega[n] eps^n, and omega^2 = {square_unit}sum of omega^2[n] eps^n
+
+    """
+  if @has_period {
+    divisor = if @oscillator.needs_units() { " / sqrt({stiffness})" } else { "" }
+    text.add("# period = 2 pi{divisor} * sum of period[n] eps^n\n")
+  }
+
+  text += """
     # x = sum of x[n,k] eps^n cos(k tau), where tau = omega t
     amplitude: {@amplitude.convention.name}  # {meaning}
 

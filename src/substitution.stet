@@ -95,7 +95,7 @@ fn power(x: [Cosines], exponent: u32) -> List<Cosines> {
 }
 
 // Panics unless the series begins with a number other than 0.
-fn inverse(divisor: [Cosines]) -> List<Cosines> {
+pub fn inverse(divisor: [Cosines]) -> List<Cosines> {
   claim result.size == divisor.size
   claim every at: Point {
     values(divisor, at).first() != integer(0)
