@@ -19,6 +19,7 @@ pub table Problem    | message: Str {
   unstated_value     | "its entries leave out A, so add their powers of A, or a line such as `A = 1`"
   unstated_units     | "it doesn't say what units omega is in, so add a line `frequency: relative` for units of the linear frequency, or `frequency: absolute` for the true frequency"
   irrational_omega   | "the linear frequency isn't a fraction, so with `frequency: absolute`, give omega^2[n] in place of omega[n]"
+  period_units       | "period[n] is in units of the linear period, so give it in a table that says `frequency: relative`"
 }
 
 // Whether each power of A has the same number in front of it as in the solution.
@@ -56,8 +57,8 @@ fn leaves_out_amplitude(theirs: Table, derived: Coefficients, wrong: [Entry]) ->
     and wrong.any(entry => may_fit(entry.value, derived.get(entry.label)))
 }
 
-// Returns the highest order that there is to compare. It refuses a table whose frequencies can't be
-// judged, which takes no deriving.
+// Returns the highest order that there is to compare. It refuses a table whose frequencies or
+// periods can't be judged, which takes no deriving.
 pub fn order_to_derive(oscillator: Oscillator, theirs: Table, order: u32?) -> u32 {
   labels = theirs.entries
     .map(entry => entry.label)
@@ -71,6 +72,11 @@ pub fn order_to_derive(oscillator: Oscillator, theirs: Table, order: u32?) -> u3
     fail Problem.irrational_omega
   }
 
+  has_period = labels.any(label => label.quantity is :period)
+  if has_period and oscillator.needs_units() and theirs.units is not some(:relative) {
+    fail Problem.period_units
+  }
+
   labels.map(label => label.order).max() else fail Problem.nothing_to_compare
 }
 
@@ -78,9 +84,11 @@ pub fn order_to_derive(oscillator: Oscillator, theirs: Table, order: u32?) -> u3
 // down.
 spec fn can_judge(entry: Entry, oscillator: Oscillator, units: Units?) -> Bool {
   if entry.label.quantity is :x(_) { return true }
+  is_unit_frequency = oscillator.stiffness.value() == rational.integer(1)
   match units {
-    none => oscillator.stiffness.value() == rational.integer(1)
+    none => is_unit_frequency
     some(:relative) => true
+    some(:absolute) if entry.label.quantity is :period => is_unit_frequency
     some(:absolute) =>
       entry.label.quantity is :omega_squared or oscillator.linear_frequency is not none
   }
@@ -145,8 +153,8 @@ pub fn compare(oscillator: Oscillator, theirs: Table, order: u32?) -> Comparison
     )
   }
 
-  // A table is refused only if it has nothing to compare, has a frequency that can't be judged, or
-  // never mentions A.
+  // A table is refused only if it has nothing to compare, has a frequency or a period that can't be
+  // judged, or never mentions A.
   claim if fails {
     every entry in theirs.entries { entry.label.order > (order else u32.max_value()) }
       or any entry in theirs.entries {
@@ -158,7 +166,9 @@ pub fn compare(oscillator: Oscillator, theirs: Table, order: u32?) -> Comparison
   }
 
   highest = order_to_derive(oscillator, theirs, order)
-  derived = coefficients.derive(oscillator, theirs.amplitude, theirs.units, highest)
+  has_period =
+    theirs.entries.any(entry => entry.label.order <= highest and entry.label.quantity is :period)
+  derived = coefficients.derive(oscillator, theirs.amplitude, theirs.units, highest, has_period)
   wrong = wrong_entries(theirs, derived)
   if leaves_out_amplitude(theirs, derived, wrong) { fail Problem.unstated_value }
 
@@ -186,7 +196,8 @@ fn Comparison.fewer_wrong(self, theirs: Table, amplitude: Amplitude, order: u32)
   // The low orders are much quicker to derive, and they usually rule a convention out.
   if order > 0 and @fewer_wrong(theirs, amplitude, order / 2) is none { return none }
 
-  other = coefficients.derive(@derived.oscillator, amplitude, theirs.units, order)
+  other =
+    coefficients.derive(@derived.oscillator, amplitude, theirs.units, order, @derived.has_period)
   wrong = theirs.entries.count(entry => disagrees(entry, other))
   if wrong < @wrong.size { wrong } else { none }
 }

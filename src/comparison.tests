@@ -115,8 +115,18 @@ test "entries beyond the order are skipped" {
   expect compared(lines, 0) fails Problem.nothing_to_compare
 }
 
-test "exactly the entries that were spoiled are found" (convention: Convention, picks: List<u8>) {
-  derived = coefficients.derive(oscillator.parse(duffing), Amplitude { convention }, :relative, 4)
+test "exactly the entries that were spoiled are found" (
+  convention: Convention,
+  has_period: Bool,
+  picks: List<u8>,
+) {
+  derived = coefficients.derive(
+    oscillator.parse(duffing),
+    Amplitude { convention },
+    :relative,
+    4,
+    has_period,
+  )
   spoiled = Set.of(picks.map(pick => Int(pick) % derived.values.size))
   var lines = List<Text>()
   for label, value in derived.values {
@@ -155,11 +165,17 @@ test "an early slip doesn't hide a convention that fits better" {
 test "the conventions that are suggested are just those that would leave fewer entries wrong" (
   stated: Convention,
   used: Convention,
+  has_period: Bool,
   copied: List<(u8, Bool)>,
 ) {
   entered = oscillator.parse("x'' + x + eps (x^2 + x^3) = 0")
-  rows =
-    coefficients.derive(entered, Amplitude { convention: used }, :relative, 4).values.entry_list()
+  rows = coefficients.derive(
+    entered,
+    Amplitude { convention: used },
+    :relative,
+    4,
+    has_period,
+  ).values.entry_list()
   var text = "x[0,1] = A\n"
   for index, has_slip in Map.of(copied, ((pick, has_slip)) => (Int(pick) % rows.size, has_slip)) {
     row = rows[index]
@@ -184,4 +200,31 @@ test "a dropped row is pointed out, but not a series or an order that the table 
   expect omissions([stated, "omega[1] = A", "omega[3] = A"]) == ["omega[2]"]
   expect omissions([stated, "omega[3] = A", "x[1,3] = A"]) == ["x[1,1]"]
   expect omissions([stated, "omega[2] = A", "omega[3] = A"]) == []
+}
+
+test "a wrong period comes after the frequency of its order, and before x" {
+  lines: List<Text> = [
+    "omega[2] = A", "x[1,0] = A", "period[1] = A", "omega^2[1] = A", "omega[1] = A",
+  ]
+  expect wrong_lines(lines + ["amplitude: initial"]) == [5, 4, 3, 2, 1]
+}
+
+test "bare periods are compared only once A has a value" {
+  expect compared(["amplitude: initial", "period[1] = -3/8"]) fails Problem.unstated_value
+  expect wrong_lines(["amplitude: initial", "period[1] = -3/8", "A = 1"]) == []
+}
+
+test "a period is judged only where it's known to be in units of the linear one" {
+  (stiffness, units) = (each(1, 2, 4), each("", "frequency: relative", "frequency: absolute"))
+  entered = oscillator.parse("x'' + {stiffness} (x + eps x^3) = 0")
+  theirs =
+    existing.parse("x[0,1] = A\nperiod[1] = -3/8 A^2\nperiod[2] = 0\namplitude: initial\n{units}")
+  if stiffness == 1 or units == "frequency: relative" {
+    expect compare(entered, theirs, none).wrong.map(entry => entry.line) == [3]
+  } else {
+    expect compare(entered, theirs, none) fails Problem.period_units
+  }
+
+  skipping = compare(entered, theirs, 0)
+  expect skipping.skipped == 2 and not skipping.derived.heading().contains("period")
 }

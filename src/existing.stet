@@ -87,15 +87,21 @@ fn read_units(edit input: Scanner) -> Units {
 }
 
 fn read_label(edit input: Scanner) -> Label {
-  is_x = input.eat_keyword("x", letters)
-  if not is_x and not input.eat_keyword("omega", letters) {
-    fail input.error("expected amplitude, frequency, about, A, omega[n], omega^2[n] or x[n,k]")
+  var quantity: Quantity = if input.eat_keyword("x", letters) {
+    :x(0)
+  } else if input.eat_keyword("omega", letters) {
+    if input.eat_token("^2") { :omega_squared } else { :omega }
+  } else if input.eat_keyword("period", letters) {
+    :period
+  } else {
+    fail input.error(
+      "expected amplitude, frequency, about, A, omega[n], omega^2[n], period[n] or x[n,k]"
+    )
   }
 
-  var quantity: Quantity = if not is_x and input.eat_token("^2") { :omega_squared } else { :omega }
   input.expect_token("[")
   order = formula.read_count(edit input)
-  if is_x {
+  if quantity is :x(_) {
     input.expect_token(",")
     quantity = :x(formula.read_count(edit input))
   }

@@ -45,8 +45,13 @@ test "decoding keeps every ASCII byte, whatever is beside it" (contents: List<u8
 
 test "what derive prints reads back the same" {
   amplitude = Amplitude { convention: each(Convention.all), value: each(none, some(ratio(-2, 3))) }
-  derived =
-    coefficients.derive(oscillator.parse("x'' + 2 x = eps (1 + x)^3"), amplitude, :relative, 3)
+  derived = coefficients.derive(
+    oscillator.parse("x'' + 2 x = eps (1 + x)^3"),
+    amplitude,
+    :relative,
+    3,
+    each(false, true),
+  )
   read = parse("{derived}")
   expect read.amplitude == amplitude and read.units == :relative
   expect Map.of(read.entries, entry => (entry.label, entry.value)) == derived.values
@@ -77,12 +82,14 @@ expect problem("amplitude: initial\nx[0,1] = A\nA = 1")
   == "line 2: the table gives A a value, so an entry has to be a number"
 
 expect problem("y[1] = 2")
-  == "line 1, column 1: expected amplitude, frequency, about, A, omega[n], omega^2[n] or x[n,k]"
+  == "line 1, column 1: expected amplitude, frequency, about, A, omega[n], omega^2[n], period[n] or x[n,k]"
 
 expect problem("omega[1] = eps") == "line 1, column 12: expected a number, A or ("
 expect parse("x[1] = 2") fails Problem.malformed(1, 4, _)
 expect parse("omega[1,1] = 2") fails Problem.malformed(1, 8, _)
 expect parse("omega^3[1] = 2") fails Problem.malformed(1, 6, _)
+expect parse("period[1,1] = 2") fails Problem.malformed(1, 9, _)
+expect parse("period^2[1] = 2") fails Problem.malformed(1, 7, _)
 expect parse("omega[1] = 2;") fails Problem.malformed(1, 13, _)
 
 test "a damaged table is read or refused, and never hangs" (position: u16, new_byte: u8?) {

@@ -379,6 +379,7 @@ test "no line is passed over, whatever break is before it, in UTF-8 or Latin-1" 
     "A=1",
     " omega[1] = A",
     "omega^2[1] = 0.75",
+    "period[1] = A",
     "x[1, 3] = A # ?",
   )
   text = "amplitude: initial\nfrequency: relative\nx[0,1] = A\n{comment}{mark}{line}\n"
@@ -434,7 +435,7 @@ test "the message for an unknown line lists every kind of line" with scenarios {
   with_tool(() => {
     write_file("table.txt", "amplitude: initial\ncenter: 0\nomega[0] = 1\n")
     expect run_command("compare {duffing} table.txt") == refused(
-      "the table: line 2, column 1: expected amplitude, frequency, about, A, omega[n], omega^2[n] or x[n,k]"
+      "the table: line 2, column 1: expected amplitude, frequency, about, A, omega[n], omega^2[n], period[n] or x[n,k]"
     )
   })
 }
@@ -768,5 +769,37 @@ test "an orbit with no C is pointed to --about and about:" with scenarios {
       == refused("{message}; also, \"old\": no such file or folder")
     expect run_command("compare {equation} -", input: "about 1").stderr
       .contains("{message}; also, the table: line 1, column 7")
+  })
+}
+
+test "compare finds a slip in a table of periods, and a dropped row" with scenarios {
+  input = "amplitude: initial\nperiod[0] = 1\nperiod[2] = 75/256 A^4\nperiod[3] = -315/2048 A^6\n"
+  stdout = """
+    # x'' + x + eps x^3 = 0, through eps^3
+    # omega = sum of omega[n] eps^n, and omega^2 = sum of omega^2[n] eps^n
+    # period = 2 pi * sum of period[n] eps^n
+    # x = sum of x[n,k] eps^n cos(k tau), where tau = omega t
+    amplitude: initial  # A is x at tau = 0
+
+    line 3: period[2]
+      table:   75/256 A^4
+      derived: 57/256 A^4
+
+    Compared 3 entries through eps^3: 1 wrong, first at line 3, period[2].
+    Not in the table: 1 nonzero coefficient, first period[1] = -3/8 A^2.
+
+    """
+  with_tool(() => {
+    expect run_command("compare {duffing} -", input: input)
+      == CommandResult { exit_code: 1, stdout }
+  })
+}
+
+test "a period that may be in other units is refused, and not marked wrong" with scenarios {
+  input = "amplitude: initial\nperiod[0] = 1/2\n{each("", "frequency: absolute")}"
+  with_tool(() => {
+    expect run_command("compare {stiff} -", input: input) == refused(
+      "the table: period[n] is in units of the linear period, so give it in a table that says `frequency: relative`"
+    )
   })
 }
