@@ -24,6 +24,7 @@ data Derive {
   amplitude: Convention = :initial,  // A is x(0), the coefficient of cos(tau), or half the swing
   at: Text?,                         // put this fraction in place of A
   about: Text?,                      // oscillate about this x, with amplitude eps A
+  period: Bool,                      // print the series of the period too
 }
 
 data Compare {
@@ -112,7 +113,8 @@ fn derive(equation: Str, options: Derive) -> Outcome {
   entered = read_equation(equation, read_number("--about", options.about))
   value = read_number("--at", options.at)
   amplitude = Amplitude { convention: options.amplitude, value }
-  Outcome { output: "{coefficients.derive(entered, amplitude, :relative, options.order)}" }
+  derived = coefficients.derive(entered, amplitude, :relative, options.order, options.period)
+  Outcome { output: "{derived}" }
 }
 
 // A miscopied order can take hours to reach, so this says where it is before the wait begins.

@@ -803,3 +803,293 @@ test "a period that may be in other units is refused, and not marked wrong" with
     )
   })
 }
+
+test "--period prints the period after each order's frequency" with scenarios {
+  command = `derive "x'' + x + eps x^3 = 0" --order 3 --period`
+  stdout = """
+    # x'' + x + eps x^3 = 0, through eps^3
+    # omega = sum of omega[n] eps^n, and omega^2 = sum of omega^2[n] eps^n
+    # period = 2 pi * sum of period[n] eps^n
+    # x = sum of x[n,k] eps^n cos(k tau), where tau = omega t
+    amplitude: initial  # A is x at tau = 0
+
+    omega[0] = 1
+    omega^2[0] = 1
+    period[0] = 1
+    x[0,1] = A
+
+    omega[1] = 3/8 A^2
+    omega^2[1] = 3/4 A^2
+    period[1] = -3/8 A^2
+    x[1,1] = -1/32 A^3
+    x[1,3] = 1/32 A^3
+
+    omega[2] = -21/256 A^4
+    omega^2[2] = -3/128 A^4
+    period[2] = 57/256 A^4
+    x[2,1] = 23/1024 A^5
+    x[2,3] = -3/128 A^5
+    x[2,5] = 1/1024 A^5
+
+    omega[3] = 81/2048 A^6
+    omega^2[3] = 9/512 A^6
+    period[3] = -315/2048 A^6
+    x[3,1] = -547/32768 A^7
+    x[3,3] = 297/16384 A^7
+    x[3,5] = -3/2048 A^7
+    x[3,7] = 1/32768 A^7
+
+    """
+  with_tool(() => { expect run_command(command) == CommandResult { stdout } })
+}
+
+test "the period gives the perihelion's advance" with scenarios {
+  command = `derive "x'' + x = 1 + eps x^2" --about 1 --amplitude fundamental --period --order 3`
+  stdout = """
+    # x'' + x = 1 + eps x^2, through eps^3
+    # omega = sum of omega[n] eps^n, and omega^2 = sum of omega^2[n] eps^n
+    # period = 2 pi * sum of period[n] eps^n
+    # x = sum of x[n,k] eps^n cos(k tau), where tau = omega t
+    amplitude: fundamental  # eps A is the whole coefficient of cos(tau)
+    about: 1
+
+    omega[0] = 1
+    omega^2[0] = 1
+    period[0] = 1
+    x[0,0] = 1
+
+    omega[1] = -1
+    omega^2[1] = -2
+    period[1] = 1
+    x[1,0] = 1
+    x[1,1] = A
+
+    omega[2] = -3/2
+    omega^2[2] = -2
+    period[2] = 5/2
+    x[2,0] = 2
+
+    omega[3] = -7/2
+    omega^2[3] = -4
+    period[3] = 15/2
+    x[3,0] = 5 + 1/2 A^2
+    x[3,2] = -1/6 A^2
+
+    """
+  with_tool(() => { expect run_command(command) == CommandResult { stdout } })
+}
+
+test "a pendulum's period is printed even where it's 0" with scenarios {
+  command = `derive "x'' + x - x^3/6 + x^5/120 - x^7/5040 = 0" --period --about 0 --at 1 --order 6`
+  stdout = """
+    # x'' + x - x^3/6 + x^5/120 - x^7/5040 = 0, through eps^6
+    # omega = sum of omega[n] eps^n, and omega^2 = sum of omega^2[n] eps^n
+    # period = 2 pi * sum of period[n] eps^n
+    # x = sum of x[n,k] eps^n cos(k tau), where tau = omega t
+    amplitude: initial  # eps A is x - x[0,0] at tau = 0
+    about: 0
+    A = 1
+
+    omega[0] = 1
+    omega^2[0] = 1
+    period[0] = 1
+
+    omega[1] = 0
+    omega^2[1] = 0
+    period[1] = 0
+    x[1,1] = 1
+
+    omega[2] = -1/16
+    omega^2[2] = -1/8
+    period[2] = 1/16
+
+    omega[3] = 0
+    omega^2[3] = 0
+    period[3] = 0
+    x[3,1] = 1/192
+    x[3,3] = -1/192
+
+    omega[4] = 1/3072
+    omega^2[4] = 7/1536
+    period[4] = 11/3072
+
+    omega[5] = 0
+    omega^2[5] = 0
+    period[5] = 0
+    x[5,1] = 17/61440
+    x[5,3] = -1/3072
+    x[5,5] = 1/20480
+
+    omega[6] = -23/737280
+    omega^2[6] = -19/184320
+    period[6] = 173/737280
+
+    """
+  with_tool(() => { expect run_command(command) == CommandResult { stdout } })
+}
+
+test "the period's heading has the same root as omega's" with scenarios {
+  command = `derive "x'' + 2 x + eps x^2 = 0" --order 3 --period`
+  stdout = """
+    # x'' + 2 x + eps x^2 = 0, through eps^3
+    # omega = sqrt(2) * sum of omega[n] eps^n, and omega^2 = 2 * sum of omega^2[n] eps^n
+    # period = 2 pi / sqrt(2) * sum of period[n] eps^n
+    # x = sum of x[n,k] eps^n cos(k tau), where tau = omega t
+    amplitude: initial  # A is x at tau = 0
+    frequency: relative
+
+    omega[0] = 1
+    omega^2[0] = 1
+    period[0] = 1
+    x[0,1] = A
+
+    omega[1] = 0
+    omega^2[1] = 0
+    period[1] = 0
+    x[1,0] = -1/4 A^2
+    x[1,1] = 1/6 A^2
+    x[1,2] = 1/12 A^2
+
+    omega[2] = -5/48 A^2
+    omega^2[2] = -5/24 A^2
+    period[2] = 5/48 A^2
+    x[2,0] = -1/12 A^3
+    x[2,1] = 29/576 A^3
+    x[2,2] = 1/36 A^3
+    x[2,3] = 1/192 A^3
+
+    omega[3] = -5/144 A^3
+    omega^2[3] = -5/72 A^3
+    period[3] = 5/144 A^3
+    x[3,0] = -25/384 A^4
+    x[3,1] = 119/3456 A^4
+    x[3,2] = 1/36 A^4
+    x[3,3] = 1/384 A^4
+    x[3,4] = 1/3456 A^4
+
+    """
+  with_tool(() => { expect run_command(command) == CommandResult { stdout } })
+}
+
+test "the period is taken with a convention, a C and a number for A" with scenarios {
+  command = `derive "x'' = 4/x^3 - 1/x^2" --about 4 --amplitude swing --at 1/2 --order 4 --period`
+  stdout = """
+    # x'' = 4/x^3 - 1/x^2, through eps^4
+    # omega = sqrt(1/64) * sum of omega[n] eps^n, and omega^2 = 1/64 * sum of omega^2[n] eps^n
+    # period = 2 pi / sqrt(1/64) * sum of period[n] eps^n
+    # x = sum of x[n,k] eps^n cos(k tau), where tau = omega t
+    amplitude: swing  # eps A is half the difference between x at tau = 0 and at tau = pi
+    frequency: relative
+    about: 4
+    A = 1/2
+
+    omega[0] = 1
+    omega^2[0] = 1
+    period[0] = 1
+    x[0,0] = 4
+
+    omega[1] = 0
+    omega^2[1] = 0
+    period[1] = 0
+    x[1,1] = 1/2
+
+    omega[2] = -3/128
+    omega^2[2] = -3/64
+    period[2] = 3/128
+    x[2,0] = 3/32
+    x[2,2] = -1/32
+
+    omega[3] = 0
+    omega^2[3] = 0
+    period[3] = 0
+    x[3,1] = -3/1024
+    x[3,3] = 3/1024
+
+    omega[4] = 27/32768
+    omega^2[4] = 9/4096
+    period[4] = -9/32768
+    x[4,0] = -3/2048
+    x[4,2] = 5/6144
+    x[4,4] = -1/3072
+
+    """
+  with_tool(() => { expect run_command(command) == CommandResult { stdout } })
+}
+
+test "an orbit's period doesn't depend on its eccentricity" with scenarios {
+  command = `derive "x'' = (1 - eps^2)/x^3 - 1/x^2" --about 1 --at -1 --order 2 --period`
+  stdout = """
+    # x'' = (1 - eps^2)/x^3 - 1/x^2, through eps^2
+    # omega = sum of omega[n] eps^n, and omega^2 = sum of omega^2[n] eps^n
+    # period = 2 pi * sum of period[n] eps^n
+    # x = sum of x[n,k] eps^n cos(k tau), where tau = omega t
+    amplitude: initial  # eps A is x - x[0,0] at tau = 0
+    about: 1
+    A = -1
+
+    omega[0] = 1
+    omega^2[0] = 1
+    period[0] = 1
+    x[0,0] = 1
+
+    omega[1] = 0
+    omega^2[1] = 0
+    period[1] = 0
+    x[1,1] = -1
+
+    omega[2] = 0
+    omega^2[2] = 0
+    period[2] = 0
+    x[2,0] = 1/2
+    x[2,2] = -1/2
+
+    """
+  with_tool(() => { expect run_command(command) == CommandResult { stdout } })
+}
+
+test "at order 0, the period is the linear one" with scenarios {
+  command = `derive "x'' + 4 x + eps x^3 = 0" --order 0 --period`
+  stdout = """
+    # x'' + 4 x + eps x^3 = 0, through eps^0
+    # omega = sqrt(4) * sum of omega[n] eps^n, and omega^2 = 4 * sum of omega^2[n] eps^n
+    # period = 2 pi / sqrt(4) * sum of period[n] eps^n
+    # x = sum of x[n,k] eps^n cos(k tau), where tau = omega t
+    amplitude: initial  # A is x at tau = 0
+    frequency: relative
+
+    omega[0] = 1
+    omega^2[0] = 1
+    period[0] = 1
+    x[0,1] = A
+
+    """
+  with_tool(() => { expect run_command(command) == CommandResult { stdout } })
+}
+
+test "--period only adds lines, and compare accepts them" with scenarios {
+  (equation, about) = each(
+    (duffing, ""),
+    (`"3 x'' + 2 x + eps (1 + x)^2 = 0"`, ""),
+    (`"x'' = 4/x^3 - 1/x^2 - eps/x^4"`, "--about 4"),
+  )
+  options = "-n {each(0, 3)} --amplitude {each(Convention.all).name} {each("", "--at -1/2")}"
+  with_tool(() => {
+    plain = run_command("derive {equation} {about} {options}").stdout
+    derived = run_command("derive {equation} {about} {options} --period").stdout
+    expect derived.lines().filter(line => not line.contains("period")) == plain.lines()
+
+    result = run_command("compare {equation} -", input: derived)
+    expect result.exit_code == 0 and findings(result).ends_with(": no disagreement.\n")
+    expect result.stdout.cut_text("\n\n").0 == derived.cut_text("\n\n").0
+  })
+}
+
+test "--period takes no value, and is only for derive" with scenarios {
+  with_tool(() => {
+    expect run_command("derive {duffing} -n 1 --period{each(" 1", "=1")}").exit_code == 2
+    expect run_command(
+      "compare {duffing} - --period",
+      input: "amplitude: swing\nx[0,1] = A",
+    ).exit_code == 2
+  })
+}
