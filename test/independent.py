@@ -5,6 +5,7 @@ One substitutes the printed series exactly, with cos(k tau) written as (z^k + z^
 integrates the motion numerically for many turns, and looks for drift from the series. And one
 copies a series out as an untidy table with some slips in it, which `compare` has to find.
 About a point, Python itself reads the force, and r/a is held against Bessel's closed form.
+The period is multiplied by omega, and a pendulum's is held against the elliptic integral.
 """
 import math
 import os
@@ -36,7 +37,7 @@ def derive(stiffness, forces, convention, order, amplitude, *options):
 def derive_text(text, convention, order, amplitude, *options):
     command = ["derive", text, f"-n{order}", "--amplitude", convention]
     output = subprocess.check_output([os.environ["PROGRAM"], *command, *options], text=True)
-    series = {"omega": {}, "omega^2": {}, "x": {}}
+    series = {"omega": {}, "omega^2": {}, "period": {}, "x": {}}
     for name, n, k, value in re.findall(r"^(\S+)\[(\d+),?(\d*)\] = (.*)$", output, re.M):
         series[name][int(n), int(k or 0)] = evaluate(value, amplitude)
     return series
@@ -83,9 +84,18 @@ def check_exactly(stiffness, forces, convention, order, amplitude, *options):
         assert measure(x, n, convention) == (amplitude if n == 0 else 0), case
 
 
-def check_comparison(rng, units, stiffness, forces, convention, order, amplitude):
+def check_period(text, convention, order, amplitude, *options):
+    case = (text, convention, order, amplitude, *options)
+    series = derive_text(*case, "--period")
+    assert list(series["period"]) == [(n, 0) for n in range(order + 1)], case
+    product = multiply(series["period"], series["omega"], order)
+    assert product == {(n, 0): n == 0 for n in range(order + 1)}, case
+    assert {**series, "period": {}} == derive_text(*case), case
+
+
+def check_comparison(rng, units, stiffness, forces, convention, order, amplitude, *options):
     """The table's numbers are worked out here, from the series that's symbolic in A."""
-    series = derive(stiffness, forces, convention, order, amplitude)
+    series = derive(stiffness, forces, convention, order, amplitude, *options)
     if units == "absolute":
         root = Fraction(math.isqrt(stiffness.numerator), math.isqrt(stiffness.denominator))
         omega = series["omega"] if root**2 == stiffness else {}  # Else it's no fraction.
@@ -201,6 +211,8 @@ def check_about(formula, center, convention, order, amplitude):
         assert result.returncode == 2 and refusal in result.stderr, case
         return False
 
+    check_period(f"x'' = {force}", convention, order, amplitude, f"--about={center}")
+
     # The next order of x is needed to settle the last omega, and has to leave the rest alone.
     series, longer = (
         derive_text(f"x'' = {force}", convention, n, amplitude, f"--about={center}")
@@ -240,6 +252,21 @@ def check_radius(order):
     assert series["omega"] == {(n, 0): n == 0 for n in range(order + 1)}
 
 
+def check_pendulum(order):
+    """Its period is the sum of (binomial(2 m, m) / 4^m)^2 sin(eps/2)^(2 m), in linear periods."""
+    odd = range(1, order + 2, 2)
+    sine = {n: Fraction((-1) ** (n // 2), math.factorial(n)) for n in odd}
+    modulus = Series({(n, 0): sine[n] / 2**n for n in odd}, order)
+    expected = Series({}, order)
+    for m in range(order // 2 + 1):
+        weight = Series({(0, 0): Fraction(math.comb(2 * m, m), 4**m) ** 2}, order)
+        expected += weight * modulus ** (2 * m)
+
+    text = "x''" + "".join(f" + ({c}) x^{n}" for n, c in sine.items()) + " = 0"
+    series = derive_text(text, "initial", order, Fraction(1), "--about=0", "--period")
+    assert Series(series["period"], order).terms == expected.terms
+
+
 def main():
     rng = random.Random(1)
 
@@ -254,6 +281,9 @@ def main():
             case = (fraction(1), forces, convention, rng.randint(0, 5), amplitude)
             check_exactly(*case)
             check_exactly(*case, f"--at={amplitude}")
+            check_period(equation(*case[:2]), *case[2:])
+            check_period(equation(*case[:2]), *case[2:], f"--at={amplitude}")
+            check_comparison(rng, "relative", *case, "--period")
             for units in ["relative", "absolute"]:
                 check_comparison(rng, units, *case)
                 check_comparison(rng, units, case[0] ** 2, *case[1:])
@@ -264,6 +294,7 @@ def main():
         assert largest_drift(2, forces, convention, 1) > 1e-3
 
     check_radius(20)
+    check_pendulum(20)
     solved = 0
     for convention in ["initial", "fundamental", "swing"] * 100:
         center = Fraction(rng.randint(-4, 4), 2)

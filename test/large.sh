@@ -21,6 +21,13 @@ try "x'' + x + eps x^101 = 0" 5
 try "x'' = 2/x^3 - 1/x^2 - eps/x^4" 16 --about 2
 try "x'' = 1/x^4294967295 - 1/x^4294967294" 6 --about 1
 
+"$PROGRAM" derive "x'' + x + eps x^3 = 0" --order 100 --period > right
+sed '/^period\[100\]/s|/|1/|' right > miscopied
+code=0
+"$PROGRAM" compare "x'' + x + eps x^3 = 0" miscopied > out || code=$?
+[ "$code" = 1 ]
+grep -q ': 1 wrong, first at line [0-9]*, period\[100\]' out
+
 # Order 20 of r/a has to take under 10 seconds.
 timeout 10 "$PROGRAM" derive "x'' = (1 - eps^2)/x^3 - 1/x^2" --about 1 --order 20 > right
 grep -q '^x\[20,20\] = -61035156250/14849255421 A^20$' right
