@@ -1,6 +1,6 @@
 // A checked solution, laid out as a table of coefficients.
 import ./convention { Convention }
-import ./cosines { Cosines }
+import ./cosines { Cosines, Point }
 import ./exactness
 import ./fraction { Fraction }
 import ./lindstedt { Solution }
@@ -70,6 +70,12 @@ pub type Coefficients {
   // convention.
   claim exactness.solves(@solution, @oscillator, @order)
   claim @solution.convention == @amplitude.convention
+  // The period, times omega, is exactly 1 through the order.
+  claim if @has_period {
+    every at: Point {
+      exactness.is_period(@solution.period, @solution.omega[..@order + 1], at)
+    }
+  }
   claim every label, _ in @values { label.order <= @order }
   claim every label: Label {
     label.order > @order or holds_entry(@values, @solution, @oscillator, @amplitude, @units, label)

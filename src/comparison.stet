@@ -113,6 +113,13 @@ pub fn compare(oscillator: Oscillator, theirs: Table, order: u32?) -> Comparison
     }
   }
 
+  // A period is judged only against one that was derived.
+  claim if succeeds and not result.derived.has_period {
+    every entry in theirs.entries {
+      entry.label.order > result.derived.order or entry.label.quantity is not :period
+    }
+  }
+
   // Only an entry that really differs is marked wrong.
   claim if succeeds {
     every entry in result.wrong {

@@ -46,6 +46,14 @@ pub spec fn keeps_frequency(solution: Solution, at: Point) -> Bool {
     and every each in solution.omega_squared { each.is_steady_at(at) }
 }
 
+// The period has as many orders as omega, its product with omega is 1 through all of them, and it
+// doesn't change with tau.
+pub spec fn is_period(period: [Cosines], omega: [Cosines], at: Point) -> Bool {
+  period.size == omega.size
+    and expansion.product(values(omega, at), values(period, at)) == expansion.one(omega.size)
+    and every each in period { each.is_steady_at(at) }
+}
+
 // The series of x'', which the equation takes with respect to t. That's the stiffness times omega^2
 // times the second derivative with respect to tau.
 pub spec fn acceleration(oscillator: Oscillator, solution: Solution, at: Point) -> [Rational] {
