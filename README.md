@@ -41,6 +41,11 @@ place.
 | `fundamental` | the whole coefficient of cos(tau) |
 | `swing` | half the difference between x at tau = 0 and at tau = pi |
 
+With `--period`, each order also has a row `period[n]`, even if it's 0. That's the coefficient of
+eps^n in the period, 2 pi / omega, in units of the linear period, so `period[0]` is always 1. For
+the equation above, `period[1]` is `-3/8 A^2`. The heading gains a line on the period, and no
+other line changes.
+
 ## Checking a table
 
     $ out/lindstedt compare "x'' + x + eps x^3 = 0" examples/duffing.txt
@@ -79,6 +84,10 @@ So for `x'' + 4 x + eps x^3 = 0`, `omega[0]` is 1 in a relative table and 2 in a
   is refused. Give `omega^2[n]` instead. Entries that `--order` skips count for neither rule.
 - If it's 1, the line changes nothing and is never printed. Otherwise the heading repeats it.
 - Every value in the report is in the table's units, and other conventions are tried in those units.
+
+A table may also have `period[n]` entries, in units of the linear period, as `derive --period`
+prints them. If the linear frequency isn't 1, a table with one to compare is refused unless it says
+`frequency: relative`.
 
 Wrong entries are listed lowest order first. The report also points out rows that are missing, which
 don't count as wrong, and another convention if the table fits it better.
@@ -119,13 +128,12 @@ This checks r/a in powers of the eccentricity:
 
     Compared 14 entries through eps^6: 2 wrong, first at line 14, x[5,3].
 
-To print that series, run `derive` with `--about 1 --at -1`. For the perihelion's advance, take
-`x'' + x = 1 + eps x^2` about 1.
+To print that series, run `derive` with `--about 1 --at -1`.
 
 - C is any fraction, written as for `--at`. At order 0, x is just `x[0,0]`, which is C.
 - The motion starts at rest, and under each convention the amplitude of x - C is exactly eps A.
 - A force of order eps at C is allowed, and gives `x[1,0]`.
-- Order N gives x, omega and omega^2 through eps^N. Raising the order never changes an entry.
+- Order N gives every series through eps^N. Raising the order never changes an entry.
 - `/` still divides by just the next factor. But `1/x (1 + x)` is refused: after a divisor that
   mentions a variable, write `*` or more parentheses.
 - At x = C with eps = 0, no divisor may be 0, even one that would cancel. The force has to be 0
@@ -134,6 +142,20 @@ To print that series, run `derive` with `--about 1 --at -1`. For the perihelion'
 - The heading gives the equation as it was typed, and other conventions are tried about the same C.
 
 Order 20 of r/a takes about 0.2 seconds, order 40 about 12, and order 50 about 50.
+
+## The perihelion's advance
+
+In `x'' + x = 1 + eps x^2`, t is the angle around the orbit, so the period is the angle from one
+perihelion to the next.
+
+    $ out/lindstedt derive "x'' + x = 1 + eps x^2" --about 1 --order 3 --period | grep period
+    # period = 2 pi * sum of period[n] eps^n
+    period[0] = 1
+    period[1] = 1
+    period[2] = 5/2
+    period[3] = 15/2
+
+The advance is that, less one turn: 2 pi (eps + 5/2 eps^2 + 15/2 eps^3 + ...) for each orbit.
 
 ## How far to trust it
 
@@ -144,18 +166,22 @@ Order 20 of r/a takes about 0.2 seconds, order 40 about 12, and order 50 about 5
 - The amplitude is exactly A under the stated convention. About C, x is C at order 0, and the
   amplitude of the rest is exactly eps A.
 - omega doesn't change with time, and the series of omega^2 is its square.
+- The period, where it's derived, doesn't change with time either.
 
 A series that failed would stop the program. A series can only hold cosines with constant
 coefficients. So it starts at rest, and no term of it grows with time.
 
 **Proved**
-- That check accepts only a series of which those three things are true. src/exactness.stet states
-  them in rational numbers. The proof starts from the equation as it was read, with its polynomials
+- That check accepts only a series of which those things are true. src/exactness.stet states them in
+  rational numbers. The proof starts from the equation as it was read, with its polynomials
   multiplied out, and stops short of showing that the solver's series passes.
+- The series of the period, times that of omega in relative units, is exactly 1 through the order.
+  That's proved of the series in A, from which each `period[n]` is then taken as the next item says.
 - Each value that `derive` prints or `compare` uses is the true coefficient of a series that passed
   the check for this oscillator and convention, in relative or absolute units, also with a number in
   place of A. Any coefficient through the order that's left out is 0, but for an absolute omega for
-  which no fraction was found. The proof stops where a value is turned into text.
+  which no fraction was found, or a period that wasn't asked for. The proof stops where a value is
+  turned into text.
 - The linear frequency that an absolute omega is multiplied by is the positive square root of the
   stiffness. That's checked as it's found, by squaring it.
 - Adding, subtracting, multiplying and twice differentiating trigonometric series is exact, and so
@@ -167,16 +193,17 @@ coefficients. So it starts at rest, and no term of it grows with time.
   as many as the lines of its text that aren't blank or just a comment, and each entry comes from a
   line of its own. Decoding the file, and what a line is taken to say, are only tested.
 - A table is compared with a series that was solved for under the convention, and with any C and
-  value of A, that its own lines state, and in any units that they state. If they state none, no
-  frequency is judged unless the linear frequency is 1.
+  value of A, that its own lines state, and in any units that they state. Unless the linear
+  frequency is 1, no frequency is judged if they state none, and no period is judged unless they
+  state `frequency: relative`.
 - An entry is marked wrong only if some power of A has a different number in front of it than in
   that series, whether or not the fractions are in lowest terms. No such entry through the order is
   overlooked, none beyond it is compared, and one of the lowest order comes first. The counts of
   compared, wrong and skipped entries are true.
 - Once it and its equation have been read, a table is refused only if it has no entry through the
   order, if it neither gives A a value nor has an entry that depends on A, or if it has a frequency
-  to compare whose units are needed and unstated, or an absolute omega for which no fraction was
-  found.
+  to compare whose units are needed and unstated, an absolute omega for which no fraction was found,
+  or a period to compare without the `frequency: relative` that it needs.
 
 The proofs rely on the claims of the `big` library, but not on its gcd or its square root.
 
@@ -191,6 +218,7 @@ The proofs rely on the claims of the `big` library, but not on its gcd or its sq
   be right for some A.
 - Printing values, the heading and the report, that printed fractions are in lowest terms, the
   warning of a high order, and the exit codes.
+- That `--period` prints a row for each order, and changes no other line.
 - That `compare` accepts what `derive` prints.
 - That the solver always finds a series that passes the check.
 - The sequence of disagreements after the first, and the notes about missing rows and other
@@ -199,4 +227,5 @@ The proofs rely on the claims of the `big` library, but not on its gcd or its sq
 The tests include textbook values, and a separate program that substitutes the printed series
 exactly, looks for drift over 60 turns by numerical integration, and plants slips in untidy tables
 of both units. About a point, it substitutes into random forces as Python reads them, and holds r/a
-through order 20 against its closed form in Bessel functions.
+through order 20 against its closed form in Bessel functions. It also multiplies the printed period
+by omega, and holds a pendulum's period through order 20 against the elliptic integral.
