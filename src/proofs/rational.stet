@@ -57,8 +57,8 @@ proof fn has_least_bottom(x: Rational, y: Rational) {
     if combines_to_one(x.top, x.bottom, weights) { x.bottom <= y.bottom }
   } by {
     multiple = y.top * weights.left + y.bottom * weights.right
-    prove y.bottom == x.bottom * multiple
-    prove multiple >= 1
+    prove y.bottom == x.bottom * multiple  // Since x.top y.bottom is y.top x.bottom.
+    prove multiple >= 1                    // Both denominators are positive.
   }
 }
 
@@ -68,5 +68,5 @@ proof fn has_one_form(x: Rational, y: Rational) {
 
   // Neither denominator is above the other.
   has_least_bottom(x, y)
-  has_least_bottom(y, x)
+  has_least_bottom(y, x)  // The same, the other way around.
 }
