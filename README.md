@@ -171,57 +171,61 @@ The advance is that, less one turn: 2 pi (eps + 5/2 eps^2 + 15/2 eps^3 + ...) fo
 A series that failed would stop the program. A series can only hold cosines with constant
 coefficients. So it starts at rest, and no term of it grows with time.
 
-**Proved**
-- That check accepts only a series of which those things are true. src/exactness.stet states them in
-  rational numbers. The proof starts from the equation as it was read, with its polynomials
-  multiplied out, and stops short of showing that the solver's series passes.
-- The series of the period, times that of omega in relative units, is exactly 1 through the order.
-  That's proved of the series in A, from which each `period[n]` is then taken as the next item says.
+**Proved of a series**
+- That check passes only a series of which those things are true. src/exactness.stet states them.
 - Each value that `derive` prints or `compare` uses is the true coefficient of a series that passed
-  the check for this oscillator and convention, in relative or absolute units, also with a number in
-  place of A. Any coefficient through the order that's left out is 0, but for an absolute omega for
-  which no fraction was found, or a period that wasn't asked for. The proof stops where a value is
-  turned into text.
-- The linear frequency that an absolute omega is multiplied by is the positive square root of the
-  stiffness. That's checked as it's found, by squaring it.
-- Adding, subtracting, multiplying and twice differentiating trigonometric series is exact, and so
-  are sums, products, inverses and powers of fractions. That each common factor really divides is
-  checked as it's canceled.
-- The check divides by a series exactly. That the divisor isn't 0 where eps is 0 is checked as it
-  divides.
-- Reading a table loses no line. Its entries, its one convention and any units, C or value for A are
-  as many as the lines of its text that aren't blank or just a comment, and each entry comes from a
-  line of its own. Decoding the file, and what a line is taken to say, are only tested.
-- A table is compared with a series that was solved for under the convention, and with any C and
-  value of A, that its own lines state, and in any units that they state. Unless the linear
-  frequency is 1, no frequency is judged if they state none, and no period is judged unless they
-  state `frequency: relative`.
-- An entry is marked wrong only if some power of A has a different number in front of it than in
-  that series, whether or not the fractions are in lowest terms. No such entry through the order is
-  overlooked, none beyond it is compared, and one of the lowest order comes first. The counts of
-  compared, wrong and skipped entries are true.
-- Once it and its equation have been read, a table is refused only if it has no entry through the
-  order, if it neither gives A a value nor has an entry that depends on A, or if it has a frequency
-  to compare whose units are needed and unstated, an absolute omega for which no fraction was found,
-  or a period to compare without the `frequency: relative` that it needs.
+  the check. That holds in both units, and with a number in place of A.
+- Through the order, a coefficient that's left out is 0. The exceptions are a period that wasn't
+  asked for, and an absolute omega where the linear frequency wasn't found as a fraction.
+- The period's series, times omega's in relative units, is exactly 1 through the order.
+- The arithmetic is exact: adding, multiplying, inverting and taking powers of fractions, and
+  adding, subtracting, multiplying, dividing and twice differentiating series.
 
-The proofs rely on the claims of the `big` library, but not on its gcd or its square root.
+**Proved of a comparison**
+- No line of a table is lost. Each line that isn't blank or just a comment gives one entry, or else
+  the convention, the units, C or the value of A.
+- A table is compared under the convention that it states, and with any units, C and value of A
+  that it states.
+- Units are never guessed. Unless the linear frequency is 1, a frequency is judged only if the table
+  has a `frequency:` line, and a period only if that line says `relative`.
+- An entry is marked wrong only if it really differs from the series: some power of A has a
+  different number in front of it. Fractions needn't be in lowest terms.
+- No wrong entry through the order is missed, and no entry beyond it is compared.
+- No wrong entry has a lower order than the one that's reported first.
+- The counts of compared, wrong and skipped entries are true.
+- Once a table and its equation have been read, the table is refused only if:
+  - it has no entry through the order,
+  - it has no value for A, and no entry that depends on A,
+  - it has a frequency or a period to compare, without the `frequency:` line that it needs, or
+  - it has an absolute omega to compare, and the linear frequency wasn't found as a fraction.
+
+Three facts are checked each time that they're needed: a common factor really divides, a divisor
+isn't 0 where eps is 0, and the linear frequency is the positive square root of the stiffness (the 4
+in `x'' + 4 x`). So the proofs rely on the claims of the `big` library, but not on its gcd or its
+square root.
 
 **Only tested**
-- Reading the command line, an equation, and one line of a table, which includes expanding a
-  formula, refusing `3/2(4)`, finding the stiffness and numbering the lines. Also that a well-formed
-  table is accepted, and that one whose comment may hide a line is refused.
-- Which equations are refused about C, and in what order.
-- That only the right last omega can pass the check, and that raising the order changes no entry.
-- That the linear frequency is found whenever it's a fraction.
-- That a table of bare fractions with no value for A is refused, and not marked wrong, where it may
-  be right for some A.
-- Printing values, the heading and the report, that printed fractions are in lowest terms, the
-  warning of a high order, and the exit codes.
+
+The proofs begin once your text has been read, and end before the answer is turned into text. So
+these are only tested:
+- Reading the command line and passing its options on, reading and multiplying out an equation,
+  decoding a table's file, and what each of its lines is taken to say.
+- Which equations and lines are accepted, which are refused, and in what order. That includes
+  `3/2(4)`, and a comment that may hide a line.
+- All that's printed: the values and their lowest terms, the heading, the report and its line
+  numbers, the warning of a high order, and the exit codes.
 - That `--period` prints a row for each order, and changes no other line.
 - That `compare` accepts what `derive` prints.
+
+So are these:
 - That the solver always finds a series that passes the check.
-- The sequence of disagreements after the first, and the notes about missing rows and other
+- That, about C, only the right last omega can pass the check.
+- That raising the order changes no entry.
+- That the linear frequency is found whenever it's a fraction.
+- That a table of bare fractions with no value for A is refused, and not marked wrong, where it may
+  be right for some A other than 0. A table for A = 0 has to say so, or a right entry may be marked
+  wrong.
+- The sequence of the wrong entries after the first, and the notes about missing rows and other
   conventions.
 
 The tests include textbook values, and a separate program that substitutes the printed series
