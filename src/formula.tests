@@ -1,5 +1,6 @@
 import ./fraction { ratio }
 import ./polynomial { Monomial }
+import ./taylor
 
 fn expanded(text: Str) -> Text {
   value = parse(text, [:x, :eps]) catch e { return "{e.column}: {e.message}" }
@@ -115,15 +116,17 @@ test "a formula is worth the same once it's expanded" (steps: Steps, x_top: Smal
 }
 
 // `worth` is the factor's value at x = 3.
-table Factor   | spelling: Str | worth: Int {
-  number       | "2"           | 2
-  power        | "2^2"         | 4
-  enclosed     | "(4)"         | 4
-  nested       | "( (3)(2) )"  | 6
-  raised_sum   | "(1 - 3)^3"   | -8
-  variable     | "x"           | 3
-  variable_sum | "((2) + x)"   | 5
-  canceled     | "(x - x + 7)" | 7
+table Factor      | spelling: Str | worth: Int {
+  number          | "2"           | 2
+  power           | "2^2"         | 4
+  enclosed        | "(4)"         | 4
+  nested          | "( (3)(2) )"  | 6
+  raised_sum      | "(1 - 3)^3"   | -8
+  variable        | "x"           | 3
+  raised_variable | "x ^ 2"       | 9
+  enclosed_power  | "(x^2)"       | 9
+  variable_sum    | "((2) + x)"   | 5
+  canceled        | "(x - x + 7)" | 7
 }
 
 table Joint | symbol: Str {
@@ -202,3 +205,50 @@ test "a divisor that mentions a variable needs an operator before the next facto
 
 expect divided(each("1/x^2x", "1/x^2(x)")) == "6: {unclear_factor}"
 expect expanded("1/(x - x + 2) x") == "1/2 x"
+
+table Gap    | text: Str {
+  touching   | ""
+  space      | " "
+  tab        | "\t"
+  line_break | "\r\n"
+}
+
+// Whether a paper may mean something else by what follows this divisor.
+fn is_in_doubt(divisor: Factor, gap: Gap, joint: Joint, next: Factor) -> Bool {
+  match joint {
+    :times => false
+    :over => divisor is :power | :raised_sum | :raised_variable and next is :number | :power
+    :beside => gap is :touching or divisor.spelling.has('x') or not next.spelling.has('x')
+  }
+}
+
+test "about a point, a product is refused just where a paper may mean something else" (
+  factors: List<(Gap, Joint, Gap, Factor)>,
+) {
+  var text = "3", worth = whole(3)
+  var divisor: Factor? = none
+  for (gap, joint, later_gap, factor) in factors {
+    // Another rule refuses a number with no operator, and two names side by side would be one.
+    if joint is :beside and factor is :number | :power { continue }
+    if joint is :beside and gap is :touching and text.ends_with("x") and factor.spelling[0] == 'x' {
+      continue
+    }
+
+    text.add(gap.text)
+    column = text.cut_last('\n').1?.size else text.size
+    if joint is not :beside { text.add(joint.symbol + later_gap.text) }
+    text.add(factor.spelling)
+    if divisor is some(last) and is_in_doubt(last, gap, joint, factor) {
+      expect divided(text).starts_with("{column + 1}: ")
+      expect divided(text).ends_with("so write `*` or more parentheses")
+      return
+    }
+
+    divisor = if joint is :over { factor } else { none }
+    worth = worth.mul(if joint is :over { ratio(1, factor.worth) } else { whole(factor.worth) })
+  }
+
+  var input = scan.new(text)
+  expect taylor.expand(read_expression(edit input, [:x]), whole(3), 0)[0].to_constant() == worth
+  expect input.is_at_end()
+}
