@@ -31,7 +31,8 @@
   left once the equation is multiplied out, so about C, `(x x'' + 1)/x` is allowed. `x''` can't be
   in a divisor.
 - About C, a mistake in spelling is reported first, then a divisor that's 0, then a misuse of `x''`,
-  and then the rest point and the linear part.
+  and then the rest point and the linear part. A `/` that's in doubt counts as a mistake in
+  spelling, and so does `x''` in a divisor.
 - Without C, an equation is pointed to `--about` only if it's refused for a divisor that depends on
   x or for a term with no eps. `x/(1 + eps)` and `x'' = 1 - x^2` aren't, though C may mend them.
 - If the equation and the table are both refused, the equation's fault is reported. But if C might

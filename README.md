@@ -134,8 +134,12 @@ To print that series, run `derive` with `--about 1 --at -1`.
 - The motion starts at rest, and under each convention the amplitude of x - C is exactly eps A.
 - A force of order eps at C is allowed, and gives `x[1,0]`.
 - Order N gives every series through eps^N. Raising the order never changes an entry.
-- `/` still divides by just the next factor. But `1/x (1 + x)` is refused: after a divisor that
-  mentions a variable, write `*` or more parentheses.
+- `/` still divides by just the next factor, as in `eps/2 x^4`. But the heading can't show that, so
+  the equation is refused where a paper may mean something else. Write `*` or more parentheses:
+  - between a divisor that mentions a variable and the next factor, as in `1/x (1 + x)`,
+  - where a divisor touches a variable or a `(`, as in `eps/2x^4` and `1/2(1 + x)`, and
+  - where a divisor ends in an exponent, and `/` and a digit follow, as in `1/x^5/2`.
+- Exponents are whole numbers, so `(1 + x)^3/2` is a cube, halved, and not the power 3/2.
 - At x = C with eps = 0, no divisor may be 0, even one that would cancel. The force has to be 0
   there, and its linear part has to pull back. That part gives the linear frequency, which is 1/8
   for `x'' = 4/x^3 - 1/x^2` about 4.

@@ -21,6 +21,8 @@ pub const about_advice =
 const unclear_factor =
   "this factor may or may not be part of the divisor, so write `*` or more parentheses"
 
+const unclear_exponent = "this `/` may or may not be part of the exponent, which has to be a whole number, so write `*` or more parentheses"
+
 // What a formula may hold.
 data Grammar { variables: [Variable], divides_by_variables: Bool }
 
@@ -113,10 +115,9 @@ fn read_quotient(edit input: Scanner, grammar: Grammar, take dividend: Expressio
   _ = input.skip_to_token()
   start = input.offset()
   divisor = read_power(edit input, grammar)
-  if grammar.divides_by_variables and mentions_variable(input.text_since(start)) {
-    if input.skip_to_token() is some('(' | '0'..='9' | 'a'..='z' | 'A'..='Z') {
-      fail input.error(unclear_factor)
-    }
+  if grammar.divides_by_variables {
+    _ = input.skip_to_token()
+    if doubt_after(input.text_since(start), input.rest) is some(doubt) { fail input.error(doubt) }
   }
 
   if divisor.to_constant() is some(value) and not value.is_zero() {
@@ -130,6 +131,21 @@ fn read_quotient(edit input: Scanner, grammar: Grammar, take dividend: Expressio
   }
 
   dividend.mul(:inverse(divisor, start))
+}
+
+// Says why a paper may mean a divisor to reach into the text that follows it, as in `1/x (1 + x)`,
+// `eps/2x^4` and `1/x^5/2`. `divisor` includes any white space between them.
+fn doubt_after(divisor: Str, rest: Str) -> Text? {
+  next = try rest.get(0)
+  is_touching = divisor.trim_end() == divisor
+  has_exponent = divisor.trim_end().trim_end_chars(digits).trim_end().ends_with("^")
+  match next {
+    '(' | '0'..='9' | 'a'..='z' | 'A'..='Z' if mentions_variable(divisor) => unclear_factor
+    'a'..='z' | 'A'..='Z' if is_touching => unclear_factor
+    '(' if is_touching => unclear_divisor
+    '/' if has_exponent and rest[1..].trim_start().get(0) is some('0'..='9') => unclear_exponent
+    else => none
+  }
 }
 
 // For a divisor that isn't a number other than 0.
