@@ -1158,3 +1158,15 @@ test "without C, and in a number or a table, / still divides by just the next fa
     expect run_command(`compare "x'' + x + x^3 = 0" -`, input: input).exit_code == 0
   })
 }
+
+const unstated_value =
+  "the table: its entries leave out A, so add their powers of A, or a line such as `A = 1`"
+
+test "a table that's right for A = 0 is refused until it says so" with scenarios {
+  command = `compare "x'' + x + eps x^3 = eps" -`
+  input = "amplitude: initial\nomega[0] = 1\nomega[1] = 0\nx[1,0] = 1\n"
+  with_tool(() => {
+    expect run_command(command, input: input) == refused(unstated_value)
+    expect run_command(command, input: "{input}A = 0").exit_code == 0
+  })
+}
