@@ -29,6 +29,13 @@ pub spec fn is_right(entry: Entry, derived: Coefficients) -> Bool {
   }
 }
 
+// Whether the solution has no power of A in this coefficient.
+spec fn is_number(label: Label, derived: Coefficients) -> Bool {
+  every monomial: Monomial {
+    monomial == Monomial {} or derived.weight(label, monomial) == rational.integer(0)
+  }
+}
+
 fn disagrees(entry: Entry, derived: Coefficients) -> Bool {
   claim result == (entry.label.order <= derived.order and not is_right(entry, derived))
 
@@ -117,6 +124,13 @@ pub fn compare(oscillator: Oscillator, theirs: Table, order: u32?) -> Comparison
   claim if succeeds and not result.derived.has_period {
     every entry in theirs.entries {
       entry.label.order > result.derived.order or entry.label.quantity is not :period
+    }
+  }
+
+  // A table that never mentions A is judged only on entries that are the same for any A.
+  claim if succeeds and every entry in theirs.entries { not entry.value.has_variable() } {
+    every entry in theirs.entries {
+      entry.label.order > result.derived.order or is_number(entry.label, result.derived)
     }
   }
 

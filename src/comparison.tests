@@ -50,7 +50,7 @@ test "a right entry is never marked wrong because its table leaves out the value
   force = "{each(-3, 0, 1)} + {each(-3, 0, 3)} x + {each(0, 3)} x^2 + {each(-4, 0, 1)} x^3"
   entered = oscillator.parse("x'' + x + eps ({force}) = 0")
   convention = each(Convention.all)
-  value = each(ratio(1, 1), ratio(2, 1), ratio(-1, 2))
+  value = each(ratio(0, 1), ratio(1, 1), ratio(2, 1), ratio(-1, 2))
   right = coefficients.derive(entered, Amplitude { convention, value }, :relative, 2)
 
   // The labels come from the series in A, so they include the entries that vanish at this value.
