@@ -23,6 +23,7 @@
    order never changes one.
 9. The printed series of the period, times that of omega, is exactly 1 through the order.
 10. `--period` only adds lines. Every line that's printed without it is printed with it, unchanged.
+11. A table that never mentions A is refused if any entry to compare ought to depend on A.
 
 ## Other rules that a user would notice
 - A decimal is refused, in an equation or a table, since it has probably been rounded.
@@ -45,8 +46,6 @@
 - A report's heading has the line on the period only if a period is compared.
 - A table is refused if it gives an entry, a convention or C twice, has no entry to compare, or
   gives A a value and also uses A in an entry.
-- A table that never mentions A is refused if an entry ought to depend on A. The exception is a 0 in
-  place of a single power of A, which is wrong for any motion.
 - A table that's refused before anything is derived, as for its units, gets no warning of its order.
 - A missing row is pointed out only between the lowest and highest order that the table gives for
   that series.

@@ -66,8 +66,8 @@ other line changes.
 
 A table has the format that `derive` prints, with any of the entries, in any order. It has to have
 an `amplitude:` line, and the series is derived under that convention. A table of bare fractions
-also needs a line such as `A = 1`, but once one entry uses A, each is taken as written. Name `-` to
-read standard input, and give `--order` to skip the higher entries.
+also needs a line such as `A = 1` or `A = 0`, but once one entry uses A, each is taken as written.
+Name `-` to read standard input, and give `--order` to skip the higher entries.
 
 A table may have one `frequency:` line, anywhere, to state its units. Entries of x are the same
 under both.
@@ -192,6 +192,7 @@ coefficients. So it starts at rest, and no term of it grows with time.
   that it states.
 - Units are never guessed. Unless the linear frequency is 1, a frequency is judged only if the table
   has a `frequency:` line, and a period only if that line says `relative`.
+- A table that never mentions A is refused if any entry to compare ought to depend on A.
 - An entry is marked wrong only if it really differs from the series: some power of A has a
   different number in front of it. Fractions needn't be in lowest terms.
 - No wrong entry through the order is missed, and no entry beyond it is compared.
@@ -226,9 +227,6 @@ So are these:
 - That, about C, only the right last omega can pass the check.
 - That raising the order changes no entry.
 - That the linear frequency is found whenever it's a fraction.
-- That a table of bare fractions with no value for A is refused, and not marked wrong, where it may
-  be right for some A other than 0. A table for A = 0 has to say so, or a right entry may be marked
-  wrong.
 - The sequence of the wrong entries after the first, and the notes about missing rows and other
   conventions.
 

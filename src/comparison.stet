@@ -4,7 +4,7 @@ import ./coefficients { Amplitude, Coefficients, Label, Units }
 import ./convention { Convention }
 import ./existing { Entry, Table }
 import ./oscillator { Oscillator }
-import ./polynomial { Monomial, Polynomial }
+import ./polynomial { Monomial }
 import ./rational
 
 pub data Comparison {
@@ -51,17 +51,14 @@ fn wrong_entries(theirs: Table, derived: Coefficients) -> List<Entry> {
   theirs.entries.filter(entry => disagrees(entry, derived)).sorted_by(entry => entry.label.rank())
 }
 
-// Whether a number may be right for some A other than 0. It takes two terms to cancel.
-fn may_fit(number: Polynomial, derived: Polynomial) -> Bool {
-  derived.has_variable() and (not number.is_zero() or derived.terms.size > 1)
-}
-
-// A table of bare fractions may have its powers of A implied, and be right.
-fn leaves_out_amplitude(theirs: Table, derived: Coefficients, wrong: [Entry]) -> Bool {
+// A table of bare fractions may be right for some value of A, even 0.
+fn leaves_out_amplitude(theirs: Table, derived: Coefficients) -> Bool {
   claim if result { derived.amplitude.value is none }
 
   not theirs.entries.any(entry => entry.value.has_variable())
-    and wrong.any(entry => may_fit(entry.value, derived.get(entry.label)))
+    and theirs.entries.any(
+      entry => entry.label.order <= derived.order and derived.get(entry.label).has_variable()
+    )
 }
 
 // Returns the highest order that there is to compare. It refuses a table whose frequencies or
@@ -190,9 +187,9 @@ pub fn compare(oscillator: Oscillator, theirs: Table, order: u32?) -> Comparison
   has_period =
     theirs.entries.any(entry => entry.label.order <= highest and entry.label.quantity is :period)
   derived = coefficients.derive(oscillator, theirs.amplitude, theirs.units, highest, has_period)
-  wrong = wrong_entries(theirs, derived)
-  if leaves_out_amplitude(theirs, derived, wrong) { fail Problem.unstated_value }
+  if leaves_out_amplitude(theirs, derived) { fail Problem.unstated_value }
 
+  wrong = wrong_entries(theirs, derived)
   compared = theirs.entries.count(entry => entry.label.order <= highest)
   Comparison { derived, compared, skipped: theirs.entries.size - compared, wrong }
 }

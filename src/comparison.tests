@@ -21,7 +21,7 @@ test "values are compared, and not how they're written" {
 
 test "a wrong sign, a wrong power of A and a term that shouldn't exist are all wrong" {
   entry = each("x[1,3] = -1/32 A^3", "x[1,3] = 1/32 A^2", "x[1,9] = A", "x[1,3] = 0")
-  expect wrong_lines(["amplitude: initial", entry]) == [2]
+  expect wrong_lines(["amplitude: initial", entry, "x[0,1] = A"]) == [2]
 }
 
 test "the first disagreement is the earliest in the derivation, wherever it's listed" {
@@ -36,6 +36,8 @@ test "bare fractions are compared only once A has a value" {
   expect wrong_lines(["amplitude: initial", "omega[1] = 3/8", "A = 1"]) == []
   expect wrong_lines(["amplitude: initial", "omega[1] = 3/8", "A = 2"]) == [2]
   expect wrong_lines(["amplitude: initial", "omega[0] = 2"]) == [2]
+  expect compared(["amplitude: initial", "x[1,3] = 0"]) fails Problem.unstated_value
+  expect compared(["amplitude: initial", "omega[0] = 1", "x[1,3] = 0"], 0).wrong.is_empty()
 }
 
 test "a bare 0 that is right for some value of A isn't marked wrong" {
