@@ -1170,3 +1170,27 @@ test "a table that's right for A = 0 is refused until it says so" with scenarios
     expect run_command(command, input: "{input}A = 0").exit_code == 0
   })
 }
+
+test "0 A counts as using A" with scenarios {
+  command = `compare "x'' + x + eps x^2 = 0" -`
+  entries = "omega[1] = 0 A\nomega[2] = -5/12\n"
+  stdout = """
+    # x'' + x + eps x^2 = 0, through eps^2
+    # omega = sum of omega[n] eps^n, and omega^2 = sum of omega^2[n] eps^n
+    # x = sum of x[n,k] eps^n cos(k tau), where tau = omega t
+    amplitude: initial  # A is x at tau = 0
+
+    line 3: omega[2]
+      table:   -5/12
+      derived: -5/12 A^2
+
+    Compared 2 entries through eps^2: 1 wrong, first at line 3, omega[2].
+
+    """
+  with_tool(() => {
+    expect run_command(command, input: "amplitude: initial\n{entries}")
+      == CommandResult { exit_code: 1, stdout }
+    expect run_command(command, input: "amplitude: initial\nA = 1\n{entries}")
+      == refused("the table: line 3: the table gives A a value, so an entry has to be a number")
+  })
+}
