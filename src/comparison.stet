@@ -125,7 +125,7 @@ pub fn compare(oscillator: Oscillator, theirs: Table, order: u32?) -> Comparison
   }
 
   // A table that never mentions A is judged only on entries that are the same for any A.
-  claim if succeeds and every entry in theirs.entries { not entry.value.has_variable() } {
+  claim if succeeds and every entry in theirs.entries { not entry.written.has('A') } {
     every entry in theirs.entries {
       entry.label.order > result.derived.order or is_number(entry.label, result.derived)
     }
@@ -180,7 +180,7 @@ pub fn compare(oscillator: Oscillator, theirs: Table, order: u32?) -> Comparison
           and not can_judge(entry, oscillator, theirs.units)
       }
       or (theirs.amplitude.value is none
-        and every entry in theirs.entries { not entry.value.has_variable() })
+        and every entry in theirs.entries { not entry.written.has('A') })
   }
 
   highest = order_to_derive(oscillator, theirs, order)

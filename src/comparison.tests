@@ -63,6 +63,31 @@ test "a right entry is never marked wrong because its table leaves out the value
   }
 }
 
+test "a table uses A just if A is written in the value of some entry, compared or not" {
+  (spelling, uses_amplitude) = each(
+    ("0", false),
+    ("0 # A", false),
+    ("A", true),
+    ("0 A", true),
+    ("A - A", true),
+    ("A^0", true),
+    ("(A + 1)^2 - A (A + 2)", true),
+    ("0/(A - A + 1)", true),
+  )
+  lines: List<Text> = [
+    "amplitude: initial  # A is x at tau = 0",
+    "omega[1] = 3/8",
+    "x[{each(1, 2)},2] = {spelling}",
+  ]
+  if uses_amplitude {
+    expect compared(lines, 1).wrong[0].line == 2
+    expect compared(lines + ["A = 1"], 1) fails existing.Problem.fixed_amplitude(3)
+  } else {
+    expect compared(lines, 1) fails Problem.unstated_value
+    expect compared(lines + ["A = 1"], 1).wrong.is_empty()
+  }
+}
+
 type Small = Int where 1 <= it <= 4
 
 test "a frequency is judged only in the units that its table states" (

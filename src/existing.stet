@@ -293,6 +293,11 @@ pub fn parse(text: Str) -> Table {
     }
   }
 
+  // A table that gives A a value has no A written in an entry.
+  claim if succeeds and result.amplitude.value is not none {
+    every entry in result.entries { not entry.written.has('A') }
+  }
+
   var stated: Convention? = none
   var units: Units? = none
   var about: Fraction? = none
