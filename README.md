@@ -67,7 +67,8 @@ other line changes.
 A table has the format that `derive` prints, with any of the entries, in any order. It has to have
 an `amplitude:` line, and the series is derived under that convention. A table of bare fractions
 also needs a line such as `A = 1` or `A = 0`, but once one entry uses A, each is taken as written.
-Name `-` to read standard input, and give `--order` to skip the higher entries.
+An entry uses A whenever A is written in its value, even if it cancels, as in `0 A`. Name `-` to read
+standard input, and give `--order` to skip the higher entries.
 
 A table may have one `frequency:` line, anywhere, to state its units. Entries of x are the same
 under both.
@@ -200,7 +201,7 @@ coefficients. So it starts at rest, and no term of it grows with time.
 - The counts of compared, wrong and skipped entries are true.
 - Once a table and its equation have been read, the table is refused only if:
   - it has no entry through the order,
-  - it has no value for A, and no entry that depends on A,
+  - it has no value for A, and no entry in which A is written,
   - it has a frequency or a period to compare, without the `frequency:` line that it needs, or
   - it has an absolute omega to compare, and the linear frequency wasn't found as a fraction.
 

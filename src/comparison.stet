@@ -55,7 +55,7 @@ fn wrong_entries(theirs: Table, derived: Coefficients) -> List<Entry> {
 fn leaves_out_amplitude(theirs: Table, derived: Coefficients) -> Bool {
   claim if result { derived.amplitude.value is none }
 
-  not theirs.entries.any(entry => entry.value.has_variable())
+  not theirs.entries.any(entry => entry.uses_amplitude())
     and theirs.entries.any(
       entry => entry.label.order <= derived.order and derived.get(entry.label).has_variable()
     )

@@ -11,6 +11,9 @@ import ./polynomial { Monomial, Polynomial }
 // `written` is the value as the table spells it, which is what its maintainer will recognize.
 pub data Entry { line: Int, label: Label, value: Polynomial, written: Text }
 
+// An A counts even if it cancels, as in `0 A`.
+pub fn Entry.uses_amplitude(self) -> Bool { @written.has('A') }
+
 // There are no defaults, so a Table always has the amplitude, the units and the C that its text
 // states.
 pub type Table {
@@ -336,7 +339,7 @@ pub fn parse(text: Str) -> Table {
 
   convention = stated else fail Problem.no_convention
   if entries.is_empty() { fail Problem.no_entries }
-  if number is not none and entries.first_where(each => each.value.has_variable()) is some(entry) {
+  if number is not none and entries.first_where(each => each.uses_amplitude()) is some(entry) {
     fail Problem.fixed_amplitude(entry.line)
   }
 
