@@ -1,12 +1,7 @@
 # Notes
 
 ## Open questions about the spec
-- Should `compare` read `period[n]`? The ticket for `--period` keeps every answer without the option
-  as it was, and `compare` refused such a row. But rule 7 has it accept what `derive` prints, and
-  rule 6 has it miss no wrong entry. The rules were kept, so it reads those rows and judges them.
-- What is `period[n]` in a table that says `frequency: absolute`? It could be in units of the linear
-  period, or the true period over 2 pi. Until that's settled, a table with a period to compare is
-  still refused unless it says `frequency: relative` or the linear frequency is 1, by rule 5.
+None.
 
 ## Rules that must always hold
 1. Every fraction is exact. Nothing is rounded, however long the numbers get.
