@@ -1194,3 +1194,17 @@ test "0 A counts as using A" with scenarios {
       == refused("the table: line 3: the table gives A a value, so an entry has to be a number")
   })
 }
+
+const beyond_limit = "beyond the limit of 1000"
+
+fn refused_order(line: Int, order: Int) -> CommandResult {
+  refused("the table: line {line} has order {order}, {beyond_limit}; --order skips higher entries")
+}
+
+test "a miscopied order is refused at once" with scenarios {
+  input = "amplitude: initial\nabout: 1\nperiod[20000000] = 1\n"
+  with_tool(() => {
+    expect run_command(`compare "x'' + x = 1 + eps x^2" -`, input: input)
+      == refused_order(3, 20000000)
+  })
+}
