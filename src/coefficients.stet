@@ -76,6 +76,7 @@ pub type Coefficients {
       exactness.is_period(@solution.period, @solution.omega[..@order + 1], at)
     }
   }
+  claim @order <= lindstedt.max_order
   claim every label, _ in @values { label.order <= @order }
   claim every label: Label {
     label.order > @order or holds_entry(@values, @solution, @oscillator, @amplitude, @units, label)
@@ -217,6 +218,7 @@ pub fn derive(
   order: u32,
   has_period: Bool = false,
 ) -> Coefficients {
+  proved require order <= lindstedt.max_order
   claim identical(result.oscillator, oscillator)
   claim result.amplitude == amplitude and result.units == units and result.order == order
   claim result.has_period == has_period

@@ -3,6 +3,7 @@
 import ./coefficients { Amplitude, Coefficients, Label, Units }
 import ./convention { Convention }
 import ./existing { Entry, Table }
+import ./lindstedt
 import ./oscillator { Oscillator }
 import ./polynomial { Monomial }
 import ./rational
@@ -211,6 +212,8 @@ pub fn Comparison.alternatives(self, theirs: Table) -> List<Alternative> {
 // Counts the entries through `order` that would be wrong with another amplitude. Returns none if
 // that's no fewer than are wrong now.
 fn Comparison.fewer_wrong(self, theirs: Table, amplitude: Amplitude, order: u32) -> Size? {
+  proved require order <= lindstedt.max_order
+
   // The low orders are much quicker to derive, and they usually rule a convention out.
   if order > 0 and @fewer_wrong(theirs, amplitude, order / 2) is none { return none }
 

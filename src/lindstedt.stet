@@ -17,6 +17,9 @@ import ./cosines { Cosines, Mode }
 import ./fraction { Fraction, ratio, whole }
 import ./oscillator { Oscillator, Perturbation }
 
+// A higher order has probably been miscopied, and deriving it could use up the memory.
+pub const max_order = 1000
+
 // Item n of each list is the coefficient of eps^n.
 pub data Solution {
   convention: Convention,
@@ -100,6 +103,7 @@ fn Solution.push_frequency(edit self, take square: Cosines) {
 // About a point, omega[n] first acts on the equation at eps^(n + 1). So the result then goes one
 // order further, for the check to substitute, and that order isn't to be shown.
 pub fn solve(oscillator: Oscillator, convention: Convention, order: u32) -> Solution {
+  proved require order <= max_order
   claim result.convention == convention
 
   perturbations = oscillator.perturbations(order)

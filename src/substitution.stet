@@ -329,6 +329,7 @@ pub fn is_solution(solution: Solution, oscillator: Oscillator, order: u32) -> Bo
 
 // Solves the equation, and gives out the solution only if it passes the check.
 pub fn solve_and_check(oscillator: Oscillator, convention: Convention, order: u32) -> Solution {
+  proved require order <= lindstedt.max_order
   claim result.convention == convention and exactness.solves(result, oscillator, order)
 
   solution = lindstedt.solve(oscillator, convention, order)
