@@ -42,6 +42,8 @@ None.
 - A table is refused if it gives an entry, a convention or C twice, has no entry to compare, or
   gives A a value and also uses A in an entry.
 - A table that's refused before anything is derived, as for its units, gets no warning of its order.
+- An order beyond 1000 is refused after every other fault that needs no deriving, and so before a
+  table is refused for leaving out A.
 - A missing row is pointed out only between the lowest and highest order that the table gives for
   that series.
 - Another convention is suggested whenever it would leave fewer wrong entries. They're still wrong

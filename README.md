@@ -94,13 +94,16 @@ Wrong entries are listed lowest order first. The report also points out rows tha
 don't count as wrong, and another convention if the table fits it better.
 
 `compare` derives through the table's highest order before it reports anything, so a miscopied order
-such as `omega[2000]` can keep it busy. If that order is above 25 and no `--order` is given, it
+such as `omega[200]` can keep it busy. If that order is above 25 and no `--order` is given, it
 first writes one line to standard error, with the order and the first line that has it.
+
+Neither command derives beyond order 1000. A table with a higher entry to compare is refused in
+place of that warning, and the message names the same line.
 
 The exit code is 0 if no entry is wrong, 1 if one is, 2 for input that can't be used, and 3 if
 output was lost.
 
-Time is what limits the order. For `eps x^3`, order 100 takes about 2 seconds
+Below order 1000, time is the limit. For `eps x^3`, order 100 takes about 2 seconds
 and order 200 about 30. A mixed force such as `eps (x^2 + x^3)` takes about 30 seconds at order 40.
 `compare` can take about three times as long if entries are wrong, since it tries the other
 conventions.
@@ -183,6 +186,7 @@ coefficients. So it starts at rest, and no term of it grows with time.
 - Through the order, a coefficient that's left out is 0. The exceptions are a period that wasn't
   asked for, and an absolute omega where the linear frequency wasn't found as a fraction.
 - The period's series, times omega's in relative units, is exactly 1 through the order.
+- Neither command asks the solver for an order beyond 1000.
 - The arithmetic is exact: adding, multiplying, inverting and taking powers of fractions, and
   adding, subtracting, multiplying, dividing and twice differentiating series.
 
@@ -200,7 +204,7 @@ coefficients. So it starts at rest, and no term of it grows with time.
 - No wrong entry has a lower order than the one that's reported first.
 - The counts of compared, wrong and skipped entries are true.
 - Once a table and its equation have been read, the table is refused only if:
-  - it has no entry through the order,
+  - it has no entry through the order, or has one to compare beyond order 1000,
   - it has no value for A, and no entry in which A is written,
   - it has a frequency or a period to compare, without the `frequency:` line that it needs, or
   - it has an absolute omega to compare, and the linear frequency wasn't found as a fraction.

@@ -23,6 +23,9 @@ pub table Problem    | message: Str {
   period_units       | "period[n] is in units of the linear period, so give it in a table that says `frequency: relative`"
 }
 
+// The highest order to compare is beyond the limit.
+pub data OrderTooHigh { order: u32 }
+
 // Whether each power of A has the same number in front of it as in the solution.
 pub spec fn is_right(entry: Entry, derived: Coefficients) -> Bool {
   every monomial: Monomial {
@@ -63,7 +66,7 @@ fn leaves_out_amplitude(theirs: Table, derived: Coefficients) -> Bool {
 }
 
 // Returns the highest order that there is to compare. It refuses a table whose frequencies or
-// periods can't be judged, which takes no deriving.
+// periods can't be judged, which takes no deriving, and then one whose order is too high.
 pub fn order_to_derive(oscillator: Oscillator, theirs: Table, order: u32?) -> u32 {
   labels = theirs.entries
     .map(entry => entry.label)
@@ -82,7 +85,9 @@ pub fn order_to_derive(oscillator: Oscillator, theirs: Table, order: u32?) -> u3
     fail Problem.period_units
   }
 
-  labels.map(label => label.order).max() else fail Problem.nothing_to_compare
+  highest = labels.map(label => label.order).max() else fail Problem.nothing_to_compare
+  if highest > lindstedt.max_order { fail OrderTooHigh { order: highest } }
+  highest
 }
 
 // Whether both sides are known to be in the same units, in which the true value can be written
@@ -173,12 +178,12 @@ pub fn compare(oscillator: Oscillator, theirs: Table, order: u32?) -> Comparison
   }
 
   // A table is refused only if it has nothing to compare, has a frequency or a period that can't be
-  // judged, or never mentions A.
+  // judged, has an entry to compare beyond order 1000, or never mentions A.
   claim if fails {
     every entry in theirs.entries { entry.label.order > (order else u32.max_value()) }
       or any entry in theirs.entries {
         entry.label.order <= (order else u32.max_value())
-          and not can_judge(entry, oscillator, theirs.units)
+          and (not can_judge(entry, oscillator, theirs.units) or entry.label.order > 1000)
       }
       or (theirs.amplitude.value is none
         and every entry in theirs.entries { not entry.written.has('A') })

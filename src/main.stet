@@ -9,6 +9,7 @@ import ./convention { Convention }
 import ./existing
 import ./formula
 import ./fraction { Fraction }
+import ./lindstedt { max_order }
 import ./oscillator { Oscillator }
 import ./report
 
@@ -112,20 +113,28 @@ fn Refusal.beside(self, other: Refusal) -> Refusal {
 fn derive(equation: Str, options: Derive) -> Outcome {
   entered = read_equation(equation, read_number("--about", options.about))
   value = read_number("--at", options.at)
+  if options.order > max_order {
+    fail Refusal { message: "--order: {options.order} is beyond the limit of {max_order}" }
+  }
+
   amplitude = Amplitude { convention: options.amplitude, value }
   derived = coefficients.derive(entered, amplitude, :relative, options.order, options.period)
   Outcome { output: "{derived}" }
+}
+
+// Points to the first line that has the highest order, which may have been miscopied.
+fn high_order_message(theirs: existing.Table, highest: u32, trouble: Str) -> Text {
+  first = theirs.entries.first_where(entry => entry.label.order == highest)
+    else panic("the highest order is an entry's")
+  "the table: line {first.line} has order {highest}, {trouble}; --order skips higher entries"
 }
 
 // A miscopied order can take hours to reach, so this says where it is before the wait begins.
 fn warn_of_high_order(entered: Oscillator, theirs: existing.Table) {
   highest = comparison.order_to_derive(entered, theirs, none)
   if highest <= max_quiet_order { return }
-  first = theirs.entries.first_where(entry => entry.label.order == highest)
-    else panic("the highest order is an entry's")
-  Log.line(
-    "lindstedt: the table: line {first.line} has order {highest}, which may take a long time to derive; --order skips higher entries"
-  )
+  message = high_order_message(theirs, highest, "which may take a long time to derive")
+  Log.line("lindstedt: {system.unquoted_line(message)}")
 }
 
 fn compare(equation: Str, file: cli.FileOrDash, options: Compare) -> Outcome {
@@ -133,8 +142,13 @@ fn compare(equation: Str, file: cli.FileOrDash, options: Compare) -> Outcome {
   result = {
     if options.order is none { warn_of_high_order(entered, theirs) }
     comparison.compare(entered, theirs, options.order)
-  } catch problem {
-    fail Refusal { message: "the table: {problem.message}" }
+  } catch e {
+    fail match e {
+      comparison.Problem(problem) => Refusal { message: "the table: {problem.message}" }
+      comparison.OrderTooHigh(high) => Refusal {
+        message: high_order_message(theirs, high.order, "beyond the limit of {max_order}"),
+      }
+    }
   }
 
   Outcome { output: report.write(result, theirs), has_wrong_entry: not result.wrong.is_empty() }

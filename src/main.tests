@@ -311,6 +311,7 @@ test "a table is refused for its units at once, however high its order" with sce
   with_tool(() => {
     result = run_command(`compare "x'' + 2 x + eps x^3 = 0" -`, input: input)
     expect result.exit_code == 2 and result.stderr.lines().size == 1
+    expect result.stderr.contains("`frequency: absolute`")
   })
 }
 
@@ -1206,5 +1207,29 @@ test "a miscopied order is refused at once" with scenarios {
   with_tool(() => {
     expect run_command(`compare "x'' + x = 1 + eps x^2" -`, input: input)
       == refused_order(3, 20000000)
+  })
+}
+
+test "derive refuses an order beyond 1000, after any other fault" with scenarios {
+  order = each(1001, 4294967295)
+  options = "-n {order} {each("", "--about 0")}"
+  with_tool(() => {
+    expect run_command("derive {duffing} {options}")
+      == refused("--order: {order} is {beyond_limit}")
+    expect run_command("derive {duffing} {options} --at 1/0") == refused("--at: division by zero")
+    expect run_command(`derive "x'' - x = 0" ` + options).stderr.contains("has to oscillate")
+  })
+}
+
+test "only the entries to compare count toward the limit on the order" with scenarios {
+  command = "compare {duffing} -"
+  short = "amplitude: initial\nomega[0] = 1\n{each("", "about: 0")}\n"
+  input = "{short}x[1001,1] = 0\nx[6000,1] = 0\nomega[6000] = 0\n"
+  with_tool(() => {
+    expect run_command(command, input: input) == refused_order(5, 6000)
+    expect run_command("{command} --order 6000", input: input) == refused_order(5, 6000)
+    expect run_command("{command} --order 1001", input: input) == refused_order(4, 1001)
+    expect run_command("{command} --order 1000", input: input).exit_code == 0
+    expect run_command("{command} --order 5000", input: short) == run_command(command, input: short)
   })
 }

@@ -18,6 +18,7 @@ try() {
 try "x'' + x + eps x^3 = 0" 100
 try "x'' + x + eps (x^2 + x^3) = 0" 20
 try "x'' + x + eps x^101 = 0" 5
+try "x'' + x + eps^10 x = 0" 1000
 try "x'' = 2/x^3 - 1/x^2 - eps/x^4" 16 --about 2
 try "x'' = 1/x^4294967295 - 1/x^4294967294" 6 --about 1
 

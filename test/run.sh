@@ -38,7 +38,7 @@ if [ -e /dev/full ]; then
 fi
 
 # A miscopied order is pointed out at once, long before its series could be derived.
-printf 'amplitude: initial\nomega[1] = 3/8 A^2\nomega[2000] = -21/256 A^4\n' > far
+printf 'amplitude: initial\nomega[1] = 3/8 A^2\nomega[1000] = -21/256 A^4\n' > far
 : > err
 "$PROGRAM" compare "$duffing" far > out 2> err &
 deriving=$!
@@ -46,7 +46,7 @@ for _ in $(seq 100); do
   [ -s err ] || sleep 0.1
 done
 kill -9 "$deriving"
-expect_text err 'line 3 has order 2000'
+expect_text err 'line 3 has order 1000'
 expect_text err '--order'
 
 expect_exit 2 "$PROGRAM" derive "x'' - x = 0" --order 5
