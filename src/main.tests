@@ -1233,3 +1233,37 @@ test "only the entries to compare count toward the limit on the order" with scen
     expect run_command("{command} --order 5000", input: short) == run_command(command, input: short)
   })
 }
+
+test "compare reaches order 25 of a force of several terms, with a number for A" with scenarios {
+  input = """
+    amplitude: initial
+    A = 1
+    omega[0] = 1
+    omega[1] = 11/16
+    omega[2] = -14119/15360
+    x[1,1] = 221/480
+    x[2,1] = -1302941/3686400
+    omega[25] = 115291505077704993376733710253662334018851468963998559800970129722934163287350267731/41712582969678045750644637281692549390515830784000000000000000000000000
+    x[25,101] = -1755702867191/18910281958072970276600117700216144747791559710211029386158974900895744
+
+    """
+  stdout = """
+    # x'' + x + eps x^2 + eps x^3 + eps x^4 + eps x^5 = 0, through eps^25
+    # omega = sum of omega[n] eps^n, and omega^2 = sum of omega^2[n] eps^n
+    # x = sum of x[n,k] eps^n cos(k tau), where tau = omega t
+    amplitude: initial  # A is x at tau = 0
+    A = 1
+
+    line 9: x[25,101]
+      table:   -1755702867191/18910281958072970276600117700216144747791559710211029386158974900895744
+      derived: 1755702867191/18910281958072970276600117700216144747791559710211029386158974900895744
+
+    Compared 7 entries through eps^25: 1 wrong, first at line 9, x[25,101].
+    Not in the table: 1,369 nonzero coefficients, first x[1,0] = -7/8.
+
+    """
+  with_tool(() => {
+    expect run_command(`compare "x'' + x + eps (x^2 + x^3 + x^4 + x^5) = 0" -`, input: input)
+      == CommandResult { exit_code: 1, stdout }
+  })
+}
