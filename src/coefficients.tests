@@ -59,3 +59,45 @@ test "the period times omega is 1, and asking for it only adds lines" (
   expect with_period.lines().filter(line => not line.contains("period")) == without.lines()
   expect with_period.lines().size == without.lines().size + order + 2
 }
+
+// Works out a polynomial in A plainly, by multiplying.
+fn put_in(general: Polynomial, number: Fraction) -> Fraction {
+  var sum = whole(0)
+  for monomial, coefficient in general.terms {
+    var term = coefficient
+    for _ in 0..monomial.amplitude { term = term.mul(number) }
+    sum = sum.add(term)
+  }
+
+  sum
+}
+
+test "with any number for A, each entry is the general one with that number put in" (
+  numbers: [Small; 4],
+  is_about_point: Bool,
+  convention: Convention,
+  top: Small,
+  order: Low,
+) {
+  [a, b, c, d] = numbers
+  entered = if is_about_point {
+    oscillator.parse("x'' + (2 (x - 1) + {a} eps)/x^2 + {b} (x - 1)^2 + {c} eps^2 x = 0", whole(1))
+  } else {
+    oscillator.parse("x'' + 2 x + eps ({a} + {b} x + {c} x^2 + {d} x^3) = 0")
+  }
+
+  general = derive(entered, Amplitude { convention }, :relative, order, has_period: true)
+
+  // At the last two, the motion may start at its own rest point, where any frequency would fit it.
+  for number in [ratio(top, 3), ratio(1_000_000_007, 999_999_937), whole(0), ratio(-a, 2)] {
+    var expected = List<Text>()
+    for label, value in general.values {
+      worth = put_in(value, number)
+      if label.quantity is not :x(_) or not worth.is_zero() { expected.push("{label} = {worth}") }
+    }
+
+    amplitude = Amplitude { convention, value: number }
+    derived = derive(entered, amplitude, :relative, order, has_period: true)
+    expect derived.values.map((label, value) => "{label} = {value}") == expected
+  }
+}
