@@ -19,6 +19,7 @@ None.
 9. The printed series of the period, times that of omega, is exactly 1 through the order.
 10. `--period` only adds lines. Every line that's printed without it is printed with it, unchanged.
 11. A table that never mentions A is refused if any entry to compare ought to depend on A.
+12. With any number for A, each entry is exactly the general one with that number put in.
 
 ## Other rules that a user would notice
 - A decimal is refused, in an equation or a table, since it has probably been rounded.

@@ -103,10 +103,11 @@ place of that warning, and the message names the same line.
 The exit code is 0 if no entry is wrong, 1 if one is, 2 for input that can't be used, and 3 if
 output was lost.
 
-Below order 1000, time is the limit. For `eps x^3`, order 100 takes about 2 seconds
-and order 200 about 30. A mixed force such as `eps (x^2 + x^3)` takes about 30 seconds at order 40.
-`compare` can take about three times as long if entries are wrong, since it tries the other
-conventions.
+Below order 1000, time is the limit. For `eps x^3`, order 100 takes about 2 seconds and order 200
+about 30. A mixed force such as `eps (x^2 + x^3)` takes about 30 seconds at order 40. A number for A
+makes a mixed force much quicker, unless it has a great many digits: `eps (x^2 + x^3 + x^4 + x^5)`
+takes under a second at order 25 with `--at 1`, and about two minutes without. `compare` can take
+about three times as long if entries are wrong, since it tries the other conventions.
 
 ## An orbit, as it's written
 
@@ -149,7 +150,8 @@ To print that series, run `derive` with `--about 1 --at -1`.
   for `x'' = 4/x^3 - 1/x^2` about 4.
 - The heading gives the equation as it was typed, and other conventions are tried about the same C.
 
-Order 20 of r/a takes about 0.2 seconds, order 40 about 12, and order 50 about 50.
+Order 20 of r/a takes about 0.2 seconds, order 40 about 12, and order 50 about 50. With `--at -1`,
+order 50 takes under a second.
 
 ## The perihelion's advance
 
@@ -175,6 +177,10 @@ The advance is that, less one turn: 2 pi (eps + 5/2 eps^2 + 15/2 eps^3 + ...) fo
   amplitude of the rest is exactly eps A.
 - omega doesn't change with time, and the series of omega^2 is its square.
 - The period, where it's derived, doesn't change with time either.
+- With a number for A, all that is checked either for every A or for that number. A series for just
+  that number has to move from its first order, since any omega fits a motion that stands still. So
+  where the number starts it at its own rest point, the series is checked for every amplitude of
+  that number plus a multiple of eps, and one order further.
 
 A series that failed would stop the program. A series can only hold cosines with constant
 coefficients. So it starts at rest, and no term of it grows with time.
@@ -229,7 +235,9 @@ these are only tested:
 
 So are these:
 - That the solver always finds a series that passes the check.
-- That, about C, only the right last omega can pass the check.
+- That, about C or with a number for A, only the right omega can pass the check.
+- That a series for one number is the general one with that number put in. Each solves the equation
+  with the same amplitude, but it isn't proved that only one series can.
 - That raising the order changes no entry.
 - That the linear frequency is found whenever it's a fraction.
 - The sequence of the wrong entries after the first, and the notes about missing rows and other

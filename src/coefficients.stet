@@ -2,8 +2,8 @@
 import ./convention { Convention }
 import ./cosines { Cosines, Point }
 import ./exactness
-import ./fraction { Fraction }
-import ./lindstedt { Solution }
+import ./fraction { Fraction, whole }
+import ./lindstedt { Form, Solution }
 import ./oscillator { Oscillator }
 import ./period
 import ./polynomial { Monomial, Polynomial }
@@ -67,9 +67,9 @@ pub type Coefficients {
   pub readonly solution: ProofOnly<Solution>,
 }
   // Whatever is printed or compared comes from a solution of this oscillator, under this
-  // convention.
+  // convention, and for this value of A.
   claim exactness.solves(@solution, @oscillator, @order)
-  claim @solution.convention == @amplitude.convention
+  claim @solution.convention == @amplitude.convention and @solution.form.serves(@amplitude.value)
   // The period, times omega, is exactly 1 through the order.
   claim if @has_period {
     every at: Point {
@@ -82,11 +82,19 @@ pub type Coefficients {
     label.order > @order or holds_entry(@values, @solution, @oscillator, @amplitude, @units, label)
   }
 
-// What a monomial is multiplied by, in the table's entry for one harmonic of a series.
-pub spec fn Amplitude.weight(self, series: Cosines, harmonic: Int, monomial: Monomial) -> Rational {
+// What a monomial is multiplied by, in the table's entry for one harmonic of a series. Unless the
+// series is general, its amplitude is already the number, where its own A is 0.
+pub spec fn Amplitude.weight(
+  self,
+  form: Form,
+  series: Cosines,
+  harmonic: Int,
+  monomial: Monomial,
+) -> Rational {
   if not monomial.is_power_of_amplitude() { return integer(0) }
   number = @value else return series.weight(harmonic, monomial.amplitude)
-  if monomial.amplitude == 0 { series.height(harmonic, number.value()) } else { integer(0) }
+  if monomial.amplitude != 0 { return integer(0) }
+  series.height(harmonic, if form is :general { number.value() } else { integer(0) })
 }
 
 // The same, for the entry that a label names, in relative units.
@@ -104,7 +112,7 @@ pub spec fn true_weight(
   }
 
   term = series.get(label.order) else return integer(0)
-  amplitude.weight(term, harmonic, monomial)
+  amplitude.weight(solution.form, term, harmonic, monomial)
 }
 
 // Converts a relative value. The result means nothing for a quantity that's irrational.
@@ -140,13 +148,13 @@ spec fn holds_entry(
   }
 }
 
-fn Amplitude.evaluate(self, series: Cosines, harmonic: Size) -> Polynomial {
+fn Amplitude.evaluate(self, form: Form, series: Cosines, harmonic: Size) -> Polynomial {
   claim every monomial: Monomial {
-    result.weight(monomial) == @weight(series, harmonic, monomial)
+    result.weight(monomial) == @weight(form, series, harmonic, monomial)
   }
 
   number = @value else return series.polynomial(harmonic)
-  polynomial.constant(series.number(harmonic, number))
+  polynomial.constant(series.number(harmonic, if form is :general { number } else { whole(0) }))
 }
 
 // Adds the entries of the first order that `values` doesn't have.
@@ -168,8 +176,9 @@ fn add_order(
     }
   }
 
-  omega = amplitude.evaluate(solution.omega[order], 0)
-  square = amplitude.evaluate(solution.omega_squared[order], 0)
+  form = solution.form
+  omega = amplitude.evaluate(form, solution.omega[order], 0)
+  square = amplitude.evaluate(form, solution.omega_squared[order], 0)
   if units is some(:absolute) {
     if oscillator.linear_frequency is some(frequency) {
       values[Label { order, quantity: :omega }] = omega.scale(frequency)
@@ -182,7 +191,7 @@ fn add_order(
   }
 
   if not solution.period.is_empty() {
-    values[Label { order, quantity: :period }] = amplitude.evaluate(solution.period[order], 0)
+    values[Label { order, quantity: :period }] = amplitude.evaluate(form, solution.period[order], 0)
   }
 
   x = solution.x[order]
@@ -198,13 +207,13 @@ fn add_order(
       }
     }
 
-    value = amplitude.evaluate(x, k)
+    value = amplitude.evaluate(form, x, k)
     if not value.is_zero() { values[Label { order, quantity: :x(k) }] = value }
   }
 
   prove every k: Size {
     if not harmonics.has(k) {
-      every monomial: Monomial { amplitude.weight(x, k, monomial) == integer(0) }
+      every monomial: Monomial { amplitude.weight(form, x, k, monomial) == integer(0) }
     }
   } by {
     cosines.lacks_harmonic(x, k)
@@ -222,9 +231,12 @@ pub fn derive(
   claim identical(result.oscillator, oscillator)
   claim result.amplitude == amplitude and result.units == units and result.order == order
   claim result.has_period == has_period
-  claim before substitution.solve_and_check(_, convention, _) { convention == amplitude.convention }
+  claim before substitution.solve_and_check(_, convention, _, _) {
+    convention == amplitude.convention
+  }
 
-  var solution = substitution.solve_and_check(oscillator, amplitude.convention, order)
+  var solution =
+    substitution.solve_and_check(oscillator, amplitude.convention, order, amplitude.value)
   if has_period {
     solution.period = period.from_omega(solution.omega[..Int(order) + 1])
   }

@@ -4,7 +4,7 @@ import ./cosines { Cosines, Point }
 import ./expansion
 import ./expression { Expression }
 import ./fraction { Fraction }
-import ./lindstedt { Solution }
+import ./lindstedt { Form, Solution }
 import ./oscillator { Oscillator }
 import ./polynomial { Monomial }
 import ./rational { Rational, integer, quotient }
@@ -24,15 +24,25 @@ pub spec fn amplitude_of(x: Cosines, convention: Convention, amplitude: Int) -> 
   }
 }
 
-// The amplitude is A for any eps, so the higher orders add nothing to it. About C, x is just C at
-// order 0, and the amplitude of the rest is eps A.
+// The coefficient of eps^n in the amplitude that a form stands for.
+pub spec fn stated_amplitude(form: Form, n: Int, at: Point) -> Rational {
+  match form {
+    :general if n == 0 => integer(at.amplitude)
+    :fixed(number) | :near(number) if n == 0 => number.value()
+    :near(_) if n == 1 => integer(at.amplitude)
+    else => integer(0)
+  }
+}
+
+// The amplitude is as stated for any eps, so the higher orders add nothing to it. About C, x is
+// just C at order 0, and the amplitude of the rest is eps times the stated one.
 pub spec fn keeps_amplitude(solution: Solution, about: Fraction?, at: Point) -> Bool {
   every n, x in solution.x {
     if n == 0 and about is some(center) {
       x.value(at) == center.value()
     } else {
       amplitude_of(x, solution.convention, at.amplitude)
-        == integer(if n == (if about is none { 0 } else { 1 }) { at.amplitude } else { 0 })
+        == stated_amplitude(solution.form, if about is none { n } else { n - 1 }, at)
     }
   }
 }
@@ -126,13 +136,17 @@ pub spec fn error(oscillator: Oscillator, solution: Solution, at: Point) -> [Rat
   series_of(oscillator.equation, values(solution.x, at), acceleration(oscillator, solution, at))
 }
 
-// The series solves the equation through this order, and has the stated amplitude. About C it does
-// so through the next order too, since any omega[order] would pass without that.
+// The series solves the equation through this order, and has the stated amplitude. Any omega[order]
+// would pass unless it acted on something that moves. So about C, the series goes an order further,
+// and near a number, one more. With a fixed number, it has to move from the start.
 pub spec fn solves(solution: Solution, oscillator: Oscillator, order: Int) -> Bool {
-  size = if oscillator.about is none { order + 1 } else { order + 2 }
+  first = if oscillator.about is none { 0 } else { 1 }
+  size = first + order + if solution.form is :near(_) { 2 } else { 1 }
   solution.x.size == size
     and solution.omega.size == size
     and solution.omega_squared.size == size
+    and (solution.form is not :fixed(_)
+      or (solution.x.get(first) is some(x) and x.height(1, integer(0)) != integer(0)))
     and every at: Point {
       keeps_amplitude(solution, oscillator.about, at) and keeps_frequency(solution, at)
     }

@@ -12,6 +12,10 @@
 //
 // About a point C, all of that is done for (x - C) / eps. B is then A, less any part of the
 // amplitude that a constant force accounts for.
+//
+// A number for A can be put in at the start, so that no powers of A have to be carried. But if it
+// makes B 0, nothing resonates, and any frequency would do. The amplitude is then taken as that
+// number plus eps A, so that x[1] is the first order to move, and plays the part of x[0] above.
 import ./convention { Convention }
 import ./cosines { Cosines, Mode }
 import ./fraction { Fraction, ratio, whole }
@@ -20,9 +24,35 @@ import ./oscillator { Oscillator, Perturbation }
 // A higher order has probably been miscopied, and deriving it could use up the memory.
 pub const max_order = 1000
 
+// What a series has for its amplitude.
+pub type Form =
+  | general          // The variable A.
+  | fixed(Fraction)  // This number.
+  | near(Fraction)   // This number plus eps A, which is the number itself where A is 0.
+
+// Whether a series of this form gives the coefficients for this value of A, or for none.
+pub spec fn Form.serves(self, value: Fraction?) -> Bool {
+  match self {
+    :general => true
+    :fixed(number) | :near(number) => value is some(wanted) and wanted.value() == number.value()
+  }
+}
+
+// The first order that moves.
+fn Form.lead(self) -> u32 {
+  if self is :near(_) { 1 } else { 0 }
+}
+
+// The coefficient of eps^n in the amplitude, times cos(tau). There's none after the lead.
+fn Form.wave(self, n: Size) -> Cosines {
+  if n == 0 and self is :fixed(number) | :near(number) { return cosine(number, 1) }
+  cosines.single(whole(1), Mode { harmonic: 1, power: 1 })
+}
+
 // Item n of each list is the coefficient of eps^n.
 pub data Solution {
   convention: Convention,
+  form: Form,
   omega: List<Cosines>,
   omega_squared: List<Cosines>,
   x: List<Cosines>,
@@ -62,7 +92,7 @@ fn cosine(coefficient: Fraction, harmonic: Size) -> Cosines {
 fn next_forcing(perturbations: [Perturbation], known: Solution, edit powers: Powers) -> Cosines {
   n = known.x.size
   var forcing = cosines.zero()
-  for i in 1..n {
+  for i in 1..known.omega_squared.size {
     forcing = forcing.sub(known.omega_squared[i].mul(known.x[n - i].second_derivative()))
   }
 
@@ -100,40 +130,95 @@ fn Solution.push_frequency(edit self, take square: Cosines) {
   @omega_squared.push(square)
 }
 
-// About a point, omega[n] first acts on the equation at eps^(n + 1). So the result then goes one
-// order further, for the check to substitute, and that order isn't to be shown.
-pub fn solve(oscillator: Oscillator, convention: Convention, order: u32) -> Solution {
+fn unsolved(convention: Convention, form: Form) -> Solution {
+  one = cosines.constant(whole(1))
+  Solution { convention, form, omega: [one], omega_squared: [one], x: [] }
+}
+
+// Divides the coefficient of a resonant term by B.
+fn Solution.divide_by_motion(self, resonant: Cosines) -> Cosines {
+  offset = @x[@form.lead()].number(1, whole(0))  // B is this, plus A if the series has an A.
+  if @form is :fixed(_) { return resonant.scale(offset.inverse()) }
+
+  // Under each convention, the true solution's frequency is a polynomial in A at every order.
+  resonant.divide_by_amplitude_minus(offset.neg())
+    else panic("the resonant term is a multiple of B")
+}
+
+// Finds the next order of x, and the order of the frequency that keeps it from resonating.
+fn Solution.add_order(edit self, perturbations: [Perturbation], edit powers: Powers) {
+  n = @x.size
+  forcing = next_forcing(perturbations, self, edit powers)
+  x = response(forcing, @convention)
+  if n <= @form.lead() {
+    @x.push(x.add(@form.wave(n)))
+  } else {
+    @push_frequency(@divide_by_motion(forcing.coefficient(1)).neg())
+    @x.push(x)
+  }
+}
+
+// Whether this number for A makes B 0.
+fn is_at_rest(oscillator: Oscillator, convention: Convention, number: Fraction) -> Bool {
+  var linear = unsolved(convention, :fixed(number)), powers = Powers {}
+  linear.add_order(oscillator.perturbations(0), edit powers)
+  linear.x[0].coefficient(1).is_zero()
+}
+
+// Carrying one more term takes about as long as carrying this many more bits, as timed.
+const bits_per_term = 3000
+
+// Whether it would save time to start again with a number for A, given the general series so far.
+// That leaves one term for each harmonic, but longer numbers. So it doesn't pay where a harmonic
+// has just one power of A, as for `eps x^3`, or where the number is very long.
+fn is_quicker_fixed(x: [Cosines], number: Fraction, order: u32) -> Bool {
+  n = x.size - 1
+  if n > order / 2 { return false }  // Too much would be done twice.
+
+  degree = x[n].terms.map(term => term.mode.power).max() else return false
+  bits = number.numerator.magnitude.bit_length() + number.denominator.magnitude.bit_length()
+  added_bits = bits * degree * (order + 1) / x.size  // The degree grows in step with the order.
+
+  // The extra half is a margin, for what's done twice.
+  x[n].terms.size * bits_per_term > x[n].harmonics().size * (bits_per_term * 3 / 2 + added_bits)
+}
+
+// Returns a series that serves for `value`, in whichever form is quickest.
+//
+// About a point, omega[n] first acts on the equation at eps^(n + 1), and in the form `near` it acts
+// one order later again. So the result goes that much further, for the check to substitute, and
+// those orders aren't to be shown.
+pub fn solve(
+  oscillator: Oscillator,
+  convention: Convention,
+  order: u32,
+  value: Fraction? = none,
+) -> Solution {
   proved require order <= max_order
-  claim result.convention == convention
+  claim result.convention == convention and result.form.serves(value)
 
-  perturbations = oscillator.perturbations(order)
-  var powers = Powers {}
-  var solution = Solution {
-    convention,
-    omega: [cosines.constant(whole(1))],
-    omega_squared: [cosines.constant(whole(1))],
-    x: [],
+  form: Form = if value is some(number) and is_at_rest(oscillator, convention, number) {
+    :near(number)
+  } else {
+    :general
   }
 
-  shift = response(next_forcing(perturbations, solution, edit powers), convention)
-  solution.x.push(shift.add(cosines.single(whole(1), Mode { harmonic: 1, power: 1 })))
-  resting_amplitude = shift.number(1, whole(0)).neg()  // B is 0 for this value of A.
-
-  for _ in 0..order {
-    forcing = next_forcing(perturbations, solution, edit powers)
-
-    // Under each convention, the true solution's frequency is a polynomial in A at every order.
-    correction = forcing.coefficient(1).divide_by_amplitude_minus(resting_amplitude)
-      else panic("the resonant term is a multiple of B")
-    solution.push_frequency(correction.neg())
-    solution.x.push(response(forcing, convention))
+  last = order + form.lead()
+  perturbations = oscillator.perturbations(last)
+  var solution = unsolved(convention, form), powers = Powers {}
+  while solution.x.size <= last {
+    solution.add_order(perturbations, edit powers)
+    if solution.form is :general and value is some(number) {
+      if is_quicker_fixed(solution.x, number, order) {
+        (solution, powers) = (unsolved(convention, :fixed(copy number)), Powers {})
+      }
+    }
   }
 
-  if oscillator.about is some(center) {
-    // The frequency's new order is a placeholder. It only multiplies C'', so any value would do.
-    solution.x.insert(0, cosines.constant(center))
-    solution.push_frequency(cosines.zero())
-  }
+  if oscillator.about is some(center) { solution.x.insert(0, cosines.constant(center)) }
+
+  // These are placeholders. They only multiply orders of x that don't move, so any value would do.
+  while solution.omega.size < solution.x.size { solution.push_frequency(cosines.zero()) }
 
   solution
 }

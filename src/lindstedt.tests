@@ -52,6 +52,15 @@ test "a constant force gives x = eps + (A - eps) cos(tau)" {
   expect harmonics(solved("x'' + x = eps", each(:swing, :fundamental), 2).x[1]) == "0: 1"
 }
 
+test "a number is put in early only where that saves time" {
+  mixed = oscillator.parse("x'' + x + eps (x^2 + x^3) = 0")
+  (convention, short, long) = (each(Convention.all), ratio(7, 10), ratio(7, 10).pow(1000))
+  expect solve(mixed, convention, 8, short).form == :fixed(short)
+  expect solve(mixed, convention, 8, whole(0)).form == :near(whole(0))
+  expect solve(mixed, convention, 8, long).form is :general
+  expect solve(oscillator.parse(duffing), convention, 8, short).form is :general
+}
+
 test "order 0 is the linear oscillator" {
   solution = solved(duffing, each(Convention.all), 0)
   expect shown(solution.omega) == "1" and solution.x.map(x => harmonics(x)) == ["1: A"]

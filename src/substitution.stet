@@ -6,7 +6,7 @@ import ./exactness { monomial_at, polynomial_at, values }
 import ./expansion { product_at }
 import ./expression { Expression }
 import ./fraction { Fraction, ratio, whole }
-import ./lindstedt { Solution }
+import ./lindstedt { Form, Solution }
 import ./oscillator { Oscillator }
 import ./polynomial { Monomial, Polynomial }
 import ./rational { integer }
@@ -284,12 +284,23 @@ fn measure_amplitude(x: Cosines, convention: Convention) -> Cosines {
   }
 }
 
+// Returns the coefficient of eps^n in the amplitude that a form stands for.
+fn wanted_amplitude(form: Form, n: Size) -> Cosines {
+  claim every at: Point { result.value(at) == exactness.stated_amplitude(form, n, at) } by {
+    rational.has_identities(integer(at.amplitude))
+  }
+
+  match (form, n) {
+    (:general, 0) | (:near(_), 1) => cosines.single(whole(1), Mode { harmonic: 0, power: 1 })
+    (:fixed(number) | :near(number), 0) => cosines.constant(number)
+    else => cosines.zero()
+  }
+}
+
 // The motion starts at rest without a check, since a cosine's slope at 0 is 0.
 fn has_stated_amplitude(solution: Solution, about: Fraction?) -> Bool {
   claim every at: Point {
     if result { exactness.keeps_amplitude(solution, about, at) }
-  } by {
-    rational.has_identities(integer(at.amplitude))
   }
 
   if about is some(center) and not solution.x[0].has_same_value(cosines.constant(center)) {
@@ -298,8 +309,7 @@ fn has_stated_amplitude(solution: Solution, about: Fraction?) -> Bool {
 
   first = if about is none { 0 } else { 1 }
   amplitudes = solution.x[first..].map(x => measure_amplitude(x, solution.convention))
-  amplitudes[0].has_same_value(cosines.single(whole(1), Mode { harmonic: 0, power: 1 }))
-    and amplitudes[1..].all(each => each.is_zero())
+  every n, each in amplitudes { each.has_same_value(wanted_amplitude(solution.form, n)) }
 }
 
 fn has_steady_frequency(solution: Solution) -> Bool {
@@ -318,21 +328,29 @@ fn has_steady_frequency(solution: Solution) -> Bool {
 pub fn is_solution(solution: Solution, oscillator: Oscillator, order: u32) -> Bool {
   claim if result { exactness.solves(solution, oscillator, order) }
 
-  size = Int(order) + if oscillator.about is none { 1 } else { 2 }
+  first = if oscillator.about is none { 0 } else { 1 }
+  size = first + Int(order) + if solution.form is :near(_) { 2 } else { 1 }
   solution.x.size == size
     and solution.omega.size == size
     and solution.omega_squared.size == size
+    and (solution.form is not :fixed(_) or not solution.x[first].number(1, whole(0)).is_zero())
     and has_stated_amplitude(solution, oscillator.about)
     and has_steady_frequency(solution)
     and residual(oscillator, solution).all(error => error.is_zero())
 }
 
 // Solves the equation, and gives out the solution only if it passes the check.
-pub fn solve_and_check(oscillator: Oscillator, convention: Convention, order: u32) -> Solution {
+pub fn solve_and_check(
+  oscillator: Oscillator,
+  convention: Convention,
+  order: u32,
+  value: Fraction? = none,
+) -> Solution {
   proved require order <= lindstedt.max_order
-  claim result.convention == convention and exactness.solves(result, oscillator, order)
+  claim result.convention == convention and result.form.serves(value)
+  claim exactness.solves(result, oscillator, order)
 
-  solution = lindstedt.solve(oscillator, convention, order)
+  solution = lindstedt.solve(oscillator, convention, order, value)
   if not is_solution(solution, oscillator, order) { panic("the series doesn't solve the equation") }
   solution
 }

@@ -117,3 +117,47 @@ test "a series about another rest point, or with another convention, is caught" 
     3,
   )
 }
+
+// Each of these has a number for A. In the last three, the motion starts at its own rest point.
+fn each_with_number() -> (Oscillator, Fraction) {
+  (plain, about) = (oscillator.parse(mixed), oscillator.parse(orbit, whole(2)))
+  still = oscillator.parse("x'' + x + eps (x + x^2) = 0")
+  each(
+    (plain, whole(1)),
+    (about, whole(1)),
+    (plain, whole(0)),
+    (about, ratio(-1, 2)),
+    (still, whole(0)),
+  )
+}
+
+test "with a number for A, a wrong omega is caught, even where nothing moves" {
+  (entered, number) = each_with_number()
+  var solution = solve_and_check(entered, :initial, 4, number)
+  expect solution.form is not :general
+
+  n = each(1..=4)
+  solution.omega[n] = solution.omega[n].add(cosines.constant(ratio(1, 1000)))
+  solution.omega_squared = product(solution.omega, solution.omega)
+  expect not is_solution(solution, entered, 4)
+}
+
+test "a series for another number is caught" {
+  (entered, number) = each_with_number()
+  solution = solve_and_check(entered, :initial, 4, number)
+  form = each(Form.general, Form.fixed(whole(2)), Form.near(whole(2)))
+  expect not is_solution(Solution { ..solution, form }, entered, 4)
+}
+
+test "a series that doesn't move is caught, since it would pass with any omega" {
+  (zero, one) = (cosines.zero(), cosines.constant(whole(1)))
+  still = Solution {
+    convention: :initial,
+    form: :fixed(whole(0)),
+    omega: [one, zero],
+    omega_squared: [one, zero],
+    x: [zero, zero],
+  }
+
+  expect not is_solution(still, oscillator.parse("x'' + x + eps x = 0"), 1)
+}
