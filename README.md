@@ -67,8 +67,8 @@ other line changes.
 A table has the format that `derive` prints, with any of the entries, in any order. It has to have
 an `amplitude:` line, and the series is derived under that convention. A table of bare fractions
 also needs a line such as `A = 1` or `A = 0`, but once one entry uses A, each is taken as written.
-An entry uses A whenever A is written in its value, even if it cancels, as in `0 A`. Name `-` to read
-standard input, and give `--order` to skip the higher entries.
+An entry uses A whenever A is written in its value, even if it cancels, as in `0 A`. Name `-` to
+read standard input, and give `--order` to skip the higher entries.
 
 A table may have one `frequency:` line, anywhere, to state its units. Entries of x are the same
 under both.

@@ -194,7 +194,7 @@ pub fn solve(
   order: u32,
   value: Fraction? = none,
 ) -> Solution {
-  proved require order <= max_order
+  proved require order <= 1000  // This is written out, so that a slip in max_order would show.
   claim result.convention == convention and result.form.serves(value)
 
   form: Form = if value is some(number) and is_at_rest(oscillator, convention, number) {

@@ -39,4 +39,5 @@ for number in 1 -1/2; do
 done
 
 # With one term, putting a long number in early would be many times slower than putting it in last.
-timed 0 derive "x'' + x + eps x^3 = 0" --order 70 --at 12345678901234567890123/9876543210987654321 > out
+long=12345678901234567890123/9876543210987654321
+timed 0 derive "x'' + x + eps x^3 = 0" --order 70 --at "$long" > out
