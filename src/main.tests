@@ -1267,3 +1267,173 @@ test "compare reaches order 25 of a force of several terms, with a number for A"
       == CommandResult { exit_code: 1, stdout }
   })
 }
+
+test "a misspelled about: line is reported beside the advice to add one" with scenarios {
+  input = "amplitude: swing\nabout 1\nx[0,0] = 1\n"
+  with_tool(() => {
+    expect run_command("compare {radius} -", input: input) == refused(
+      "the equation, column 19: only a number can be a divisor, {advice_of_about}; also, the table: line 2, column 7: expected `:`"
+    )
+  })
+}
+
+test "a table's fault is reported where C might mend the equation, even with no advice to give one"
+    with scenarios {
+  input = "amplitude: initial\nx[0,0] = 1.0\nabout: 1\n"
+  with_tool(() => {
+    expect run_command(`compare "x'' = 1 - x^2" -`, input: input)
+      == refused("the table: line 2, column 10: write a decimal as a fraction, such as 3/8")
+  })
+}
+
+test "a constant force moves a motion that starts at 0, and shifts its period" with scenarios {
+  command = `derive "x'' + x + eps/2x^3 = eps" --order 4 --at 0 --period`
+  stdout = """
+    # x'' + x - eps + 1/2 eps x^3 = 0, through eps^4
+    # omega = sum of omega[n] eps^n, and omega^2 = sum of omega^2[n] eps^n
+    # period = 2 pi * sum of period[n] eps^n
+    # x = sum of x[n,k] eps^n cos(k tau), where tau = omega t
+    amplitude: initial  # A is x at tau = 0
+    A = 0
+
+    omega[0] = 1
+    omega^2[0] = 1
+    period[0] = 1
+
+    omega[1] = 0
+    omega^2[1] = 0
+    period[1] = 0
+    x[1,0] = 1
+    x[1,1] = -1
+
+    omega[2] = 0
+    omega^2[2] = 0
+    period[2] = 0
+
+    omega[3] = 15/16
+    omega^2[3] = 15/8
+    period[3] = -15/16
+
+    omega[4] = 0
+    omega^2[4] = 0
+    period[4] = 0
+    x[4,0] = -5/4
+    x[4,1] = 65/64
+    x[4,2] = 1/4
+    x[4,3] = -1/64
+
+    """
+  with_tool(() => { expect run_command(command) == CommandResult { stdout } })
+}
+
+test "about a point, parentheses let a / follow an exponent" with scenarios {
+  command = `derive "x'' + x/((1 + x)^3)/2 + x/(1 + x)^2/(2) + 1/2 (x^2 + x^3) = 0" --about 0 --order 2 --amplitude fundamental`
+  stdout = """
+    # x'' + x/((1 + x)^3)/2 + x/(1 + x)^2/(2) + 1/2 (x^2 + x^3) = 0, through eps^2
+    # omega = sum of omega[n] eps^n, and omega^2 = sum of omega^2[n] eps^n
+    # x = sum of x[n,k] eps^n cos(k tau), where tau = omega t
+    amplitude: fundamental  # eps A is the whole coefficient of cos(tau)
+    about: 0
+
+    omega[0] = 1
+    omega^2[0] = 1
+
+    omega[1] = 0
+    omega^2[1] = 0
+    x[1,1] = A
+
+    omega[2] = 5/24 A^2
+    omega^2[2] = 5/12 A^2
+    x[2,0] = A^2
+    x[2,2] = -1/3 A^2
+
+    """
+  with_tool(() => { expect run_command(command) == CommandResult { stdout } })
+}
+
+test "a period or a miscopied order that --order skips has no effect" with scenarios {
+  input = "amplitude: initial\nx[0,1] = A\nx[1,3] = 1/128 A^3\nperiod[2] = 0\nx[2000,1] = 0\n"
+  stdout = """
+    # x'' + 4 x + eps x^3 = 0, through eps^1
+    # omega = sqrt(4) * sum of omega[n] eps^n, and omega^2 = 4 * sum of omega^2[n] eps^n
+    # x = sum of x[n,k] eps^n cos(k tau), where tau = omega t
+    amplitude: initial  # A is x at tau = 0
+
+    Compared 2 entries through eps^1: no disagreement.
+    Not compared: 2 entries of a higher order.
+    Not in the table: 1 nonzero coefficient, first x[1,1] = -1/128 A^3.
+
+    """
+  with_tool(() => {
+    expect run_command("compare {stiff} - --order 1", input: input) == CommandResult { stdout }
+  })
+}
+
+test "other conventions are tried on a table of periods, with its number for A" with scenarios {
+  contents = """
+    amplitude: initial
+    A = 1/2
+    period[0] = 1
+    period[1] = -3/32
+    period[2] = 1451/12288
+    period[6] = 3356657542483/66795331387392
+
+    """
+  stdout = """
+    # x'' + x + eps x^2 + eps x^3 = 0, through eps^6
+    # omega = sum of omega[n] eps^n, and omega^2 = sum of omega^2[n] eps^n
+    # period = 2 pi * sum of period[n] eps^n
+    # x = sum of x[n,k] eps^n cos(k tau), where tau = omega t
+    amplitude: initial  # A is x at tau = 0
+    A = 1/2
+
+    line 5: period[2]
+      table:   1451/12288
+      derived: 1067/12288
+
+    line 6: period[6]
+      table:   3356657542483/66795331387392
+      derived: 544281093587/66795331387392
+
+    Compared 4 entries through eps^6: 2 wrong, first at line 5, period[2].
+    Not in the table: 3 nonzero coefficients, first period[3] = -47315/1179648.
+    The stated convention may be mistaken: with `amplitude: swing`, 0 entries would be wrong.
+
+    """
+  with_tool(() => {
+    write_file("periods.txt", contents)
+    expect run_command(`compare "x'' + x + eps (x^2 + x^3) = 0" periods.txt`)
+      == CommandResult { exit_code: 1, stdout }
+  })
+}
+
+test "the perihelion's advance depends on the eccentricity" with scenarios {
+  command = `derive "x'' + x = eps (1 + x)^2" --order 2 --amplitude fundamental --period`
+  stdout = """
+    # x'' + x - eps - 2 eps x - eps x^2 = 0, through eps^2
+    # omega = sum of omega[n] eps^n, and omega^2 = sum of omega^2[n] eps^n
+    # period = 2 pi * sum of period[n] eps^n
+    # x = sum of x[n,k] eps^n cos(k tau), where tau = omega t
+    amplitude: fundamental  # A is the whole coefficient of cos(tau)
+
+    omega[0] = 1
+    omega^2[0] = 1
+    period[0] = 1
+    x[0,1] = A
+
+    omega[1] = -1
+    omega^2[1] = -2
+    period[1] = 1
+    x[1,0] = 1 + 1/2 A^2
+    x[1,2] = -1/6 A^2
+
+    omega[2] = -3/2 - 5/12 A^2
+    omega^2[2] = -2 - 5/6 A^2
+    period[2] = 5/2 + 5/12 A^2
+    x[2,0] = 2 + A^2
+    x[2,2] = -1/3 A^2
+    x[2,3] = 1/48 A^3
+
+    """
+  with_tool(() => { expect run_command(command) == CommandResult { stdout } })
+}
