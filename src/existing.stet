@@ -323,7 +323,13 @@ pub fn parse(text: Str) -> Table {
 
     if content.bytes.all(byte => byte.is_space()) { continue }
     line = index + 1
-    statement = parse_line(content) catch e { fail Problem.malformed(line, e.column, e.message) }
+    statement = parse_line(content) catch e {
+      fail match e {
+        scan.ParseError(error) => Problem.malformed(line, error.column, error.message)
+        formula.BadDivisor(bad) => Problem.malformed(line, bad.column, bad.fault.message)
+      }
+    }
+
     subject = statement.subject()
     if first_lines.get(subject) is some(earlier) { fail Problem.repeated(line, earlier, subject) }
     first_lines[subject] = line

@@ -110,6 +110,9 @@ expect problem("about: 1\nabout: {each(1, 2)}")
 
 expect problem("about: A") == "line 1, column 8: expected a number or ("
 expect problem("about: 1.5") == "line 1, column 8: write a decimal as a fraction, such as 3/8"
-expect problem("about: 3/2(4)") == "line 1, column 11: {formula.unclear_divisor}"
+
+expect problem("about: 3/2(4)")
+  == "line 1, column 11: {formula.DivisorFault.unclear_parentheses.message}"
+
 expect parse("about = 1") fails Problem.malformed(1, 7, _)
 expect problem("about: 1\nx[1,1] = 1/A") == "line 2, column 12: only a number can be a divisor"

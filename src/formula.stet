@@ -10,18 +10,22 @@ import ./polynomial { ExponentTooLarge, Monomial, Polynomial, Variable }
 const digits = ascii_set("0123456789")
 const name_bytes = ascii_set_where(c => c is 'a'..='z' | 'A'..='Z' | '\'')
 
-pub const unclear_divisor =
-  "these parentheses may or may not be part of the divisor, so write `*` or more parentheses"
+pub table DivisorFault | message: Str {
+  zero                 | "division by zero"
+  depends_on_x         | "only a number can be a divisor"
+  not_a_number         | "only a number can be a divisor"
+  acceleration         | "x'' can only be multiplied by a number, and can't be in a divisor"
+  unclear_parentheses  | "these parentheses may or may not be part of the divisor, so write `*` or more parentheses"
+  unclear_factor       | "this factor may or may not be part of the divisor, so write `*` or more parentheses"
+  unclear_exponent     | "this `/` may or may not be part of the exponent, which has to be a whole number, so write `*` or more parentheses"
+}
 
-pub const variable_divisor = "only a number can be a divisor"
+// Any other mistake in a formula is a scan.ParseError.
+pub data BadDivisor { column: Int, fault: DivisorFault }
 
-pub const about_advice =
-  "unless the motion is taken about a point, with `--about C` or a table's line `about: C`"
-
-const unclear_factor =
-  "this factor may or may not be part of the divisor, so write `*` or more parentheses"
-
-const unclear_exponent = "this `/` may or may not be part of the exponent, which has to be a whole number, so write `*` or more parentheses"
+fn bad_divisor(input: Scanner, offset: Size, fault: DivisorFault) -> BadDivisor {
+  BadDivisor { column: scan.position(input.text, offset).column, fault }
+}
 
 // What a formula may hold.
 data Grammar { variables: [Variable], divides_by_variables: Bool }
@@ -54,6 +58,7 @@ fn read_formula(edit input: Scanner, grammar: Grammar) -> Expression {
   read_sum(edit input, grammar) catch e {
     match e {
       scan.ParseError(error) => fail error
+      BadDivisor(bad) => fail bad
       ExponentTooLarge(_) => fail input.error("an exponent is above {u32.max_value()}")
       TooDeep(_) => fail input.error("the parentheses are nested too deeply")
     }
@@ -117,42 +122,42 @@ fn read_quotient(edit input: Scanner, grammar: Grammar, take dividend: Expressio
   divisor = read_power(edit input, grammar)
   if grammar.divides_by_variables {
     _ = input.skip_to_token()
-    if doubt_after(input.text_since(start), input.rest) is some(doubt) { fail input.error(doubt) }
+    if doubt_after(input.text_since(start), input.rest) is some(doubt) {
+      fail bad_divisor(input, input.offset(), doubt)
+    }
   }
 
   if divisor.to_constant() is some(value) and not value.is_zero() {
     return dividend.scale(value.inverse())
   }
 
-  if not grammar.divides_by_variables { fail input.error_at(start, why_not_divisor(divisor)) }
+  if not grammar.divides_by_variables { fail bad_divisor(input, start, why_not_divisor(divisor)) }
 
-  if divisor.has_acceleration() {
-    fail input.error_at(start, "x'' can only be multiplied by a number, and can't be in a divisor")
-  }
+  if divisor.has_acceleration() { fail bad_divisor(input, start, :acceleration) }
 
   dividend.mul(:inverse(divisor, start))
 }
 
 // Says why a paper may mean a divisor to reach into the text that follows it, as in `1/x (1 + x)`,
 // `eps/2x^4` and `1/x^5/2`. `divisor` includes any white space between them.
-fn doubt_after(divisor: Str, rest: Str) -> Text? {
+fn doubt_after(divisor: Str, rest: Str) -> DivisorFault? {
   next = try rest.get(0)
   is_touching = divisor.trim_end() == divisor
   has_exponent = divisor.trim_end().trim_end_chars(digits).trim_end().ends_with("^")
   match next {
-    '(' | '0'..='9' | 'a'..='z' | 'A'..='Z' if mentions_variable(divisor) => unclear_factor
-    'a'..='z' | 'A'..='Z' if is_touching => unclear_factor
-    '(' if is_touching => unclear_divisor
-    '/' if has_exponent and rest[1..].trim_start().get(0) is some('0'..='9') => unclear_exponent
+    '(' | '0'..='9' | 'a'..='z' | 'A'..='Z' if mentions_variable(divisor) => :unclear_factor
+    'a'..='z' | 'A'..='Z' if is_touching => :unclear_factor
+    '(' if is_touching => :unclear_parentheses
+    '/' if has_exponent and rest[1..].trim_start().get(0) is some('0'..='9') => :unclear_exponent
     else => none
   }
 }
 
 // For a divisor that isn't a number other than 0.
-fn why_not_divisor(divisor: Expression) -> Text {
-  if divisor.to_constant() is not none { return "division by zero" }
+fn why_not_divisor(divisor: Expression) -> DivisorFault {
+  if divisor.to_constant() is not none { return :zero }
   has_x = divisor is :expanded(value) and value.terms.any((monomial, _) => monomial.x > 0)
-  if has_x { "{variable_divisor}, {about_advice}" } else { variable_divisor }
+  if has_x { :depends_on_x } else { :not_a_number }
 }
 
 fn mentions_variable(text: Str) -> Bool { text.bytes.any(byte => byte.is_letter()) }
@@ -162,7 +167,10 @@ fn mentions_variable(text: Str) -> Bool { text.bytes.any(byte => byte.is_letter(
 fn read_after_divisor(edit input: Scanner, grammar: Grammar) -> Expression {
   start = input.offset()
   base = read_factor(edit input, grammar)
-  if not mentions_variable(input.text_since(start)) { fail input.error_at(start, unclear_divisor) }
+  if not mentions_variable(input.text_since(start)) {
+    fail bad_divisor(input, start, :unclear_parentheses)
+  }
+
   read_exponent(edit input, base)
 }
 

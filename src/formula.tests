@@ -2,10 +2,20 @@ import ./fraction { ratio }
 import ./polynomial { Monomial }
 import ./taylor
 
-fn expanded(text: Str) -> Text {
-  value = parse(text, [:x, :eps]) catch e { return "{e.column}: {e.message}" }
-  "{value}"
+const unclear_divisor = DivisorFault.unclear_parentheses.message
+const unclear_factor = DivisorFault.unclear_factor.message
+
+// Returns what was read, or else the column and the message of its fault.
+fn or_fault(read_text: fn() -> Text fails scan.ParseError | BadDivisor) -> Text {
+  read_text() catch e {
+    match e {
+      scan.ParseError(error) => "{error.column}: {error.message}"
+      BadDivisor(bad) => "{bad.column}: {bad.fault.message}"
+    }
+  }
 }
+
+fn expanded(text: Str) -> Text { or_fault(() => "{parse(text, [:x, :eps])}") }
 
 expect expanded("eps*(1 + x)^2") == "eps + 2 eps x + eps x^2"
 expect expanded("x - eps x^3/6") == "x - 1/6 eps x^3"
@@ -26,8 +36,9 @@ expect expanded("eps x'") == "5: expected a number, x, eps or ("
 expect expanded("1/1 024") == "5: expected an operator before this number"
 expect expanded("x + 0.375") == "5: write a decimal as a fraction, such as 3/8"
 expect expanded("1/(x - x)") == "3: division by zero"
-expect expanded("1/x") == "3: only a number can be a divisor, {about_advice}"
-expect expanded("x/(1 + eps)") == "3: only a number can be a divisor"
+expect expanded(each("1/x", "x/(1 + eps)")) == "3: only a number can be a divisor"
+expect parse("1/x", [:x]) fails BadDivisor { fault: :depends_on_x, .. }
+expect parse("x/(1 + eps)", [:x, :eps]) fails BadDivisor { fault: :not_a_number, .. }
 expect expanded("3/2(4)^4294967295 x") == "4: {unclear_divisor}"
 expect expanded("1/2 (x + 3/2(4))") == "13: {unclear_divisor}"
 expect expanded("x^-1") == "3: expected a whole number from 0 to 4294967295"
@@ -168,14 +179,13 @@ test "a product is refused just where a reader can't tell how far a divisor reac
 }
 
 fn divided(text: Str) -> Text {
-  var input = scan.new(text)
-  value = read_expression(edit input, [:acceleration, :x, :eps]) catch e {
-    return "{e.column}: {e.message}"
-  }
-
-  input.expect_end()
-  (top, bottom) = value.to_quotient()
-  "{top} over {bottom}"
+  or_fault(() => {
+    var input = scan.new(text)
+    value = read_expression(edit input, [:acceleration, :x, :eps])
+    expect input.skip_to_token() is none
+    (top, bottom) = value.to_quotient() catch _ { panic("these exponents are small") }
+    "{top} over {bottom}"
+  })
 }
 
 expect divided("(1 - eps^2)/x^3 - 1/x^2") == "x^2 - x^3 - eps^2 x^2 over x^5"

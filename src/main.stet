@@ -15,6 +15,9 @@ import ./report
 
 const max_quiet_order = 25
 
+const about_advice =
+  "unless the motion is taken about a point, with `--about C` or a table's line `about: C`"
+
 // Derives exact series for a slightly nonlinear oscillator, such as "x'' + x + eps x^3 = 0".
 type Command =
   | derive(equation: Text, Derive)                           // print the coefficients
@@ -42,32 +45,57 @@ Compare is cli.Cli { order as "-n --order N" }
 
 data Outcome { output: Text, has_wrong_entry: Bool = false }
 
+// Whether taking the motion about some point C could mend what was refused.
+type Mending =
+  | impossible
+  | possible  // It might, as for `x'' = 1 - x^2`, but the fault is as likely to be a slip.
+  | advised   // The equation looks like an orbit's, so the message says to give a C.
+
 // Something is wrong with what the user gave, and `message` says what.
-data Refusal {
-  message: Text,
-  may_need_about: Bool = false,  // It's an equation that might be accepted about some point.
+data Refusal { message: Text, mending: Mending = :impossible }
+
+fn equation_refusal(column: Int?, fault: Str, mending: Mending) -> Refusal {
+  place = if column is some(number) { ", column {number}" } else { "" }
+  advice = if mending is :advised { ", {about_advice}" } else { "" }
+  Refusal { message: "the equation{place}: {fault}{advice}", mending }
+}
+
+table divisor_mending(fault: formula.DivisorFault) -> Mending {
+  :depends_on_x => :advised
+  :not_a_number => :possible
+  else          => :impossible
+}
+
+table problem_mending(problem: oscillator.Problem) -> Mending {
+  :not_small      => :advised
+  :no_oscillation => :possible
+  else            => :impossible
 }
 
 fn read_equation(text: Str, about: Fraction?) -> Oscillator {
   oscillator.parse(text, about) catch e {
     fail match e {
-      scan.ParseError(error) => Refusal {
-        message: "the equation, column {error.column}: {error.message}",
-        may_need_about: error.message.starts_with(formula.variable_divisor),
-      }
-      oscillator.Problem(problem) => Refusal {
-        message: "the equation: {problem}",
-        may_need_about: problem is :not_small | :no_oscillation,
-      }
+      scan.ParseError(error) => equation_refusal(error.column, error.message, :impossible)
+      formula.BadDivisor(bad) =>
+        equation_refusal(bad.column, bad.fault.message, divisor_mending(bad.fault))
+      oscillator.Problem(problem) =>
+        equation_refusal(none, problem.message, problem_mending(problem))
     }
   }
 }
 
+// A number is short, so a column is given only where the message points at something in it.
 fn read_number(option: Str, given: Text?) -> Fraction? {
   text = try given
   formula.parse_number(text) catch e {
-    column = if e.message == formula.unclear_divisor { ", column {e.column}" } else { "" }
-    fail Refusal { message: "{option}{column}: {e.message}" }
+    message = match e {
+      scan.ParseError(error) => "{option}: {error.message}"
+      formula.BadDivisor(bad) if bad.fault is :unclear_parentheses =>
+        "{option}, column {bad.column}: {bad.fault.message}"
+      formula.BadDivisor(bad) => "{option}: {bad.fault.message}"
+    }
+
+    fail Refusal { message }
   }
 }
 
@@ -86,7 +114,7 @@ fn read_both(equation: Str, file: cli.FileOrDash) -> (Oscillator, existing.Table
   claim if succeeds { identical(result.0.about, result.1.about) }
 
   plain = read_equation(equation, none) catch refusal {
-    if not refusal.may_need_about { fail refusal }
+    if refusal.mending is :impossible { fail refusal }
     theirs = read_table_to_mend(refusal, file)
     return (read_equation(equation, theirs.about), theirs)
   }
@@ -106,7 +134,7 @@ fn read_table_to_mend(refusal: Refusal, file: cli.FileOrDash) -> existing.Table 
 // Advice to add an `about:` line would puzzle someone who had only misspelled it, or the table's
 // name.
 fn Refusal.beside(self, other: Refusal) -> Refusal {
-  if not @message.ends_with(formula.about_advice) { return self }
+  if @mending is not :advised { return self }
   Refusal { message: "{@message}; also, {other.message}" }
 }
 

@@ -588,7 +588,7 @@ test "derive refuses what it can't take about a point" with scenarios {
     expect run_command("derive {radius} -n 1 --about eps")
       == refused("--about: expected a number or (")
     expect run_command("derive {radius} -n 1 --about 4/2(2)")
-      == refused("--about, column 4: {formula.unclear_divisor}")
+      == refused("--about, column 4: {formula.DivisorFault.unclear_parentheses.message}")
   })
 }
 

@@ -38,12 +38,6 @@ pub table Problem | message: Str {
   not_small       | "every term but those in x'' and x needs a factor of eps"
 }
 
-pub Problem is Shown {
-  fn text(self) -> Text {
-    if self is :not_small { "{@message}, {formula.about_advice}" } else { @message }
-  }
-}
-
 // Reads an equation such as `x'' + x + eps x^3 = 0`. Only one that's taken about a point may have a
 // large term or a divisor such as x^2.
 pub fn parse(text: Str, about: Fraction? = none) -> Oscillator {
