@@ -16,6 +16,7 @@ pub table DivisorFault | message: Str {
   not_a_number         | "only a number can be a divisor"
   acceleration         | "x'' can only be multiplied by a number, and can't be in a divisor"
   unclear_parentheses  | "these parentheses may or may not be part of the divisor, so write `*` or more parentheses"
+  touching_parentheses | "these parentheses may or may not be part of the divisor, so write `*` or more parentheses"
   unclear_factor       | "this factor may or may not be part of the divisor, so write `*` or more parentheses"
   unclear_exponent     | "this `/` may or may not be part of the exponent, which has to be a whole number, so write `*` or more parentheses"
 }
@@ -27,8 +28,20 @@ fn bad_divisor(input: Scanner, offset: Size, fault: DivisorFault) -> BadDivisor 
   BadDivisor { column: scan.position(input.text, offset).column, fault }
 }
 
+// A polynomial divides only by numbers. An equation about a point may divide by any formula, but a
+// heading can't show how that was read, so less doubt is allowed about where a divisor ends.
+type Dialect = polynomial | about_point
+
 // What a formula may hold.
-data Grammar { variables: [Variable], divides_by_variables: Bool }
+data Grammar { variables: [Variable], dialect: Dialect }
+
+data Divisor {
+  value: Expression,
+  start: Size,
+  has_variable: Bool,  // One is written in it, even if it cancels.
+  has_exponent: Bool,
+  is_touching: Bool,  // No white space follows it.
+}
 
 // Reads the whole text as one formula.
 pub fn parse(text: Str, variables: [Variable]) -> Polynomial {
@@ -43,7 +56,7 @@ pub fn parse_number(text: Str) -> Fraction { parse(text, []).coefficient(Monomia
 
 // Reads as much as belongs to one formula, which may use only these variables.
 pub fn read(edit input: Scanner, variables: [Variable]) -> Polynomial {
-  grammar = Grammar { variables, divides_by_variables: false }
+  grammar = Grammar { variables, dialect: :polynomial }
   :expanded(value) = take read_formula(edit input, grammar)
     else panic("a formula that divides only by numbers is a polynomial")
   value
@@ -51,7 +64,7 @@ pub fn read(edit input: Scanner, variables: [Variable]) -> Polynomial {
 
 // The same, but a divisor may be any formula without x''. Whether it's 0 is left to the caller.
 pub fn read_expression(edit input: Scanner, variables: [Variable]) -> Expression {
-  read_formula(edit input, Grammar { variables, divides_by_variables: true })
+  read_formula(edit input, Grammar { variables, dialect: :about_point })
 }
 
 fn read_formula(edit input: Scanner, grammar: Grammar) -> Expression {
@@ -102,9 +115,6 @@ fn read_product(edit input: Scanner, grammar: Grammar) -> Expression {
     next = input.skip_to_token() else return product
     if input.eat("/") {
       product = read_quotient(edit input, grammar, product)
-      if input.skip_to_token() == '(' {
-        product = product.mul(read_after_divisor(edit input, grammar))
-      }
     } else if input.eat("*") or next == '(' or next.is_letter() {
       product = product.mul(read_power(edit input, grammar))
     } else if next.is_digit() {
@@ -117,70 +127,83 @@ fn read_product(edit input: Scanner, grammar: Grammar) -> Expression {
 
 // Reads a divisor, and divides `dividend` by it.
 fn read_quotient(edit input: Scanner, grammar: Grammar, take dividend: Expression) -> Expression {
+  divisor = read_divisor(edit input, grammar)
+  if grammar.dialect is :polynomial and why_not_number(divisor.value) is some(fault) {
+    fail bad_divisor(input, divisor.start, fault)
+  }
+
+  if doubt_after(divisor, input.rest, grammar.dialect) is some(doubt) {
+    end = input.offset()
+    if doubt is :unclear_parentheses {
+      _ = read_factor(edit input, grammar)  // A mistake inside them is reported first.
+    }
+
+    fail bad_divisor(input, end, doubt)
+  }
+
+  if divisor.value.to_constant() is some(number) and not number.is_zero() {
+    return dividend.scale(number.inverse())
+  }
+
+  if divisor.value.has_acceleration() { fail bad_divisor(input, divisor.start, :acceleration) }
+  dividend.mul(:inverse(divisor.value, divisor.start))
+}
+
+fn read_divisor(edit input: Scanner, grammar: Grammar) -> Divisor {
   _ = input.skip_to_token()
   start = input.offset()
-  divisor = read_power(edit input, grammar)
-  if grammar.divides_by_variables {
-    _ = input.skip_to_token()
-    if doubt_after(input.text_since(start), input.rest) is some(doubt) {
-      fail bad_divisor(input, input.offset(), doubt)
-    }
-  }
-
-  if divisor.to_constant() is some(value) and not value.is_zero() {
-    return dividend.scale(value.inverse())
-  }
-
-  if not grammar.divides_by_variables { fail bad_divisor(input, start, why_not_divisor(divisor)) }
-
-  if divisor.has_acceleration() { fail bad_divisor(input, start, :acceleration) }
-
-  dividend.mul(:inverse(divisor, start))
+  var value = read_factor(edit input, grammar)
+  has_exponent = input.eat_token("^")
+  if has_exponent { value = value.pow(read_count(edit input)) }
+  _ = input.skip_to_token()
+  written = input.text_since(start)
+  has_variable = written.bytes.any(byte => byte.is_letter())
+  Divisor { value, start, has_variable, has_exponent, is_touching: written.trim_end() == written }
 }
 
-// Says why a paper may mean a divisor to reach into the text that follows it, as in `1/x (1 + x)`,
-// `eps/2x^4` and `1/x^5/2`. `divisor` includes any white space between them.
-fn doubt_after(divisor: Str, rest: Str) -> DivisorFault? {
-  next = try rest.get(0)
-  is_touching = divisor.trim_end() == divisor
-  has_exponent = divisor.trim_end().trim_end_chars(digits).trim_end().ends_with("^")
-  match next {
-    '(' | '0'..='9' | 'a'..='z' | 'A'..='Z' if mentions_variable(divisor) => :unclear_factor
-    'a'..='z' | 'A'..='Z' if is_touching => :unclear_factor
-    '(' if is_touching => :unclear_parentheses
-    '/' if has_exponent and rest[1..].trim_start().get(0) is some('0'..='9') => :unclear_exponent
-    else => none
+// Returns none for a number other than 0.
+fn why_not_number(divisor: Expression) -> DivisorFault? {
+  if divisor.to_constant() is some(number) {
+    return if number.is_zero() { :zero } else { none }
   }
-}
 
-// For a divisor that isn't a number other than 0.
-fn why_not_divisor(divisor: Expression) -> DivisorFault {
-  if divisor.to_constant() is not none { return :zero }
   has_x = divisor is :expanded(value) and value.terms.any((monomial, _) => monomial.x > 0)
   if has_x { :depends_on_x } else { :not_a_number }
 }
 
-fn mentions_variable(text: Str) -> Bool { text.bytes.any(byte => byte.is_letter()) }
-
-// Reads parentheses that follow a divisor with no operator between. An old table may mean 3/8 by
-// `3/2(4)`, but a variable settles it, as in `1/2 (x + x^2)`, even one that cancels.
-fn read_after_divisor(edit input: Scanner, grammar: Grammar) -> Expression {
-  start = input.offset()
-  base = read_factor(edit input, grammar)
-  if not mentions_variable(input.text_since(start)) {
-    fail bad_divisor(input, start, :unclear_parentheses)
+// A divisor is just the next factor. This says why its writer may have meant it to reach into the
+// text that follows.
+fn doubt_after(divisor: Divisor, rest: Str, dialect: Dialect) -> DivisorFault? {
+  next = try rest.get(0)
+  if dialect is :about_point {
+    is_factor = next == '(' or next.is_letter() or next.is_digit()
+    is_over_digit = next == '/' and rest[1..].trim_start().get(0) is some('0'..='9')
+    if divisor.has_variable and is_factor { return :unclear_factor }         // 1/x (1 + x)
+    if divisor.is_touching and next.is_letter() { return :unclear_factor }   // eps/2x^4
+    if divisor.is_touching and next == '(' { return :touching_parentheses }  // 1/2(1 + x)
+    if divisor.has_exponent and is_over_digit { return :unclear_exponent }   // 1/x^5/2
   }
 
-  read_exponent(edit input, base)
+  // An old table may mean 3/8 by `3/2(4)`. A variable settles it, as in `1/2 (x + x^2)`, even one
+  // that cancels.
+  if next == '(' and not encloses_variable(rest) { :unclear_parentheses } else { none }
+}
+
+// Whether the parentheses that begin the text mention a variable.
+fn encloses_variable(text: Str) -> Bool {
+  var depth = 0
+  for byte in text.bytes {
+    if byte.is_letter() { return true }
+    if byte == '(' { depth += 1 }
+    if byte == ')' { depth -= 1 }
+    if depth == 0 { break }
+  }
+
+  false
 }
 
 fn read_power(edit input: Scanner, grammar: Grammar) -> Expression {
   base = read_factor(edit input, grammar)
-  read_exponent(edit input, base)
-}
-
-// Raises `base` to the exponent that comes next, if one does.
-fn read_exponent(edit input: Scanner, take base: Expression) -> Expression {
   if input.eat_token("^") { base.pow(read_count(edit input)) } else { base }
 }
 

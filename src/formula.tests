@@ -41,6 +41,8 @@ expect parse("1/x", [:x]) fails BadDivisor { fault: :depends_on_x, .. }
 expect parse("x/(1 + eps)", [:x, :eps]) fails BadDivisor { fault: :not_a_number, .. }
 expect expanded("3/2(4)^4294967295 x") == "4: {unclear_divisor}"
 expect expanded("1/2 (x + 3/2(4))") == "13: {unclear_divisor}"
+expect expanded("3/2(0.5)") == "5: write a decimal as a fraction, such as 3/8"
+expect expanded("3/0(4)") == "3: division by zero"
 expect expanded("x^-1") == "3: expected a whole number from 0 to 4294967295"
 expect expanded("x^4294967296") == "3: expected a whole number from 0 to 4294967295"
 expect expanded("x^4294967295 x") == "15: an exponent is above 4294967295"
