@@ -281,7 +281,7 @@ pub fn Coefficients.heading(self) -> Text {
   has_factors = @oscillator.needs_units() and @units is not some(:absolute)
   unit = if has_factors { "sqrt({stiffness}) * " } else { "" }
   square_unit = if has_factors { "{stiffness} * " } else { "" }
-  meaning = @amplitude.convention.meaning(@oscillator.about is not none)
+  meaning = @amplitude.convention.meaning(@oscillator.about() is not none)
   var text = """
     # {@oscillator.title}, through eps^{@order}
     # omega = {unit}sum of omega[n] eps^n, and omega^2 = {square_unit}sum of omega^2[n] eps^n
@@ -298,7 +298,7 @@ pub fn Coefficients.heading(self) -> Text {
 
     """
   if @oscillator.needs_units() and @units is some(units) { text.add("frequency: {units.name}\n") }
-  if @oscillator.about is some(center) { text.add("about: {center}\n") }
+  if @oscillator.about() is some(center) { text.add("about: {center}\n") }
   if @amplitude.value is some(number) { text.add("A = {number}\n") }
   text
 }

@@ -107,7 +107,7 @@ spec fn can_judge(entry: Entry, oscillator: Oscillator, units: Units?) -> Bool {
 // Compares the entries through `order`, or all of them if it's none.
 pub fn compare(oscillator: Oscillator, theirs: Table, order: u32?) -> Comparison {
   // Both sides are about the same point, or neither is about one.
-  proved require identical(oscillator.about, theirs.about)
+  proved require identical(oscillator.about(), theirs.about)
 
   // The table is held against a solution of this oscillator.
   claim if succeeds { identical(result.derived.oscillator, oscillator) }

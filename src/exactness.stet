@@ -5,7 +5,7 @@ import ./expansion
 import ./expression { Expression }
 import ./fraction { Fraction }
 import ./lindstedt { Form, Solution }
-import ./oscillator { Oscillator }
+import ./oscillator { Equation, Oscillator }
 import ./polynomial { Monomial }
 import ./rational { Rational, integer, quotient }
 
@@ -131,16 +131,23 @@ pub spec fn product_of(
   expansion.product(earlier, try series_of(factors[factors.size - 1], x, acceleration))
 }
 
+pub spec fn left_side(equation: Equation, x: [Rational], acceleration: [Rational]) -> [Rational]? {
+  match equation {
+    :polynomial(terms) => series_of(:expanded(terms), x, acceleration)
+    :about(_, left) => series_of(left, x, acceleration)
+  }
+}
+
 // What's left at each order, once the solution is substituted into the equation.
 pub spec fn error(oscillator: Oscillator, solution: Solution, at: Point) -> [Rational]? {
-  series_of(oscillator.equation, values(solution.x, at), acceleration(oscillator, solution, at))
+  left_side(oscillator.equation, values(solution.x, at), acceleration(oscillator, solution, at))
 }
 
 // The series solves the equation through this order, and has the stated amplitude. Any omega[order]
 // would pass unless it acted on something that moves. So about C, the series goes an order further,
 // and near a number, one more. With a fixed number, it has to move from the start.
 pub spec fn solves(solution: Solution, oscillator: Oscillator, order: Int) -> Bool {
-  first = if oscillator.about is none { 0 } else { 1 }
+  first = if oscillator.about() is none { 0 } else { 1 }
   size = first + order + if solution.form is :near(_) { 2 } else { 1 }
   solution.x.size == size
     and solution.omega.size == size
@@ -148,7 +155,7 @@ pub spec fn solves(solution: Solution, oscillator: Oscillator, order: Int) -> Bo
     and (solution.form is not :fixed(_)
       or (solution.x.get(first) is some(x) and x.height(1, integer(0)) != integer(0)))
     and every at: Point {
-      keeps_amplitude(solution, oscillator.about, at) and keeps_frequency(solution, at)
+      keeps_amplitude(solution, oscillator.about(), at) and keeps_frequency(solution, at)
     }
     and every at: Point { error(oscillator, solution, at) == expansion.zero(size) }
 }

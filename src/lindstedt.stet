@@ -215,7 +215,7 @@ pub fn solve(
     }
   }
 
-  if oscillator.about is some(center) { solution.x.insert(0, cosines.constant(center)) }
+  if oscillator.about() is some(center) { solution.x.insert(0, cosines.constant(center)) }
 
   // These are placeholders. They only multiply orders of x that don't move, so any value would do.
   while solution.omega.size < solution.x.size { solution.push_frequency(cosines.zero()) }

@@ -111,7 +111,7 @@ fn read_table(text: Str) -> existing.Table {
 // Reads the equation about the table's C, if it has one. An equation that no C could mend is
 // refused without waiting for the table.
 fn read_both(equation: Str, file: cli.FileOrDash) -> (Oscillator, existing.Table) {
-  claim if succeeds { identical(result.0.about, result.1.about) }
+  claim if succeeds { identical(result.0.about(), result.1.about) }
 
   plain = read_equation(equation, none) catch refusal {
     if refusal.mending is :impossible { fail refusal }

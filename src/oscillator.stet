@@ -1,5 +1,5 @@
 // A slightly nonlinear oscillator, read from its equation of motion.
-import scan
+import scan { Scanner }
 import ./expression { Expression }
 import ./formula
 import ./fraction { Fraction, whole }
@@ -14,16 +14,23 @@ const linear = Monomial { x: 1 }
 pub data Perturbation { coefficient: Fraction, order: u32, power: u32 }
   where order >= 1 or power == 0
 
+// What was entered, with everything moved to the left side.
+pub type Equation = polynomial(Polynomial) | about(center: Fraction, left: Expression)
+
 // The equation is `y'' + stiffness (y + the perturbations) = 0`, once it's divided by the mass. For
 // a motion about C, x is `C + eps y`, and otherwise x is just y.
 pub type Oscillator {
-  pub readonly equation: Expression,  // What was entered, with everything moved to the left side.
-  pub readonly title: Text,           // The equation as a heading shows it.
-  pub readonly about: Fraction?,
+  pub readonly equation: Equation,
+  pub readonly title: Text,  // The equation as a heading shows it.
   pub readonly stiffness: Fraction,
   pub readonly linear_frequency: Fraction?,  // This is none if it isn't a fraction.
 }
   claim @linear_frequency is not some(root) or root.is_square_root_of(@stiffness)
+
+// The point C, if the motion is taken about one.
+pub fn Oscillator.about(self) -> Fraction? {
+  if @equation is :about(center, _) { center } else { none }
+}
 
 // Whether it matters what units omega is in. It does unless the linear frequency is 1.
 pub fn Oscillator.needs_units(self) -> Bool { not @stiffness.has_same_value(whole(1)) }
@@ -41,19 +48,41 @@ pub table Problem | message: Str {
 // Reads an equation such as `x'' + x + eps x^3 = 0`. Only one that's taken about a point may have a
 // large term or a divisor such as x^2.
 pub fn parse(text: Str, about: Fraction? = none) -> Oscillator {
-  claim if succeeds { identical(result.about, about) }
+  claim if succeeds { identical(result.about(), about) }
 
-  if about is some(center) { parse_about(text, center) } else { parse_polynomial(text) }
+  equation = read_equation(text, about)
+  (stiffness, title) = match equation {
+    :polynomial(terms) => (polynomial_stiffness(terms), "{terms} = 0")
+    :about(center, left) => (stiffness_about(center, left, text), text.words().list().join(" "))
+  }
+
+  Oscillator { equation, title, stiffness, linear_frequency: stiffness.square_root() }
 }
 
-fn parse_polynomial(text: Str) -> Oscillator {
-  var input = scan.new(text)
-  left = formula.read(edit input, variables)
-  input.expect_token("=")
-  right = formula.read(edit input, variables)
-  input.expect_end()
-  terms = left.add(right.neg())
+fn read_equation(text: Str, about: Fraction?) -> Equation {
+  if about is some(center) {
+    (left, right) = read_sides(text, formula.read_expression)
+    :about(center, left.add(right.neg()))
+  } else {
+    (left, right) = read_sides(text, formula.read)
+    :polynomial(left.add(right.neg()))
+  }
+}
 
+fn read_sides<T>(
+  text: Str,
+  read_side: fn(edit Scanner, [Variable]) -> T fails scan.ParseError | formula.BadDivisor,
+) -> (T, T) {
+  var input = scan.new(text)
+  left = read_side(edit input, variables)
+  input.expect_token("=")
+  right = read_side(edit input, variables)
+  input.expect_end()
+  (left, right)
+}
+
+// Refuses an equation that isn't a linear oscillator plus terms in eps.
+fn polynomial_stiffness(terms: Polynomial) -> Fraction {
   mass = mass_of(:expanded(terms))
   spring = terms.terms.get(linear) else fail Problem.no_oscillation
   stiffness = spring.mul(mass.inverse())
@@ -64,41 +93,20 @@ fn parse_polynomial(text: Str) -> Oscillator {
     fail Problem.not_small
   }
 
-  title = "{terms} = 0"
-  Oscillator {
-    equation: :expanded(terms),
-    title,
-    about: none,
-    stiffness,
-    linear_frequency: stiffness.square_root(),
-  }
+  stiffness
 }
 
-fn parse_about(text: Str, center: Fraction) -> Oscillator {
-  var input = scan.new(text)
-  left = formula.read_expression(edit input, variables)
-  input.expect_token("=")
-  right = formula.read_expression(edit input, variables)
-  input.expect_end()
-  equation = left.add(right.neg())
-
-  force = taylor.expand(equation, center, 1) catch e {
-    fail input.error_at(e.offset, "division by zero at x = {center} with eps = 0")
+// Refuses an equation that doesn't oscillate about the point. `text` is what it was read from.
+fn stiffness_about(center: Fraction, left: Expression, text: Str) -> Fraction {
+  force = taylor.expand(left, center, 1) catch e {
+    fail scan.new(text).error_at(e.offset, "division by zero at x = {center} with eps = 0")
   }
 
-  mass = mass_of(equation)
+  mass = mass_of(left)
   if not force[0].is_zero() { fail Problem.not_at_rest }
   stiffness = force[1].coefficient(linear).mul(mass.inverse())
   if stiffness.is_zero() or stiffness.is_negative() { fail Problem.no_pull }
-
-  title = text.words().list().join(" ")
-  Oscillator {
-    equation,
-    title,
-    about: center,
-    stiffness,
-    linear_frequency: stiffness.square_root(),
-  }
+  stiffness
 }
 
 // Returns the number that multiplies x'', once the equation is multiplied out. No divisor may be 0.
@@ -124,13 +132,15 @@ fn mass_of(equation: Expression) -> Fraction {
 
 // Returns the left side in terms of y, with every term through eps^order but perhaps that in y''.
 fn Oscillator.left_side(self, order: u32) -> Polynomial {
-  center = @about else {
-    :expanded(terms) = @equation else panic("only an equation about a point has a quotient")
-    return terms
+  match @equation {
+    :polynomial(terms) => terms
+    :about(center, left) => left_side_about(center, left, order)
   }
+}
 
+fn left_side_about(center: Fraction, left: Expression, order: u32) -> Polynomial {
   // The force at C is 0, so the whole equation can be divided by eps.
-  force = taylor.expand(@equation, center, Int(order) + 1) catch _ {
+  force = taylor.expand(left, center, Int(order) + 1) catch _ {
     panic("no divisor is 0, or the equation would have been refused")
   }
 

@@ -266,10 +266,11 @@ fn residual(oscillator: Oscillator, solution: Solution) -> List<Cosines> {
     values(scaled, at) == x.map(each => each.acceleration(at).times(oscillator.stiffness.value()))
   }
 
-  substitute(oscillator.equation, Motion {
-    x,
-    acceleration: product(solution.omega_squared, scaled),
-  })
+  motion = Motion { x, acceleration: product(solution.omega_squared, scaled) }
+  match oscillator.equation {
+    :polynomial(terms) => substitute_polynomial(terms, motion)
+    :about(_, left) => substitute(left, motion)
+  }
 }
 
 fn measure_amplitude(x: Cosines, convention: Convention) -> Cosines {
@@ -328,13 +329,13 @@ fn has_steady_frequency(solution: Solution) -> Bool {
 pub fn is_solution(solution: Solution, oscillator: Oscillator, order: u32) -> Bool {
   claim if result { exactness.solves(solution, oscillator, order) }
 
-  first = if oscillator.about is none { 0 } else { 1 }
+  first = if oscillator.about() is none { 0 } else { 1 }
   size = first + Int(order) + if solution.form is :near(_) { 2 } else { 1 }
   solution.x.size == size
     and solution.omega.size == size
     and solution.omega_squared.size == size
     and (solution.form is not :fixed(_) or not solution.x[first].number(1, whole(0)).is_zero())
-    and has_stated_amplitude(solution, oscillator.about)
+    and has_stated_amplitude(solution, oscillator.about())
     and has_steady_frequency(solution)
     and residual(oscillator, solution).all(error => error.is_zero())
 }
