@@ -5,7 +5,7 @@ import ./exactness
 import ./fraction { Fraction, whole }
 import ./lindstedt { Form, Solution }
 import ./oscillator { Oscillator }
-import ./period
+import ./period { period_from }
 import ./polynomial { Monomial, Polynomial }
 import ./rational { Rational, integer }
 import ./substitution
@@ -55,14 +55,14 @@ pub Label is Shown {
 }
 
 // Every coefficient through `order`, in `units`. Those of x that are 0 are left out, and so are any
-// that are irrational. Those of the period are there only if `has_period`.
+// that are irrational.
 pub type Coefficients {
   pub readonly oscillator: Oscillator,
   pub readonly amplitude: Amplitude,
   // This is none for a table that states none. Values are then relative.
   pub readonly units: Units?,
   pub readonly order: u32,
-  pub readonly has_period: Bool,
+  pub readonly period: List<Cosines>?,  // This is none unless it was asked for.
   pub readonly values: Map<Label, Polynomial>,
   pub readonly solution: ProofOnly<Solution>,
 }
@@ -71,16 +71,19 @@ pub type Coefficients {
   claim exactness.solves(@solution, @oscillator, @order)
   claim @solution.convention == @amplitude.convention and @solution.form.serves(@amplitude.value)
   // The period, times omega, is exactly 1 through the order.
-  claim if @has_period {
+  claim if @period is some(series) {
     every at: Point {
-      exactness.is_period(@solution.period, @solution.omega[..@order + 1], at)
+      exactness.is_period(series, @solution.omega[..@order + 1], at)
     }
   }
   claim @order <= lindstedt.max_order
   claim every label, _ in @values { label.order <= @order }
   claim every label: Label {
-    label.order > @order or holds_entry(@values, @solution, @oscillator, @amplitude, @units, label)
+    label.order > @order
+      or holds_entry(@values, @solution, @period, @oscillator, @amplitude, @units, label)
   }
+
+pub fn Coefficients.has_period(self) -> Bool { @period is not none }
 
 // What a monomial is multiplied by, in the table's entry for one harmonic of a series. Unless the
 // series is general, its amplitude is already the number, where its own A is 0.
@@ -100,6 +103,7 @@ pub spec fn Amplitude.weight(
 // The same, for the entry that a label names, in relative units.
 pub spec fn true_weight(
   solution: Solution,
+  period: List<Cosines>?,
   amplitude: Amplitude,
   label: Label,
   monomial: Monomial,
@@ -107,7 +111,7 @@ pub spec fn true_weight(
   (series, harmonic) = match label.quantity {
     :omega => (solution.omega, 0)
     :omega_squared => (solution.omega_squared, 0)
-    :period => (solution.period, 0)
+    :period => (period else [], 0)
     :x(k) => (solution.x, Int(k))
   }
 
@@ -137,13 +141,15 @@ pub spec fn in_units(
 spec fn holds_entry(
   values: Map<Label, Polynomial>,
   solution: Solution,
+  period: List<Cosines>?,
   oscillator: Oscillator,
   amplitude: Amplitude,
   units: Units?,
   label: Label,
 ) -> Bool {
   every monomial: Monomial {
-    in_units(true_weight(solution, amplitude, label, monomial), label.quantity, oscillator, units)
+    relative = true_weight(solution, period, amplitude, label, monomial)
+    in_units(relative, label.quantity, oscillator, units)
       == if values.get(label) is some(value) { value.weight(monomial) } else { integer(0) }
   }
 }
@@ -161,6 +167,7 @@ fn Amplitude.evaluate(self, form: Form, series: Cosines, harmonic: Size) -> Poly
 fn add_order(
   edit values: Map<Label, Polynomial>,
   solution: Solution,
+  period: List<Cosines>?,
   oscillator: Oscillator,
   amplitude: Amplitude,
   units: Units?,
@@ -170,7 +177,7 @@ fn add_order(
   claim every label, _ in values { label.order <= order }
   claim every label: Label {
     if label.order == order {
-      holds_entry(values, solution, oscillator, amplitude, units, label)
+      holds_entry(values, solution, period, oscillator, amplitude, units, label)
     } else {
       identical(values.get(label), (old values).get(label))
     }
@@ -190,8 +197,8 @@ fn add_order(
     values[Label { order, quantity: :omega_squared }] = square
   }
 
-  if not solution.period.is_empty() {
-    values[Label { order, quantity: :period }] = amplitude.evaluate(form, solution.period[order], 0)
+  if period is some(series) {
+    values[Label { order, quantity: :period }] = amplitude.evaluate(form, series[order], 0)
   }
 
   x = solution.x[order]
@@ -203,7 +210,7 @@ fn add_order(
       } else if label.quantity is :x(harmonic) and not harmonics[..done].has(harmonic) {
         not values.has(label)
       } else {
-        holds_entry(values, solution, oscillator, amplitude, units, label)
+        holds_entry(values, solution, period, oscillator, amplitude, units, label)
       }
     }
 
@@ -230,20 +237,17 @@ pub fn derive(
   proved require order <= lindstedt.max_order
   claim identical(result.oscillator, oscillator)
   claim result.amplitude == amplitude and result.units == units and result.order == order
-  claim result.has_period == has_period
+  claim result.has_period() == has_period
   claim before substitution.solve_and_check(_, convention, _, _) {
     convention == amplitude.convention
   }
 
-  var solution =
-    substitution.solve_and_check(oscillator, amplitude.convention, order, amplitude.value)
-  if has_period {
-    solution.period = period.from_omega(solution.omega[..Int(order) + 1])
-  }
+  solution = substitution.solve_and_check(oscillator, amplitude.convention, order, amplitude.value)
+  period = if has_period { some(period_from(solution.omega[..Int(order) + 1])) } else { none }
 
   var values = Map<Label, Polynomial>()
   for n in 0..=order {
-    add_order(edit values, solution, oscillator, amplitude, units, n)
+    add_order(edit values, solution, period, oscillator, amplitude, units, n)
   }
 
   Coefficients {
@@ -251,19 +255,20 @@ pub fn derive(
     amplitude,
     units,
     order,
-    has_period,
+    period,
     values,
     solution: proof_only(solution),
   }
 }
 
 pub spec fn Coefficients.weight(self, label: Label, monomial: Monomial) -> Rational {
-  in_units(true_weight(@solution, @amplitude, label, monomial), label.quantity, @oscillator, @units)
+  relative = true_weight(@solution, @period, @amplitude, label, monomial)
+  in_units(relative, label.quantity, @oscillator, @units)
 }
 
 pub fn Coefficients.get(self, label: Label) -> Polynomial {
   require label.order <= @order, not label.quantity.is_irrational(@oscillator, @units)
-  require @has_period or label.quantity is not :period
+  require @has_period() or label.quantity is not :period
   claim every monomial: Monomial { result.weight(monomial) == @weight(label, monomial) }
   claim @amplitude.value is none or not result.has_variable()
 
@@ -287,7 +292,7 @@ pub fn Coefficients.heading(self) -> Text {
     # omega = {unit}sum of omega[n] eps^n, and omega^2 = {square_unit}sum of omega^2[n] eps^n
 
     """
-  if @has_period {
+  if @has_period() {
     divisor = if @oscillator.needs_units() { " / sqrt({stiffness})" } else { "" }
     text.add("# period = 2 pi{divisor} * sum of period[n] eps^n\n")
   }

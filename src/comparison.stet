@@ -23,8 +23,12 @@ pub table Problem    | message: Str {
   period_units       | "period[n] is in units of the linear period, so give it in a table that says `frequency: relative`"
 }
 
+// What has to be derived for the entries to compare. `line` is the first that has the highest
+// order.
+pub data Scope { order: u32, line: Int, has_period: Bool }
+
 // The highest order to compare is beyond the limit.
-pub data OrderTooHigh { order: u32 }
+pub data OrderTooHigh { scope: Scope }
 
 // Whether each power of A has the same number in front of it as in the solution.
 pub spec fn is_right(entry: Entry, derived: Coefficients) -> Bool {
@@ -65,29 +69,30 @@ fn leaves_out_amplitude(theirs: Table, derived: Coefficients) -> Bool {
     )
 }
 
-// Returns the highest order that there is to compare. It refuses a table whose frequencies or
-// periods can't be judged, which takes no deriving, and then one whose order is too high.
-pub fn order_to_derive(oscillator: Oscillator, theirs: Table, order: u32?) -> u32 {
-  labels = theirs.entries
-    .map(entry => entry.label)
-    .filter(label => order is not some(limit) or label.order <= limit)
-  has_frequency = labels.any(label => label.quantity is :omega | :omega_squared)
+// Refuses a table whose frequencies or periods can't be judged, and then one that has nothing to
+// compare or too high an order. None of that takes any deriving.
+fn scope_or_refuse(oscillator: Oscillator, theirs: Table, order: u32?) -> Scope {
+  places = theirs.entries
+    .map(entry => (entry.label, entry.line))
+    .filter(((label, _)) => order is not some(limit) or label.order <= limit)
+  has_frequency = places.any(((label, _)) => label.quantity is :omega | :omega_squared)
   if has_frequency and oscillator.needs_units() and theirs.units is none {
     fail Problem.unstated_units
   }
 
-  if labels.any(label => label.quantity.is_irrational(oscillator, theirs.units)) {
+  if places.any(((label, _)) => label.quantity.is_irrational(oscillator, theirs.units)) {
     fail Problem.irrational_omega
   }
 
-  has_period = labels.any(label => label.quantity is :period)
+  has_period = places.any(((label, _)) => label.quantity is :period)
   if has_period and oscillator.needs_units() and theirs.units is not some(:relative) {
     fail Problem.period_units
   }
 
-  highest = labels.map(label => label.order).max() else fail Problem.nothing_to_compare
-  if highest > lindstedt.max_order { fail OrderTooHigh { order: highest } }
-  highest
+  (highest, line) = places.max_by(((label, _)) => label.order) else fail Problem.nothing_to_compare
+  scope = Scope { order: highest.order, line, has_period }
+  if scope.order > lindstedt.max_order { fail OrderTooHigh { scope } }
+  scope
 }
 
 // Whether both sides are known to be in the same units, in which the true value can be written
@@ -104,8 +109,16 @@ spec fn can_judge(entry: Entry, oscillator: Oscillator, units: Units?) -> Bool {
   }
 }
 
-// Compares the entries through `order`, or all of them if it's none.
-pub fn compare(oscillator: Oscillator, theirs: Table, order: u32?) -> Comparison {
+pub fn ignore_scope(_scope: Scope) {}
+
+// Compares the entries through `order`, or all of them if it's none. It calls `before_deriving`
+// once the table has passed every check that's quick.
+pub fn compare(
+  oscillator: Oscillator,
+  theirs: Table,
+  order: u32?,
+  before_deriving: fn(Scope) = ignore_scope,
+) -> Comparison {
   // Both sides are about the same point, or neither is about one.
   proved require identical(oscillator.about(), theirs.about)
 
@@ -124,7 +137,7 @@ pub fn compare(oscillator: Oscillator, theirs: Table, order: u32?) -> Comparison
   }
 
   // A period is judged only against one that was derived.
-  claim if succeeds and not result.derived.has_period {
+  claim if succeeds and not result.derived.has_period() {
     every entry in theirs.entries {
       entry.label.order > result.derived.order or entry.label.quantity is not :period
     }
@@ -189,14 +202,14 @@ pub fn compare(oscillator: Oscillator, theirs: Table, order: u32?) -> Comparison
         and every entry in theirs.entries { not entry.written.has('A') })
   }
 
-  highest = order_to_derive(oscillator, theirs, order)
-  has_period =
-    theirs.entries.any(entry => entry.label.order <= highest and entry.label.quantity is :period)
-  derived = coefficients.derive(oscillator, theirs.amplitude, theirs.units, highest, has_period)
+  scope = scope_or_refuse(oscillator, theirs, order)
+  before_deriving(scope)
+  derived =
+    coefficients.derive(oscillator, theirs.amplitude, theirs.units, scope.order, scope.has_period)
   if leaves_out_amplitude(theirs, derived) { fail Problem.unstated_value }
 
   wrong = wrong_entries(theirs, derived)
-  compared = theirs.entries.count(entry => entry.label.order <= highest)
+  compared = theirs.entries.count(entry => entry.label.order <= scope.order)
   Comparison { derived, compared, skipped: theirs.entries.size - compared, wrong }
 }
 
@@ -223,7 +236,7 @@ fn Comparison.fewer_wrong(self, theirs: Table, amplitude: Amplitude, order: u32)
   if order > 0 and @fewer_wrong(theirs, amplitude, order / 2) is none { return none }
 
   other =
-    coefficients.derive(@derived.oscillator, amplitude, theirs.units, order, @derived.has_period)
+    coefficients.derive(@derived.oscillator, amplitude, theirs.units, order, @derived.has_period())
   wrong = theirs.entries.count(entry => disagrees(entry, other))
   if wrong < @wrong.size { wrong } else { none }
 }

@@ -56,7 +56,6 @@ pub data Solution {
   omega: List<Cosines>,
   omega_squared: List<Cosines>,
   x: List<Cosines>,
-  period: List<Cosines> = [],  // This is only filled in where it's wanted.
 }
 
 // The series of x^2, x^3 and so on, each as far as it has been needed.

@@ -4,7 +4,7 @@ import io
 import scan
 import system
 import ./coefficients { Amplitude }
-import ./comparison
+import ./comparison { Scope }
 import ./convention { Convention }
 import ./existing
 import ./formula
@@ -151,30 +151,26 @@ fn derive(equation: Str, options: Derive) -> Outcome {
 }
 
 // Points to the first line that has the highest order, which may have been miscopied.
-fn high_order_message(theirs: existing.Table, highest: u32, trouble: Str) -> Text {
-  first = theirs.entries.first_where(entry => entry.label.order == highest)
-    else panic("the highest order is an entry's")
-  "the table: line {first.line} has order {highest}, {trouble}; --order skips higher entries"
+fn high_order_message(scope: Scope, trouble: Str) -> Text {
+  "the table: line {scope.line} has order {scope.order}, {trouble}; --order skips higher entries"
 }
 
 // A miscopied order can take hours to reach, so this says where it is before the wait begins.
-fn warn_of_high_order(entered: Oscillator, theirs: existing.Table) {
-  highest = comparison.order_to_derive(entered, theirs, none)
-  if highest <= max_quiet_order { return }
-  message = high_order_message(theirs, highest, "which may take a long time to derive")
+fn warn_of_high_order(scope: Scope) {
+  if scope.order <= max_quiet_order { return }
+  message = high_order_message(scope, "which may take a long time to derive")
   Log.line("lindstedt: {system.unquoted_line(message)}")
 }
 
 fn compare(equation: Str, file: cli.FileOrDash, options: Compare) -> Outcome {
   (entered, theirs) = read_both(equation, file)
-  result = {
-    if options.order is none { warn_of_high_order(entered, theirs) }
-    comparison.compare(entered, theirs, options.order)
-  } catch e {
+  result = comparison.compare(entered, theirs, options.order, scope => {
+    if options.order is none { warn_of_high_order(scope) }
+  }) catch e {
     fail match e {
       comparison.Problem(problem) => Refusal { message: "the table: {problem.message}" }
       comparison.OrderTooHigh(high) => Refusal {
-        message: high_order_message(theirs, high.order, "beyond the limit of {max_order}"),
+        message: high_order_message(high.scope, "beyond the limit of {max_order}"),
       }
     }
   }

@@ -5,7 +5,7 @@ import ./expansion
 import ./substitution
 
 // Returns as many orders of the period as there are of omega.
-pub fn from_omega(omega: [Cosines]) -> List<Cosines> {
+pub fn period_from(omega: [Cosines]) -> List<Cosines> {
   claim every at: Point { exactness.is_period(result, omega, at) } by {
     expansion.inverse_cancels(exactness.values(omega, at))
   }
