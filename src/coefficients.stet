@@ -238,9 +238,6 @@ pub fn derive(
   claim identical(result.oscillator, oscillator)
   claim result.amplitude == amplitude and result.units == units and result.order == order
   claim result.has_period() == has_period
-  claim before substitution.solve_and_check(_, convention, _, _) {
-    convention == amplitude.convention
-  }
 
   solution = substitution.solve_and_check(oscillator, amplitude.convention, order, amplitude.value)
   period = if has_period { some(period_from(solution.omega[..Int(order) + 1])) } else { none }

@@ -44,9 +44,12 @@ fn Form.lead(self) -> u32 {
 }
 
 // The coefficient of eps^n in the amplitude, times cos(tau). There's none after the lead.
-fn Form.wave(self, n: Size) -> Cosines {
-  if n == 0 and self is :fixed(number) | :near(number) { return cosine(number, 1) }
-  cosines.single(whole(1), Mode { harmonic: 1, power: 1 })
+fn Form.wave(self, n: Size) -> Cosines? {
+  match (self, n) {
+    (:fixed(number) | :near(number), 0) => cosine(number, 1)
+    (:general, 0) | (:near(_), 1) => cosines.single(whole(1), Mode { harmonic: 1, power: 1 })
+    else => none
+  }
 }
 
 // Item n of each list is the coefficient of eps^n.
@@ -146,22 +149,25 @@ fn Solution.divide_by_motion(self, resonant: Cosines) -> Cosines {
 
 // Finds the next order of x, and the order of the frequency that keeps it from resonating.
 fn Solution.add_order(edit self, perturbations: [Perturbation], edit powers: Powers) {
-  n = @x.size
   forcing = next_forcing(perturbations, self, edit powers)
   x = response(forcing, @convention)
-  if n <= @form.lead() {
-    @x.push(x.add(@form.wave(n)))
+  if @form.wave(@x.size) is some(wave) {
+    @x.push(x.add(wave))
   } else {
     @push_frequency(@divide_by_motion(forcing.coefficient(1)).neg())
     @x.push(x)
   }
 }
 
-// Whether this number for A makes B 0.
+// Whether this number for A makes B 0. It does if it's the amplitude of standing still, at the
+// point to which a constant force moves the center.
 fn is_at_rest(oscillator: Oscillator, convention: Convention, number: Fraction) -> Bool {
-  var linear = unsolved(convention, :fixed(number)), powers = Powers {}
-  linear.add_order(oscillator.perturbations(0), edit powers)
-  linear.x[0].coefficient(1).is_zero()
+  var center = whole(0)
+  for term in oscillator.perturbations(0) {
+    if term.order == 0 { center = center.add(term.coefficient.neg()) }
+  }
+
+  number.has_same_value(if convention.counts(0) { center } else { whole(0) })
 }
 
 // Carrying one more term takes about as long as carrying this many more bits, as timed.
@@ -182,6 +188,60 @@ fn is_quicker_fixed(x: [Cosines], number: Fraction, order: u32) -> Bool {
   x[n].terms.size * bits_per_term > x[n].harmonics().size * (bits_per_term * 3 / 2 + added_bits)
 }
 
+// Finds x through eps^last, in this form.
+fn solve_in(
+  form: Form,
+  perturbations: [Perturbation],
+  convention: Convention,
+  last: u32,
+) -> Solution {
+  claim result.convention == convention and identical(result.form, form)
+
+  var solution = unsolved(convention, form), powers = Powers {}
+  while solution.x.size <= last { solution.add_order(perturbations, edit powers) }
+  solution
+}
+
+// Finds the general series, but returns none as soon as it would be quicker with `number` for A.
+fn try_general(
+  perturbations: [Perturbation],
+  convention: Convention,
+  order: u32,
+  number: Fraction,
+) -> Solution? {
+  claim if result is some(found) { found.convention == convention and found.form is :general }
+
+  var solution = unsolved(convention, :general), powers = Powers {}
+  while solution.x.size <= order {
+    solution.add_order(perturbations, edit powers)
+    if is_quicker_fixed(solution.x, number, order) { return none }
+  }
+
+  solution
+}
+
+fn solve_in_quickest_form(
+  oscillator: Oscillator,
+  convention: Convention,
+  order: u32,
+  value: Fraction?,
+) -> Solution {
+  number = value else return solve_in(:general, oscillator.perturbations(order), convention, order)
+  if is_at_rest(oscillator, convention, number) {
+    return solve_in(:near(number), oscillator.perturbations(order + 1), convention, order + 1)
+  }
+
+  perturbations = oscillator.perturbations(order)
+  try_general(perturbations, convention, order, number)
+    else solve_in(:fixed(number), perturbations, convention, order)
+}
+
+// The check multiplies series of one size, and x may have more orders than omega. The placeholders
+// only multiply orders of x that don't move, so any value would do.
+fn Solution.pad_frequency(edit self) {
+  while @omega.size < @x.size { @push_frequency(cosines.zero()) }
+}
+
 // Returns a series that serves for `value`, in whichever form is quickest.
 //
 // About a point, omega[n] first acts on the equation at eps^(n + 1), and in the form `near` it acts
@@ -196,28 +256,8 @@ pub fn solve(
   proved require order <= 1000  // This is written out, so that a slip in max_order would show.
   claim result.convention == convention and result.form.serves(value)
 
-  form: Form = if value is some(number) and is_at_rest(oscillator, convention, number) {
-    :near(number)
-  } else {
-    :general
-  }
-
-  last = order + form.lead()
-  perturbations = oscillator.perturbations(last)
-  var solution = unsolved(convention, form), powers = Powers {}
-  while solution.x.size <= last {
-    solution.add_order(perturbations, edit powers)
-    if solution.form is :general and value is some(number) {
-      if is_quicker_fixed(solution.x, number, order) {
-        (solution, powers) = (unsolved(convention, :fixed(copy number)), Powers {})
-      }
-    }
-  }
-
+  var solution = solve_in_quickest_form(oscillator, convention, order, value)
   if oscillator.about() is some(center) { solution.x.insert(0, cosines.constant(center)) }
-
-  // These are placeholders. They only multiply orders of x that don't move, so any value would do.
-  while solution.omega.size < solution.x.size { solution.push_frequency(cosines.zero()) }
-
+  solution.pad_frequency()
   solution
 }

@@ -61,6 +61,14 @@ test "a number is put in early only where that saves time" {
   expect solve(oscillator.parse(duffing), convention, 8, short).form is :general
 }
 
+test "the number that starts a motion at rest depends on the convention" {
+  // The constant force moves the center by 2 eps, which only `initial` counts.
+  entered = oscillator.parse("x'' + x = 3 + eps (x^2 - 7)", whole(3))
+  (convention, number) = (each(Convention.all), each(0, 2))
+  expect (solve(entered, convention, 2, whole(number)).form is :near(_))
+    == (number == if convention is :initial { 2 } else { 0 })
+}
+
 test "order 0 is the linear oscillator" {
   solution = solved(duffing, each(Convention.all), 0)
   expect shown(solution.omega) == "1" and solution.x.map(x => harmonics(x)) == ["1: A"]
