@@ -2,6 +2,21 @@
 import server/scenarios { CommandResult, run_command, start_command, write_file }
 
 const duffing = `"x'' + x + eps x^3 = 0"`
+const stiff = `"x'' + 4 x + eps x^3 = 0"`
+const radius = `"x'' = (1 - eps^2)/x^3 - 1/x^2"`
+
+// These messages are written out, and not taken from the code, so that a change to one would show.
+const decimal = "write a decimal as a fraction, such as 3/8"
+const hidden_entry = "an unusual line break in the comment may hide an entry, so use a line feed"
+
+const unclear_parentheses =
+  "these parentheses may or may not be part of the divisor, so write `*` or more parentheses"
+
+const unclear_factor =
+  "this factor may or may not be part of the divisor, so write `*` or more parentheses"
+
+const unstated_value =
+  "the table: its entries leave out A, so add their powers of A, or a line such as `A = 1`"
 
 const advice_of_about =
   "unless the motion is taken about a point, with `--about C` or a table's line `about: C`"
@@ -10,6 +25,50 @@ fn with_tool(scene: fn()) { scenarios.run(main, autostart: false, scene) }
 
 fn refused(message: Str) -> CommandResult {
   CommandResult { exit_code: 2, stderr: "lindstedt: {message}\n" }
+}
+
+// What follows `amplitude:` in a heading.
+const initial = "initial  # A is x at tau = 0"
+const fundamental = "fundamental  # A is the whole coefficient of cos(tau)"
+const initial_about = "initial  # eps A is x - x[0,0] at tau = 0"
+const fundamental_about = "fundamental  # eps A is the whole coefficient of cos(tau)"
+const swing_about = "swing  # eps A is half the difference between x at tau = 0 and at tau = pi"
+
+// The start of a heading, through its `amplitude:` line. `stiffness` is given if it's to be shown.
+fn heading(
+  title: Str,
+  order: Int,
+  amplitude: Str,
+  stiffness: Str? = none,
+  has_period: Bool = false,
+) -> Text {
+  (root, square, over_root) = if stiffness is some(number) {
+    ("sqrt({number}) * ", "{number} * ", " / sqrt({number})")
+  } else {
+    ("", "", "")
+  }
+
+  period = if has_period { "# period = 2 pi{over_root} * sum of period[n] eps^n\n" } else { "" }
+  """
+    # {title}, through eps^{order}
+    # omega = {root}sum of omega[n] eps^n, and omega^2 = {square}sum of omega^2[n] eps^n
+    {period}# x = sum of x[n,k] eps^n cos(k tau), where tau = omega t
+    amplitude: {amplitude}
+    """
+}
+
+// Returns what follows the heading.
+fn findings(result: CommandResult) -> Text { result.stdout.cut_text("\n\n").1 else "" }
+
+// Gives `compare` what `derive` printed, and expects the same heading and no disagreement. Returns
+// what follows the heading.
+fn round_trip(equation: Str, derived: Str) -> Text {
+  write_file("derived.txt", derived)
+  result = run_command("compare {equation} derived.txt")
+  verdict = findings(result)
+  expect result == CommandResult { stdout: "{derived.cut_text("\n\n").0}\n\n{verdict}" }
+  expect verdict.ends_with(": no disagreement.\n")
+  verdict
 }
 
 test "derive prints the coefficients" with scenarios {
@@ -36,10 +95,7 @@ test "derive prints the coefficients" with scenarios {
 
 test "derive takes a stiffness, a convention and a number for A" with scenarios {
   stdout = """
-    # x'' + 2 x + eps x^3 = 0, through eps^1
-    # omega = sqrt(2) * sum of omega[n] eps^n, and omega^2 = 2 * sum of omega^2[n] eps^n
-    # x = sum of x[n,k] eps^n cos(k tau), where tau = omega t
-    amplitude: fundamental  # A is the whole coefficient of cos(tau)
+    {heading("x'' + 2 x + eps x^3 = 0", 1, fundamental, stiffness: "2")}
     frequency: relative
     A = -1/2
 
@@ -72,16 +128,10 @@ test "derive refuses what it can't use" with scenarios {
   })
 }
 
-// Returns what follows the heading.
-fn findings(result: CommandResult) -> Text { result.stdout.cut_text("\n\n").1 else "" }
-
 test "compare locates the first disagreement" with scenarios {
   input = "amplitude: initial\nx[2,5] = A^5/1042\nomega[1] = 3/8 A^2\nomega[2] = 21/256 A^4\n"
   stdout = """
-    # x'' + x + eps x^3 = 0, through eps^2
-    # omega = sum of omega[n] eps^n, and omega^2 = sum of omega^2[n] eps^n
-    # x = sum of x[n,k] eps^n cos(k tau), where tau = omega t
-    amplitude: initial  # A is x at tau = 0
+    {heading("x'' + x + eps x^3 = 0", 2, initial)}
 
     line 4: omega[2]
       table:   21/256 A^4
@@ -116,15 +166,10 @@ test "compare points out a convention that fits better" with scenarios {
   })
 }
 
-const stiff = `"x'' + 4 x + eps x^3 = 0"`
-
 test "a table of true frequencies is accepted once it states its units" with scenarios {
   input = "amplitude: initial\nomega[0] = 2\nomega[1] = 3/16 A^2\nomega[2] = -21/2048 A^4\n"
   stdout = """
-    # x'' + 4 x + eps x^3 = 0, through eps^2
-    # omega = sum of omega[n] eps^n, and omega^2 = sum of omega^2[n] eps^n
-    # x = sum of x[n,k] eps^n cos(k tau), where tau = omega t
-    amplitude: initial  # A is x at tau = 0
+    {heading("x'' + 4 x + eps x^3 = 0", 2, initial)}
     frequency: absolute
 
     Compared 3 entries through eps^2: no disagreement.
@@ -151,10 +196,7 @@ test "every value in the report is in the table's units" with scenarios {
     omega[3] = 81/131072 A^6
     """
   stdout = """
-    # 9 x'' + 4 x + eps x^3 = 0, through eps^3
-    # omega = sum of omega[n] eps^n, and omega^2 = sum of omega^2[n] eps^n
-    # x = sum of x[n,k] eps^n cos(k tau), where tau = omega t
-    amplitude: initial  # A is x at tau = 0
+    {heading("9 x'' + 4 x + eps x^3 = 0", 3, initial)}
     frequency: absolute
 
     line 8: omega[3]
@@ -193,10 +235,7 @@ test "where omega is irrational, an absolute table has to give its square" with 
     """
   rounded = "amplitude: initial\nfrequency: absolute\nomega[0] = 99/70\nx[0,1] = A\n"
   stdout = """
-    # x'' + 2 x + eps x^3 = 0, through eps^2
-    # omega = sum of omega[n] eps^n, and omega^2 = sum of omega^2[n] eps^n
-    # x = sum of x[n,k] eps^n cos(k tau), where tau = omega t
-    amplitude: fundamental  # A is the whole coefficient of cos(tau)
+    {heading("x'' + 2 x + eps x^3 = 0", 2, fundamental)}
     frequency: absolute
 
     Compared 3 entries through eps^2: no disagreement.
@@ -214,10 +253,7 @@ test "where omega is irrational, an absolute table has to give its square" with 
 test "a table needs no units unless a frequency is compared" with scenarios {
   input = "amplitude: initial\nx[0,1] = A\n{each("omega", "omega^2")}[1] = A\n"
   stdout = """
-    # x'' + 4 x + eps x^3 = 0, through eps^0
-    # omega = sqrt(4) * sum of omega[n] eps^n, and omega^2 = 4 * sum of omega^2[n] eps^n
-    # x = sum of x[n,k] eps^n cos(k tau), where tau = omega t
-    amplitude: initial  # A is x at tau = 0
+    {heading("x'' + 4 x + eps x^3 = 0", 0, initial, stiffness: "4")}
 
     Compared 1 entry through eps^0: no disagreement.
     Not compared: 1 entry of a higher order.
@@ -240,10 +276,7 @@ test "units change nothing where the linear frequency is 1" with scenarios {
 
 test "derive states its units, and compare repeats its heading" with scenarios {
   stdout = """
-    # x'' + 4 x + eps x^3 = 0, through eps^1
-    # omega = sqrt(4) * sum of omega[n] eps^n, and omega^2 = 4 * sum of omega^2[n] eps^n
-    # x = sum of x[n,k] eps^n cos(k tau), where tau = omega t
-    amplitude: initial  # A is x at tau = 0
+    {heading("x'' + 4 x + eps x^3 = 0", 1, initial, stiffness: "4")}
     frequency: relative
     A = 1/2
 
@@ -257,27 +290,23 @@ test "derive states its units, and compare repeats its heading" with scenarios {
     x[1,3] = 1/1024
 
     """
-  heading = stdout.cut_text("\n\n").0
   with_tool(() => {
     expect run_command("derive {stiff} --order 1 --at 1/2") == CommandResult { stdout }
-    expect run_command("compare {stiff} -", input: stdout) == CommandResult {
-      stdout: "{heading}\n\nCompared 7 entries through eps^1: no disagreement.\n",
-    }
+    expect round_trip(stiff, stdout) == "Compared 7 entries through eps^1: no disagreement.\n"
   })
 }
 
 test "3/2(4) is refused, with its place, wherever a formula is read" with scenarios {
-  advice =
-    "these parentheses may or may not be part of the divisor, so write `*` or more parentheses"
   with_tool(() => {
     input = "amplitude: initial\nomega[0] = 1\nomega[1] = 3/2(4) A^2\n"
     expect run_command("compare {duffing} -", input: input)
-      == refused("the table: line 3, column 15: {advice}")
+      == refused("the table: line 3, column 15: {unclear_parentheses}")
     expect run_command("compare {duffing} -", input: "A = 3/2 (4)")
-      == refused("the table: line 1, column 9: {advice}")
+      == refused("the table: line 1, column 9: {unclear_parentheses}")
     expect run_command(`derive "x'' + x + 3/2(4) eps x^3 = 0" -n 1`)
-      == refused("the equation, column 14: {advice}")
-    expect run_command("derive {duffing} -n 1 --at 3/2(4)") == refused("--at, column 4: {advice}")
+      == refused("the equation, column 14: {unclear_parentheses}")
+    expect run_command("derive {duffing} -n 1 --at 3/2(4)")
+      == refused("--at, column 4: {unclear_parentheses}")
   })
 }
 
@@ -318,10 +347,7 @@ test "a table is refused for its units at once, however high its order" with sce
 test "the warning of a high order stays out of the report" with scenarios {
   input = "amplitude: initial\nfrequency: absolute\nomega^2[30] = 0\n"
   stdout = """
-    # x'' + x + eps x = 0, through eps^30
-    # omega = sum of omega[n] eps^n, and omega^2 = sum of omega^2[n] eps^n
-    # x = sum of x[n,k] eps^n cos(k tau), where tau = omega t
-    amplitude: initial  # A is x at tau = 0
+    {heading("x'' + x + eps x = 0", 30, initial)}
 
     Compared 1 entry through eps^30: no disagreement.
 
@@ -335,10 +361,8 @@ test "the warning of a high order stays out of the report" with scenarios {
 test "compare accepts what derive prints" with scenarios {
   equation = each(duffing, stiff, `"3 x'' + 2 x + eps x^3 = 0"`)
   with_tool(() => {
-    write_file("table", run_command("derive {equation} -n 3 --amplitude fundamental --at 2").stdout)
-    result = run_command("compare {equation} table")
-    expect result.exit_code == 0
-    expect findings(result) == "Compared 15 entries through eps^3: no disagreement.\n"
+    derived = run_command("derive {equation} -n 3 --amplitude fundamental --at 2").stdout
+    expect round_trip(equation, derived) == "Compared 15 entries through eps^3: no disagreement.\n"
   })
 }
 
@@ -352,8 +376,6 @@ test "compare finds a wrong entry after a comment that ends with a carriage retu
     )
   })
 }
-
-const hidden_entry = "an unusual line break in the comment may hide an entry, so use a line feed"
 
 test "a line break in Latin-1 can't hide a wrong entry" with scenarios {
   with_tool(() => {
@@ -423,11 +445,9 @@ test "compare marks nothing wrong in a table that it can't use" with scenarios {
       "the table: it doesn't say what A means, so add a line `amplitude: NAME`, with one of initial, fundamental, swing"
     )
     expect run_command("compare {duffing} -", input: "amplitude: swing\nomega[1] = 3/8\n")
-      == refused(
-        "the table: its entries leave out A, so add their powers of A, or a line such as `A = 1`"
-      )
+      == refused(unstated_value)
     expect run_command("compare {duffing} -", input: "omega[1] = 0.375\n")
-      == refused("the table: line 1, column 12: write a decimal as a fraction, such as 3/8")
+      == refused("the table: line 1, column 12: {decimal}")
     expect run_command("compare {duffing} old") == refused(`"old": no such file or folder`)
   })
 }
@@ -449,14 +469,9 @@ test "a reader that goes away ends the tool with 141" with scenarios {
   })
 }
 
-const radius = `"x'' = (1 - eps^2)/x^3 - 1/x^2"`
-
 test "derive gives r/a in powers of the eccentricity" with scenarios {
   stdout = """
-    # x'' = (1 - eps^2)/x^3 - 1/x^2, through eps^4
-    # omega = sum of omega[n] eps^n, and omega^2 = sum of omega^2[n] eps^n
-    # x = sum of x[n,k] eps^n cos(k tau), where tau = omega t
-    amplitude: initial  # eps A is x - x[0,0] at tau = 0
+    {heading("x'' = (1 - eps^2)/x^3 - 1/x^2", 4, initial_about)}
     about: 1
     A = -1
 
@@ -491,10 +506,7 @@ test "derive gives r/a in powers of the eccentricity" with scenarios {
 
 test "derive gives the perihelion's advance" with scenarios {
   stdout = """
-    # x'' + x = 1 + eps x^2, through eps^3
-    # omega = sum of omega[n] eps^n, and omega^2 = sum of omega^2[n] eps^n
-    # x = sum of x[n,k] eps^n cos(k tau), where tau = omega t
-    amplitude: initial  # eps A is x - x[0,0] at tau = 0
+    {heading("x'' + x = 1 + eps x^2", 3, initial_about)}
     about: 1
 
     omega[0] = 1
@@ -527,10 +539,7 @@ test "derive gives the perihelion's advance" with scenarios {
 test "the heading has the equation as typed, on one line, and C in lowest terms" with scenarios {
   equation = " x''  = 2/x^3 - 1/x^2\n  - eps/x^4 "
   stdout = """
-    # x'' = 2/x^3 - 1/x^2 - eps/x^4, through eps^2
-    # omega = sqrt(1/8) * sum of omega[n] eps^n, and omega^2 = 1/8 * sum of omega^2[n] eps^n
-    # x = sum of x[n,k] eps^n cos(k tau), where tau = omega t
-    amplitude: swing  # eps A is half the difference between x at tau = 0 and at tau = pi
+    {heading("x'' = 2/x^3 - 1/x^2 - eps/x^4", 2, swing_about, stiffness: "1/8")}
     frequency: relative
     about: 2
 
@@ -581,14 +590,13 @@ test "derive refuses what it can't take about a point" with scenarios {
     expect run_command(`derive "x'' = 1 - 1/x" --about 1 --order 2`) == refused(
       "the equation: with eps = 0 it has to oscillate about that point, but the force's linear part doesn't pull back"
     )
-    expect run_command(`derive "x'' + 1/x^2 (x - 1) = 0" --about 1 --order 2`) == refused(
-      "the equation, column 13: this factor may or may not be part of the divisor, so write `*` or more parentheses"
-    )
+    expect run_command(`derive "x'' + 1/x^2 (x - 1) = 0" --about 1 --order 2`)
+      == refused("the equation, column 13: {unclear_factor}")
     expect run_command("derive {radius} -n 1 --about 1/0") == refused("--about: division by zero")
     expect run_command("derive {radius} -n 1 --about eps")
       == refused("--about: expected a number or (")
     expect run_command("derive {radius} -n 1 --about 4/2(2)")
-      == refused("--about, column 4: {formula.DivisorFault.unclear_parentheses.message}")
+      == refused("--about, column 4: {unclear_parentheses}")
   })
 }
 
@@ -615,10 +623,7 @@ test "compare finds the slips in a table of r/a" with scenarios {
 
     """
   stdout = """
-    # x'' = (1 - eps^2)/x^3 - 1/x^2, through eps^6
-    # omega = sum of omega[n] eps^n, and omega^2 = sum of omega^2[n] eps^n
-    # x = sum of x[n,k] eps^n cos(k tau), where tau = omega t
-    amplitude: swing  # eps A is half the difference between x at tau = 0 and at tau = pi
+    {heading("x'' = (1 - eps^2)/x^3 - 1/x^2", 6, swing_about)}
     about: 1
     A = -1
 
@@ -657,10 +662,7 @@ test "units and other conventions are taken about the table's C, even from its l
 
     """
   stdout = """
-    # x'' = 4/x^3 - 1/x^2, through eps^3
-    # omega = sum of omega[n] eps^n, and omega^2 = sum of omega^2[n] eps^n
-    # x = sum of x[n,k] eps^n cos(k tau), where tau = omega t
-    amplitude: initial  # eps A is x - x[0,0] at tau = 0
+    {heading("x'' = 4/x^3 - 1/x^2", 3, initial_about)}
     frequency: absolute
     about: 4
 
@@ -692,10 +694,7 @@ test "compare reaches order 20 of r/a" with scenarios {
 
     """
   stdout = """
-    # x'' = (1 - eps^2)/x^3 - 1/x^2, through eps^20
-    # omega = sum of omega[n] eps^n, and omega^2 = sum of omega^2[n] eps^n
-    # x = sum of x[n,k] eps^n cos(k tau), where tau = omega t
-    amplitude: initial  # eps A is x - x[0,0] at tau = 0
+    {heading("x'' = (1 - eps^2)/x^3 - 1/x^2", 20, initial_about)}
     about: 1
     A = -1
 
@@ -714,10 +713,8 @@ test "compare accepts what derive prints about a point" with scenarios {
   options =
     "-n {each(0, 3)} --amplitude {each(Convention.all).name} {each("", "--at 0", "--at -1/2")}"
   with_tool(() => {
-    derived = run_command("derive {equation} --about {center} {options}")
-    result = run_command("compare {equation} -", input: derived.stdout)
-    expect result.exit_code == 0 and findings(result).ends_with(": no disagreement.\n")
-    expect result.stdout.cut_text("\n\n").0 == derived.stdout.cut_text("\n\n").0
+    derived = run_command("derive {equation} --about {center} {options}").stdout
+    _ = round_trip(equation, derived)
   })
 }
 
@@ -725,7 +722,7 @@ test "a table's own fault is reported, if its equation needs the table's C" with
   command = "compare {each(radius, `"x'' = 1 - x^2"`, `"x'' + x = 1"`)} -"
   with_tool(() => {
     expect run_command(command, input: "x[0,0] = 1.0\rabout: 1")
-      == refused("the table: line 1, column 10: write a decimal as a fraction, such as 3/8")
+      == refused("the table: line 1, column 10: {decimal}")
     expect run_command(command, input: "\u{feff}about: 1/0")
       == refused("the table: line 1, column 10: division by zero")
     expect run_command(command, input: "amplitude: swing\n# page 2\u{c}about: 1\nx[0,0] = 1")
@@ -776,11 +773,7 @@ test "an orbit with no C is pointed to --about and about:" with scenarios {
 test "compare finds a slip in a table of periods, and a dropped row" with scenarios {
   input = "amplitude: initial\nperiod[0] = 1\nperiod[2] = 75/256 A^4\nperiod[3] = -315/2048 A^6\n"
   stdout = """
-    # x'' + x + eps x^3 = 0, through eps^3
-    # omega = sum of omega[n] eps^n, and omega^2 = sum of omega^2[n] eps^n
-    # period = 2 pi * sum of period[n] eps^n
-    # x = sum of x[n,k] eps^n cos(k tau), where tau = omega t
-    amplitude: initial  # A is x at tau = 0
+    {heading("x'' + x + eps x^3 = 0", 3, initial, has_period: true)}
 
     line 3: period[2]
       table:   75/256 A^4
@@ -808,11 +801,7 @@ test "a period that may be in other units is refused, and not marked wrong" with
 test "--period prints the period after each order's frequency" with scenarios {
   command = `derive "x'' + x + eps x^3 = 0" --order 3 --period`
   stdout = """
-    # x'' + x + eps x^3 = 0, through eps^3
-    # omega = sum of omega[n] eps^n, and omega^2 = sum of omega^2[n] eps^n
-    # period = 2 pi * sum of period[n] eps^n
-    # x = sum of x[n,k] eps^n cos(k tau), where tau = omega t
-    amplitude: initial  # A is x at tau = 0
+    {heading("x'' + x + eps x^3 = 0", 3, initial, has_period: true)}
 
     omega[0] = 1
     omega^2[0] = 1
@@ -847,11 +836,7 @@ test "--period prints the period after each order's frequency" with scenarios {
 test "the period gives the perihelion's advance" with scenarios {
   command = `derive "x'' + x = 1 + eps x^2" --about 1 --amplitude fundamental --period --order 3`
   stdout = """
-    # x'' + x = 1 + eps x^2, through eps^3
-    # omega = sum of omega[n] eps^n, and omega^2 = sum of omega^2[n] eps^n
-    # period = 2 pi * sum of period[n] eps^n
-    # x = sum of x[n,k] eps^n cos(k tau), where tau = omega t
-    amplitude: fundamental  # eps A is the whole coefficient of cos(tau)
+    {heading("x'' + x = 1 + eps x^2", 3, fundamental_about, has_period: true)}
     about: 1
 
     omega[0] = 1
@@ -883,11 +868,7 @@ test "the period gives the perihelion's advance" with scenarios {
 test "a pendulum's period is printed even where it's 0" with scenarios {
   command = `derive "x'' + x - x^3/6 + x^5/120 - x^7/5040 = 0" --period --about 0 --at 1 --order 6`
   stdout = """
-    # x'' + x - x^3/6 + x^5/120 - x^7/5040 = 0, through eps^6
-    # omega = sum of omega[n] eps^n, and omega^2 = sum of omega^2[n] eps^n
-    # period = 2 pi * sum of period[n] eps^n
-    # x = sum of x[n,k] eps^n cos(k tau), where tau = omega t
-    amplitude: initial  # eps A is x - x[0,0] at tau = 0
+    {heading("x'' + x - x^3/6 + x^5/120 - x^7/5040 = 0", 6, initial_about, has_period: true)}
     about: 0
     A = 1
 
@@ -932,11 +913,7 @@ test "a pendulum's period is printed even where it's 0" with scenarios {
 test "the period's heading has the same root as omega's" with scenarios {
   command = `derive "x'' + 2 x + eps x^2 = 0" --order 3 --period`
   stdout = """
-    # x'' + 2 x + eps x^2 = 0, through eps^3
-    # omega = sqrt(2) * sum of omega[n] eps^n, and omega^2 = 2 * sum of omega^2[n] eps^n
-    # period = 2 pi / sqrt(2) * sum of period[n] eps^n
-    # x = sum of x[n,k] eps^n cos(k tau), where tau = omega t
-    amplitude: initial  # A is x at tau = 0
+    {heading("x'' + 2 x + eps x^2 = 0", 3, initial, stiffness: "2", has_period: true)}
     frequency: relative
 
     omega[0] = 1
@@ -975,11 +952,7 @@ test "the period's heading has the same root as omega's" with scenarios {
 test "the period is taken with a convention, a C and a number for A" with scenarios {
   command = `derive "x'' = 4/x^3 - 1/x^2" --about 4 --amplitude swing --at 1/2 --order 4 --period`
   stdout = """
-    # x'' = 4/x^3 - 1/x^2, through eps^4
-    # omega = sqrt(1/64) * sum of omega[n] eps^n, and omega^2 = 1/64 * sum of omega^2[n] eps^n
-    # period = 2 pi / sqrt(1/64) * sum of period[n] eps^n
-    # x = sum of x[n,k] eps^n cos(k tau), where tau = omega t
-    amplitude: swing  # eps A is half the difference between x at tau = 0 and at tau = pi
+    {heading("x'' = 4/x^3 - 1/x^2", 4, swing_about, stiffness: "1/64", has_period: true)}
     frequency: relative
     about: 4
     A = 1/2
@@ -1020,11 +993,7 @@ test "the period is taken with a convention, a C and a number for A" with scenar
 test "an orbit's period doesn't depend on its eccentricity" with scenarios {
   command = `derive "x'' = (1 - eps^2)/x^3 - 1/x^2" --about 1 --at -1 --order 2 --period`
   stdout = """
-    # x'' = (1 - eps^2)/x^3 - 1/x^2, through eps^2
-    # omega = sum of omega[n] eps^n, and omega^2 = sum of omega^2[n] eps^n
-    # period = 2 pi * sum of period[n] eps^n
-    # x = sum of x[n,k] eps^n cos(k tau), where tau = omega t
-    amplitude: initial  # eps A is x - x[0,0] at tau = 0
+    {heading("x'' = (1 - eps^2)/x^3 - 1/x^2", 2, initial_about, has_period: true)}
     about: 1
     A = -1
 
@@ -1051,11 +1020,7 @@ test "an orbit's period doesn't depend on its eccentricity" with scenarios {
 test "at order 0, the period is the linear one" with scenarios {
   command = `derive "x'' + 4 x + eps x^3 = 0" --order 0 --period`
   stdout = """
-    # x'' + 4 x + eps x^3 = 0, through eps^0
-    # omega = sqrt(4) * sum of omega[n] eps^n, and omega^2 = 4 * sum of omega^2[n] eps^n
-    # period = 2 pi / sqrt(4) * sum of period[n] eps^n
-    # x = sum of x[n,k] eps^n cos(k tau), where tau = omega t
-    amplitude: initial  # A is x at tau = 0
+    {heading("x'' + 4 x + eps x^3 = 0", 0, initial, stiffness: "4", has_period: true)}
     frequency: relative
 
     omega[0] = 1
@@ -1078,10 +1043,7 @@ test "--period only adds lines, and compare accepts them" with scenarios {
     plain = run_command("derive {equation} {about} {options}").stdout
     derived = run_command("derive {equation} {about} {options} --period").stdout
     expect derived.lines().filter(line => not line.contains("period")) == plain.lines()
-
-    result = run_command("compare {equation} -", input: derived)
-    expect result.exit_code == 0 and findings(result).ends_with(": no disagreement.\n")
-    expect result.stdout.cut_text("\n\n").0 == derived.cut_text("\n\n").0
+    _ = round_trip(equation, derived)
   })
 }
 
@@ -1096,27 +1058,21 @@ test "--period takes no value, and is only for derive" with scenarios {
 }
 
 test "about a point, a paper's / is refused, and not misread" with scenarios {
-  advice = "so write `*` or more parentheses"
   input = "amplitude: initial\nabout: 1\nomega[1] = 1/2\n"
   with_tool(() => {
-    expect run_command(`compare "x'' = 1/x^3 - 1/x^2 - eps/2x^4" -`, input: input) == refused(
-      "the equation, column 28: this factor may or may not be part of the divisor, {advice}"
-    )
+    expect run_command(`compare "x'' = 1/x^3 - 1/x^2 - eps/2x^4" -`, input: input)
+      == refused("the equation, column 28: {unclear_factor}")
     expect run_command(`compare "x'' = 1/x^3 - 1/x^2 - eps/(2x^4)" -`, input: input).exit_code == 0
     expect run_command(`derive "x'' + x/(1 + x^2)^3/2 = 0" --about 0 --order 2`) == refused(
-      "the equation, column 20: this `/` may or may not be part of the exponent, which has to be a whole number, {advice}"
+      "the equation, column 20: this `/` may or may not be part of the exponent, which has to be a whole number, so write `*` or more parentheses"
     )
   })
 }
 
 test "about a point, a / that leaves no doubt is read" with scenarios {
-  equation = `"x'' = 1/x^3 - 1/x^2 - eps/(2x^4) + eps/2 x^2 - eps (1 + x)^3/48"`
+  equation = "x'' = 1/x^3 - 1/x^2 - eps/(2x^4) + eps/2 x^2 - eps (1 + x)^3/48"
   stdout = """
-    # x'' = 1/x^3 - 1/x^2 - eps/(2x^4) + eps/2 x^2 - eps (1 + x)^3/48, through eps^3
-    # omega = sum of omega[n] eps^n, and omega^2 = sum of omega^2[n] eps^n
-    # period = 2 pi * sum of period[n] eps^n
-    # x = sum of x[n,k] eps^n cos(k tau), where tau = omega t
-    amplitude: initial  # eps A is x - x[0,0] at tau = 0
+    {heading(equation, 3, initial_about, has_period: true)}
     about: 1
     A = -1/6
 
@@ -1144,7 +1100,7 @@ test "about a point, a / that leaves no doubt is read" with scenarios {
 
     """
   with_tool(() => {
-    expect run_command("derive {equation} --about 1 --at -1/6 --order 3 --period")
+    expect run_command("derive \"{equation}\" --about 1 --at -1/6 --order 3 --period")
       == CommandResult { stdout }
   })
 }
@@ -1160,9 +1116,6 @@ test "without C, and in a number or a table, / still divides by just the next fa
   })
 }
 
-const unstated_value =
-  "the table: its entries leave out A, so add their powers of A, or a line such as `A = 1`"
-
 test "a table that's right for A = 0 is refused until it says so" with scenarios {
   command = `compare "x'' + x + eps x^3 = eps" -`
   input = "amplitude: initial\nomega[0] = 1\nomega[1] = 0\nx[1,0] = 1\n"
@@ -1176,10 +1129,7 @@ test "0 A counts as using A" with scenarios {
   command = `compare "x'' + x + eps x^2 = 0" -`
   entries = "omega[1] = 0 A\nomega[2] = -5/12\n"
   stdout = """
-    # x'' + x + eps x^2 = 0, through eps^2
-    # omega = sum of omega[n] eps^n, and omega^2 = sum of omega^2[n] eps^n
-    # x = sum of x[n,k] eps^n cos(k tau), where tau = omega t
-    amplitude: initial  # A is x at tau = 0
+    {heading("x'' + x + eps x^2 = 0", 2, initial)}
 
     line 3: omega[2]
       table:   -5/12
@@ -1248,10 +1198,7 @@ test "compare reaches order 25 of a force of several terms, with a number for A"
 
     """
   stdout = """
-    # x'' + x + eps x^2 + eps x^3 + eps x^4 + eps x^5 = 0, through eps^25
-    # omega = sum of omega[n] eps^n, and omega^2 = sum of omega^2[n] eps^n
-    # x = sum of x[n,k] eps^n cos(k tau), where tau = omega t
-    amplitude: initial  # A is x at tau = 0
+    {heading("x'' + x + eps x^2 + eps x^3 + eps x^4 + eps x^5 = 0", 25, initial)}
     A = 1
 
     line 9: x[25,101]
@@ -1282,18 +1229,14 @@ test "a table's fault is reported where C might mend the equation, even with no 
   input = "amplitude: initial\nx[0,0] = 1.0\nabout: 1\n"
   with_tool(() => {
     expect run_command(`compare "x'' = 1 - x^2" -`, input: input)
-      == refused("the table: line 2, column 10: write a decimal as a fraction, such as 3/8")
+      == refused("the table: line 2, column 10: {decimal}")
   })
 }
 
 test "a constant force moves a motion that starts at 0, and shifts its period" with scenarios {
   command = `derive "x'' + x + eps/2x^3 = eps" --order 4 --at 0 --period`
   stdout = """
-    # x'' + x - eps + 1/2 eps x^3 = 0, through eps^4
-    # omega = sum of omega[n] eps^n, and omega^2 = sum of omega^2[n] eps^n
-    # period = 2 pi * sum of period[n] eps^n
-    # x = sum of x[n,k] eps^n cos(k tau), where tau = omega t
-    amplitude: initial  # A is x at tau = 0
+    {heading("x'' + x - eps + 1/2 eps x^3 = 0", 4, initial, has_period: true)}
     A = 0
 
     omega[0] = 1
@@ -1329,10 +1272,7 @@ test "a constant force moves a motion that starts at 0, and shifts its period" w
 test "about a point, parentheses let a / follow an exponent" with scenarios {
   command = `derive "x'' + x/((1 + x)^3)/2 + x/(1 + x)^2/(2) + 1/2 (x^2 + x^3) = 0" --about 0 --order 2 --amplitude fundamental`
   stdout = """
-    # x'' + x/((1 + x)^3)/2 + x/(1 + x)^2/(2) + 1/2 (x^2 + x^3) = 0, through eps^2
-    # omega = sum of omega[n] eps^n, and omega^2 = sum of omega^2[n] eps^n
-    # x = sum of x[n,k] eps^n cos(k tau), where tau = omega t
-    amplitude: fundamental  # eps A is the whole coefficient of cos(tau)
+    {heading("x'' + x/((1 + x)^3)/2 + x/(1 + x)^2/(2) + 1/2 (x^2 + x^3) = 0", 2, fundamental_about)}
     about: 0
 
     omega[0] = 1
@@ -1354,10 +1294,7 @@ test "about a point, parentheses let a / follow an exponent" with scenarios {
 test "a period or a miscopied order that --order skips has no effect" with scenarios {
   input = "amplitude: initial\nx[0,1] = A\nx[1,3] = 1/128 A^3\nperiod[2] = 0\nx[2000,1] = 0\n"
   stdout = """
-    # x'' + 4 x + eps x^3 = 0, through eps^1
-    # omega = sqrt(4) * sum of omega[n] eps^n, and omega^2 = 4 * sum of omega^2[n] eps^n
-    # x = sum of x[n,k] eps^n cos(k tau), where tau = omega t
-    amplitude: initial  # A is x at tau = 0
+    {heading("x'' + 4 x + eps x^3 = 0", 1, initial, stiffness: "4")}
 
     Compared 2 entries through eps^1: no disagreement.
     Not compared: 2 entries of a higher order.
@@ -1380,11 +1317,7 @@ test "other conventions are tried on a table of periods, with its number for A" 
 
     """
   stdout = """
-    # x'' + x + eps x^2 + eps x^3 = 0, through eps^6
-    # omega = sum of omega[n] eps^n, and omega^2 = sum of omega^2[n] eps^n
-    # period = 2 pi * sum of period[n] eps^n
-    # x = sum of x[n,k] eps^n cos(k tau), where tau = omega t
-    amplitude: initial  # A is x at tau = 0
+    {heading("x'' + x + eps x^2 + eps x^3 = 0", 6, initial, has_period: true)}
     A = 1/2
 
     line 5: period[2]
@@ -1410,11 +1343,7 @@ test "other conventions are tried on a table of periods, with its number for A" 
 test "the perihelion's advance depends on the eccentricity" with scenarios {
   command = `derive "x'' + x = eps (1 + x)^2" --order 2 --amplitude fundamental --period`
   stdout = """
-    # x'' + x - eps - 2 eps x - eps x^2 = 0, through eps^2
-    # omega = sum of omega[n] eps^n, and omega^2 = sum of omega^2[n] eps^n
-    # period = 2 pi * sum of period[n] eps^n
-    # x = sum of x[n,k] eps^n cos(k tau), where tau = omega t
-    amplitude: fundamental  # A is the whole coefficient of cos(tau)
+    {heading("x'' + x - eps - 2 eps x - eps x^2 = 0", 2, fundamental, has_period: true)}
 
     omega[0] = 1
     omega^2[0] = 1
