@@ -14,15 +14,16 @@ fn series(samples: [Sample]) -> Cosines {
   sum
 }
 
-fn shown(series: Cosines) -> List<Text> {
-  series.harmonics().map(k => "{k}: {series.coefficient(k).polynomial(0)}")
+// Lists each harmonic with its coefficient. Other modules' tests use this too.
+pub fn by_harmonic(series: Cosines) -> Text {
+  series.harmonics().map(k => "{k}: {series.coefficient(k).polynomial(0)}").join(", ")
 }
 
 test "powers of a cosine" {
   x = single(whole(1), Mode { harmonic: 1, power: 1 })
-  expect shown(x.mul(x)) == ["0: 1/2 A^2", "2: 1/2 A^2"]
-  expect shown(x.mul(x).mul(x)) == ["1: 3/4 A^3", "3: 1/4 A^3"]
-  expect shown(x.mul(x).second_derivative()) == ["2: -2 A^2"]
+  expect by_harmonic(x.mul(x)) == "0: 1/2 A^2, 2: 1/2 A^2"
+  expect by_harmonic(x.mul(x).mul(x)) == "1: 3/4 A^3, 3: 1/4 A^3"
+  expect by_harmonic(x.mul(x).second_derivative()) == "2: -2 A^2"
   expect x.mul(x).coefficient(1).is_zero()
 }
 
@@ -36,7 +37,7 @@ test "multiplication distributes over addition" (
   c: List<Sample>,
 ) {
   (x, y, z) = (series(a), series(b), series(c))
-  expect shown(x.mul(y.add(z))) == shown(y.mul(x).add(z.mul(x)))
+  expect by_harmonic(x.mul(y.add(z))) == by_harmonic(y.mul(x).add(z.mul(x)))
 }
 
 test "a coefficient with several powers of A, and a number in its place" {
@@ -54,6 +55,7 @@ test "a coefficient with several powers of A, and a number in its place" {
 test "dividing by A - root undoes multiplying by it" (samples: List<Sample>, top: i8) {
   (steady, root) = (series(samples).at_start(), ratio(top, 3))
   multiple = steady.mul(single(whole(1), Mode { harmonic: 0, power: 1 }).sub(constant(root)))
-  expect multiple.divide_by_amplitude_minus(root) is some(found) and shown(found) == shown(steady)
+  expect multiple.divide_by_amplitude_minus(root) is some(found)
+    and by_harmonic(found) == by_harmonic(steady)
   expect multiple.add(constant(whole(1))).divide_by_amplitude_minus(root) is none
 }

@@ -1,4 +1,5 @@
 // The expected values are the textbook ones, or come from a closed form that the test names.
+import ./cosines { by_harmonic }
 
 const duffing = "x'' + x + eps x^3 = 0"
 
@@ -10,22 +11,18 @@ fn shown(series: [Cosines]) -> Text {
   series.map(each => "{each.at_start().polynomial(0)}").join(", ")
 }
 
-fn harmonics(x: Cosines) -> Text {
-  x.harmonics().map(k => "{k}: {x.coefficient(k).polynomial(0)}").join(", ")
-}
-
 test "Duffing's oscillator, released from x = A" {
   solution = solved(duffing, :initial, 4)
   expect shown(solution.omega) == "1, 3/8 A^2, -21/256 A^4, 81/2048 A^6, -6549/262144 A^8"
-  expect harmonics(solution.x[1]) == "1: -1/32 A^3, 3: 1/32 A^3"
-  expect harmonics(solution.x[2]) == "1: 23/1024 A^5, 3: -3/128 A^5, 5: 1/1024 A^5"
+  expect by_harmonic(solution.x[1]) == "1: -1/32 A^3, 3: 1/32 A^3"
+  expect by_harmonic(solution.x[2]) == "1: 23/1024 A^5, 3: -3/128 A^5, 5: 1/1024 A^5"
 }
 
 test "Duffing's oscillator, with A as its fundamental" {
   solution = solved(duffing, :fundamental, 2)
   expect shown(solution.omega) == "1, 3/8 A^2, -15/256 A^4"
   expect shown(solution.omega_squared) == "1, 3/4 A^2, 3/128 A^4"
-  expect harmonics(solution.x[2]) == "3: -21/1024 A^5, 5: 1/1024 A^5"
+  expect by_harmonic(solution.x[2]) == "3: -21/1024 A^5, 5: 1/1024 A^5"
 }
 
 test "a quadratic force moves the center" {
@@ -33,7 +30,7 @@ test "a quadratic force moves the center" {
 
   // omega is 1 - 5/12 eps^2 a^2, where the fundamental a is A + eps A^2 / 3.
   expect shown(solution.omega) == "1, 0, -5/12 A^2, -5/18 A^3"
-  expect harmonics(solution.x[1]) == "0: -1/2 A^2, 1: 1/3 A^2, 2: 1/6 A^2"
+  expect by_harmonic(solution.x[1]) == "0: -1/2 A^2, 1: 1/3 A^2, 2: 1/6 A^2"
 }
 
 test "a pendulum" {
@@ -48,8 +45,8 @@ test "a stiffer spring has omega = sqrt(1 + eps)" {
 }
 
 test "a constant force gives x = eps + (A - eps) cos(tau)" {
-  expect harmonics(solved("x'' + x = eps", :initial, 2).x[1]) == "0: 1, 1: -1"
-  expect harmonics(solved("x'' + x = eps", each(:swing, :fundamental), 2).x[1]) == "0: 1"
+  expect by_harmonic(solved("x'' + x = eps", :initial, 2).x[1]) == "0: 1, 1: -1"
+  expect by_harmonic(solved("x'' + x = eps", each(:swing, :fundamental), 2).x[1]) == "0: 1"
 }
 
 test "a number is put in early only where that saves time" {
@@ -71,7 +68,7 @@ test "the number that starts a motion at rest depends on the convention" {
 
 test "order 0 is the linear oscillator" {
   solution = solved(duffing, each(Convention.all), 0)
-  expect shown(solution.omega) == "1" and solution.x.map(x => harmonics(x)) == ["1: A"]
+  expect shown(solution.omega) == "1" and solution.x.map(x => by_harmonic(x)) == ["1: A"]
 }
 
 fn solved_about(equation: Str, center: Int, convention: Convention, order: u32) -> Solution {
@@ -87,13 +84,13 @@ test "an orbit keeps Kepler's third law" {
 
 test "a force of order eps at the point gives x = 3 + eps (2 + (A - 2) cos(tau))" {
   equation = "x'' + x = 3 + 2 eps"
-  expect solved_about(equation, 3, :initial, 1).x.map(x => harmonics(x))
+  expect solved_about(equation, 3, :initial, 1).x.map(x => by_harmonic(x))
     == ["0: 3", "0: 2, 1: -2 + A", ""]
-  expect solved_about(equation, 3, each(:swing, :fundamental), 1).x.map(x => harmonics(x))
+  expect solved_about(equation, 3, each(:swing, :fundamental), 1).x.map(x => by_harmonic(x))
     == ["0: 3", "0: 2, 1: A", ""]
 }
 
-test "the perihelion's advance is (1 - 4 eps)^(1/4), for a circular orbit" {
+test "a nearly circular orbit's omega is (1 - 4 eps)^(1/4)" {
   solution = solved_about("x'' + x = 1 + eps x^2", 1, :swing, 4)
   expect solution.omega[..5].map(omega => "{omega.number(0, whole(0))}")
     == ["1", "-1", "-3/2", "-7/2", "-77/8"]
@@ -102,5 +99,5 @@ test "the perihelion's advance is (1 - 4 eps)^(1/4), for a circular orbit" {
 test "about 0, a large cubic force is Duffing's with eps^2 for eps" {
   solution = solved_about("x'' + x + x^3 = 0", 0, :initial, 4)
   expect shown(solution.omega[..5]) == "1, 0, 3/8 A^2, 0, -21/256 A^4"
-  expect harmonics(solution.x[3]) == "1: -1/32 A^3, 3: 1/32 A^3"
+  expect by_harmonic(solution.x[3]) == "1: -1/32 A^3, 3: 1/32 A^3"
 }

@@ -1,4 +1,5 @@
 import scan
+import ./cosines { by_harmonic }
 import ./formula
 
 type Order = u32 where 1 <= it <= 3
@@ -55,7 +56,7 @@ fn substituted(text: Str) -> Text {
   var input = scan.new(text)
   value = formula.read_expression(edit input, [:acceleration, :x, :eps])
   substitute(value, Motion { x, acceleration: [zero, one, zero] })
-    .map(order => order.harmonics().map(k => "{k}: {order.polynomial(k)}").join(", "))
+    .map(order => by_harmonic(order))
     .join("; ")
 }
 
