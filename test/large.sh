@@ -1,6 +1,7 @@
 #!/bin/sh
 # Derives long tables with the built program, and finds one changed digit near the end of each.
 set -eu
+. "$(dirname "$0")/expect.sh"
 
 try() {
   equation=$1 order=$2
@@ -9,9 +10,7 @@ try() {
   "$PROGRAM" compare "$equation" right | grep -q "through eps^$order: no disagreement"
 
   sed "/^omega\[$order\]/s|/|1/|" right > miscopied
-  code=0
-  "$PROGRAM" compare "$equation" miscopied > out || code=$?
-  [ "$code" = 1 ]
+  expect_exit 1 "$PROGRAM" compare "$equation" miscopied
   grep -q ": 1 wrong, first at line [0-9]*, omega\[$order\]" out
 }
 
@@ -24,9 +23,7 @@ try "x'' = 1/x^4294967295 - 1/x^4294967294" 6 --about 1
 
 "$PROGRAM" derive "x'' + x + eps x^3 = 0" --order 100 --period > right
 sed '/^period\[100\]/s|/|1/|' right > miscopied
-code=0
-"$PROGRAM" compare "x'' + x + eps x^3 = 0" miscopied > out || code=$?
-[ "$code" = 1 ]
+expect_exit 1 "$PROGRAM" compare "x'' + x + eps x^3 = 0" miscopied
 grep -q ': 1 wrong, first at line [0-9]*, period\[100\]' out
 
 # Order 20 of r/a has to take under 10 seconds.

@@ -1,24 +1,24 @@
 #!/bin/sh
 # With a number for A, a force of several terms has to take under 10 seconds.
 set -eu
+. "$(dirname "$0")/expect.sh"
 
-# Runs the program, and expects this exit code. One that's too slow exits with 124.
+# A run that's too slow exits with 124.
 timed() {
-  expected_code=$1
+  wanted=$1
   shift
-  code=0
-  timeout 10 "$PROGRAM" "$@" || code=$?
-  [ "$code" = "$expected_code" ] || { echo "$*: exit code $code" >&2; exit 1; }
+  expect_exit "$wanted" timeout 10 "$PROGRAM" "$@"
 }
 
 # A slip in the last order makes compare try the other conventions too.
 try() {
   equation=$1
   shift
-  timed 0 derive "$equation" --order 25 "$@" > right
-  timed 0 compare "$equation" right > out
+  timed 0 derive "$equation" --order 25 "$@"
+  cp out right
+  timed 0 compare "$equation" right
   sed '/^omega\[25\]/s|$| + 1|' right > miscopied
-  timed 1 compare "$equation" miscopied > out
+  timed 1 compare "$equation" miscopied
   grep -q ': 1 wrong, first at line [0-9]*, omega\[25\]' out
 }
 
@@ -40,4 +40,4 @@ done
 
 # With one term, putting a long number in early would be many times slower than putting it in last.
 long=12345678901234567890123/9876543210987654321
-timed 0 derive "x'' + x + eps x^3 = 0" --order 70 --at "$long" > out
+timed 0 derive "x'' + x + eps x^3 = 0" --order 70 --at "$long"
