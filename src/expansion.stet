@@ -1,5 +1,5 @@
 // Series in eps, for claims. Item n of a list is the coefficient of eps^n.
-part proofs/expansion
+part proofs/expansion, proofs/expansion_laws
 
 import ./rational { Rational, integer }
 
@@ -23,6 +23,11 @@ pub spec fn zero(size: Int) -> [Rational] { range_list(0, size).map(_ => integer
 
 pub spec fn one(size: Int) -> [Rational] {
   range_list(0, size).map(n => integer(if n == 0 { 1 } else { 0 }))
+}
+
+// The series `value eps^order`.
+pub spec fn single(value: Rational, order: Int, size: Int) -> [Rational] {
+  range_list(0, size).map(n => if n == order { value } else { integer(0) })
 }
 
 pub spec fn power(x: [Rational], exponent: Int) -> [Rational] {

@@ -1,5 +1,5 @@
 // The rational numbers, for claims. They're slow and plain, and no part of the program runs them.
-part proofs/rational
+part proofs/rational, proofs/rational_laws
 
 import big
 

@@ -66,17 +66,8 @@ proof fn product_is_linear(
     }
 
     rational.distributes(factor, a[0].times(c[n]), rest_a)
-    swap_middle(first_a, first_b, factor.times(rest_a), rest_b)
+    rational.swap_middle(first_a, first_b, factor.times(rest_a), rest_b)
   }
-}
-
-proof fn swap_middle(a: Rational, b: Rational, c: Rational, d: Rational) {
-  claim a.plus(b).plus(c.plus(d)) == a.plus(c).plus(b.plus(d))
-
-  rational.sums_regroup(a, b, c.plus(d))
-  rational.sums_regroup(b, c, d)
-  rational.sums_regroup(c, b, d)
-  rational.sums_regroup(a, c, b.plus(d))
 }
 
 proof fn product_regroups(a: [Rational], b: [Rational], c: [Rational], n: Int) {
