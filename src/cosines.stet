@@ -99,6 +99,11 @@ pub spec fn Cosines.is_steady_at(self, at: Point) -> Bool {
   @value(at) == @height(0, integer(at.amplitude))
 }
 
+// Whether it has no harmonic but 0, for any A.
+pub spec fn Cosines.is_still(self) -> Bool {
+  every term in @terms { term.mode.harmonic == 0 }
+}
+
 // Adds up terms, and merges those that have the same mode.
 type Collector { terms: List<Term> = [], positions: Map<Mode, Size> = Map() }
   claim every mode, index in @positions { index < @terms.size and @terms[index].mode == mode }
@@ -375,6 +380,7 @@ pub fn Cosines.harmonics(self) -> List<Size> {
 }
 
 pub fn Cosines.is_steady(self) -> Bool {
+  claim result == @is_still()
   claim every at: Point {
     if result { @is_steady_at(at) }
   } by {

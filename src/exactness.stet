@@ -143,19 +143,73 @@ pub spec fn error(oscillator: Oscillator, solution: Solution, at: Point) -> [Rat
   left_side(oscillator.equation, values(solution.x, at), acceleration(oscillator, solution, at))
 }
 
+// The first order of x that the amplitude is in.
+pub spec fn first_order(oscillator: Oscillator) -> Int {
+  if oscillator.equation is :about(_, _) { 1 } else { 0 }
+}
+
+// How many orders after that the motion begins.
+pub spec fn delay(form: Form) -> Int {
+  if form is :near(_) { 1 } else { 0 }
+}
+
+// x stands still below the order `lead`, and there it has a cos(tau). That's multiplied by a number
+// other than 0 if A is fixed, and otherwise by A plus a number.
+pub spec fn starts_moving(solution: Solution, lead: Int) -> Bool {
+  x = solution.x.get(lead) else return false
+  offset = x.height(1, integer(0))
+  every n in 0..lead { solution.x[n].is_still() }
+    and (solution.form is not :fixed(_) or offset != integer(0))
+    and every at: Point {
+      x.height(1, integer(at.amplitude))
+        == if solution.form is :fixed(_) { offset } else { offset.plus(integer(at.amplitude)) }
+    }
+}
+
 // The series solves the equation through this order, and has the stated amplitude. Any omega[order]
-// would pass unless it acted on something that moves. So about C, the series goes an order further,
-// and near a number, one more. With a fixed number, it has to move from the start.
+// would pass unless it acted on something that moves, so the series goes that many orders beyond
+// the first one that does.
 pub spec fn solves(solution: Solution, oscillator: Oscillator, order: Int) -> Bool {
-  first = if oscillator.about() is none { 0 } else { 1 }
-  size = first + order + if solution.form is :near(_) { 2 } else { 1 }
+  lead = first_order(oscillator) + delay(solution.form)
+  size = lead + order + 1
   solution.x.size == size
     and solution.omega.size == size
     and solution.omega_squared.size == size
-    and (solution.form is not :fixed(_)
-      or (solution.x.get(first) is some(x) and x.height(1, integer(0)) != integer(0)))
+    and starts_moving(solution, lead)
     and every at: Point {
       keeps_amplitude(solution, oscillator.about(), at) and keeps_frequency(solution, at)
     }
     and every at: Point { error(oscillator, solution, at) == expansion.zero(size) }
+}
+
+// The part of an equation that's linear in the motion: `force + mass (y'' + stiffness y)`.
+pub spec data LinearPart { force: Rational, mass: Rational }
+
+// This takes the point's two numbers as y and y''.
+pub spec fn has_linear_part(oscillator: Oscillator, part: LinearPart, at: Point) -> Bool {
+  (y, acceleration) = (integer(at.amplitude), integer(at.cosine))
+  pull = acceleration.plus(y.times(oscillator.stiffness.value()))
+  value = part.force.plus(pull.times(part.mass))
+  if oscillator.equation is :about(center, _) {
+    left_side(oscillator.equation, [center.value(), y], [integer(0), acceleration])
+      == [integer(0), value]
+  } else {
+    left_side(oscillator.equation, [y], [acceleration]) == [value]
+  }
+}
+
+// Whether a term has a factor of eps, or else is just x'' or x.
+pub spec fn is_small_or_linear(monomial: Monomial) -> Bool {
+  monomial.eps > 0 or monomial.acceleration + monomial.x == 1
+}
+
+// The equation is a linear oscillator with this stiffness, but for terms that are smaller. That's
+// what leaves it only one solution for each amplitude.
+pub spec fn is_nearly_linear(oscillator: Oscillator) -> Bool {
+  oscillator.stiffness.value() != integer(0)
+    and (oscillator.equation is not :polynomial(value)
+      or every term in value.terms.entry_list() { is_small_or_linear(term.key) })
+    and any part: LinearPart {
+      part.mass != integer(0) and every at: Point { has_linear_part(oscillator, part, at) }
+    }
 }

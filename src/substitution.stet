@@ -7,7 +7,7 @@ import ./expansion { product_at }
 import ./expression { Expression }
 import ./fraction { Fraction, ratio, whole }
 import ./lindstedt { Form, Solution }
-import ./oscillator { Oscillator }
+import ./oscillator { Equation, Oscillator }
 import ./polynomial { Monomial, Polynomial }
 import ./rational { integer }
 
@@ -252,6 +252,19 @@ fn substitute_product(factors: [Expression], motion: Motion) -> List<Cosines> {
   total
 }
 
+fn left_side(equation: Equation, motion: Motion) -> List<Cosines> {
+  claim result.size == motion.x.size
+  claim every at: Point {
+    exactness.left_side(equation, values(motion.x, at), values(motion.acceleration, at))
+      == values(result, at)
+  }
+
+  match equation {
+    :polynomial(terms) => substitute_polynomial(terms, motion)
+    :about(_, left) => substitute(left, motion)
+  }
+}
+
 // Returns what's left of the equation at each order.
 fn residual(oscillator: Oscillator, solution: Solution) -> List<Cosines> {
   proved require solution.omega_squared.size == solution.x.size
@@ -266,11 +279,10 @@ fn residual(oscillator: Oscillator, solution: Solution) -> List<Cosines> {
     values(scaled, at) == x.map(each => each.acceleration(at).times(oscillator.stiffness.value()))
   }
 
-  motion = Motion { x, acceleration: product(solution.omega_squared, scaled) }
-  match oscillator.equation {
-    :polynomial(terms) => substitute_polynomial(terms, motion)
-    :about(_, left) => substitute(left, motion)
-  }
+  left_side(oscillator.equation, Motion {
+    x,
+    acceleration: product(solution.omega_squared, scaled),
+  })
 }
 
 fn measure_amplitude(x: Cosines, convention: Convention) -> Cosines {
@@ -285,14 +297,21 @@ fn measure_amplitude(x: Cosines, convention: Convention) -> Cosines {
   }
 }
 
-// Returns the coefficient of eps^n in the amplitude that a form stands for.
-fn wanted_amplitude(form: Form, n: Size) -> Cosines {
-  claim every at: Point { result.value(at) == exactness.stated_amplitude(form, n, at) } by {
+// Returns A.
+fn variable() -> Cosines {
+  claim every at: Point { result.value(at) == integer(at.amplitude) } by {
     rational.has_identities(integer(at.amplitude))
   }
 
+  cosines.single(whole(1), Mode { harmonic: 0, power: 1 })
+}
+
+// Returns the coefficient of eps^n in the amplitude that a form stands for.
+fn wanted_amplitude(form: Form, n: Size) -> Cosines {
+  claim every at: Point { result.value(at) == exactness.stated_amplitude(form, n, at) }
+
   match (form, n) {
-    (:general, 0) | (:near(_), 1) => cosines.single(whole(1), Mode { harmonic: 0, power: 1 })
+    (:general, 0) | (:near(_), 1) => variable()
     (:fixed(number) | :near(number), 0) => cosines.constant(number)
     else => cosines.zero()
   }
@@ -326,18 +345,82 @@ fn has_steady_frequency(solution: Solution) -> Bool {
     and every n, each in square { each.has_same_value(solution.omega_squared[n]) }
 }
 
+fn starts_moving(solution: Solution, lead: Size) -> Bool {
+  claim if result { exactness.starts_moving(solution, lead) }
+
+  x = solution.x[lead]
+  offset = x.number(1, whole(0))
+  if not solution.x[..lead].all(each => each.is_steady()) { return false }
+  if solution.form is :fixed(_) {
+    not offset.is_zero() and x.coefficient(1).has_same_value(cosines.constant(offset))
+  } else {
+    x.coefficient(1).has_same_value(cosines.constant(offset).add(variable()))
+  }
+}
+
 pub fn is_solution(solution: Solution, oscillator: Oscillator, order: u32) -> Bool {
   claim if result { exactness.solves(solution, oscillator, order) }
 
   first = if oscillator.about() is none { 0 } else { 1 }
-  size = first + Int(order) + if solution.form is :near(_) { 2 } else { 1 }
+  lead = first + if solution.form is :near(_) { 1 } else { 0 }
+  size = lead + Int(order) + 1
   solution.x.size == size
     and solution.omega.size == size
     and solution.omega_squared.size == size
-    and (solution.form is not :fixed(_) or not solution.x[first].number(1, whole(0)).is_zero())
+    and starts_moving(solution, lead)
     and has_stated_amplitude(solution, oscillator.about())
     and has_steady_frequency(solution)
     and residual(oscillator, solution).all(error => error.is_zero())
+}
+
+// Substitutes A for y and cos(tau) for y'', as two variables, to see the equation's linear part.
+fn is_nearly_linear(oscillator: Oscillator) -> Bool {
+  claim if result { exactness.is_nearly_linear(oscillator) }
+
+  if oscillator.stiffness.is_zero() { return false }
+  var x: List<Cosines> = [variable()]
+  var acceleration: List<Cosines> = [cosines.single(whole(1), Mode { harmonic: 1, power: 0 })]
+  pull = acceleration[0].add(x[0].scale(oscillator.stiffness))
+  prove every at: Point { acceleration[0].value(at) == integer(at.cosine) } by {
+    rational.has_identities(integer(at.cosine))
+  }
+
+  match oscillator.equation {
+    :polynomial(value) => if not value.terms.entry_list()
+        .all(term => is_small_or_linear(term.key)) {
+      return false
+    }
+    :about(center, _) => {
+      x.insert(0, cosines.constant(center))
+      acceleration.insert(0, cosines.zero())
+    }
+  }
+
+  motion = Motion { x, acceleration }
+  left = left_side(oscillator.equation, motion)
+  last = left[left.size - 1]
+  (force, mass) = (last.number(0, whole(0)), last.number(1, whole(0)))
+  if mass.is_zero() or not left[..left.size - 1].all(each => each.is_zero()) { return false }
+  if not last.has_same_value(cosines.constant(force).add(pull.scale(mass))) { return false }
+
+  spec part = exactness.LinearPart { force: force.value(), mass: mass.value() }
+  prove every at: Point { exactness.has_linear_part(oscillator, part, at) } by {
+    if oscillator.equation is :about(center, _) {
+      prove values(x, at) == [center.value(), integer(at.amplitude)]
+      prove values(motion.acceleration, at) == [integer(0), integer(at.cosine)]
+      prove values(left, at) == [integer(0), last.value(at)]
+    } else {
+      prove values(x, at) == [integer(at.amplitude)]
+      prove values(motion.acceleration, at) == [integer(at.cosine)]
+      prove values(left, at) == [last.value(at)]
+    }
+  }
+
+  true
+}
+
+fn is_small_or_linear(monomial: Monomial) -> Bool {
+  monomial.eps > 0 or (monomial.acceleration, monomial.x) is (1, 0) | (0, 1)
 }
 
 // Solves the equation, and gives out the solution only if it passes the check.
@@ -350,6 +433,12 @@ pub fn solve_and_check(
   proved require order <= lindstedt.max_order
   claim result.convention == convention and result.form.serves(value)
   claim exactness.solves(result, oscillator, order)
+  claim value is none or exactness.is_nearly_linear(oscillator)
+
+  // A series for one number is the general one's only because there's no other solution.
+  if value is not none and not is_nearly_linear(oscillator) {
+    panic("the equation is a linear oscillator, but for terms that are smaller")
+  }
 
   solution = lindstedt.solve(oscillator, convention, order, value)
   if not is_solution(solution, oscillator, order) { panic("the series doesn't solve the equation") }

@@ -162,3 +162,15 @@ test "a series that doesn't move is caught, since it would pass with any omega" 
 
   expect not is_solution(still, oscillator.parse("x'' + x + eps x = 0"), 1)
 }
+
+test "any equation that's accepted is nearly linear" {
+  expect is_nearly_linear(
+    each(
+      oscillator.parse(mixed),
+      oscillator.parse("-x = x''"),
+      oscillator.parse(orbit, whole(2)),
+      oscillator.parse("2 x'' + x''/x = (x'' + 1)/x - 1 + eps", whole(1)),
+      oscillator.parse("(3 x x'' - 1)/x + 1 = 0", whole(1)),
+    )
+  )
+}
