@@ -197,3 +197,10 @@ pub proof fn product_changes(
     if n <= lead { integer(0) } else { of_a.times(x[lead]) },
   )
 }
+
+pub proof fn starts_with_product(a: [Rational], b: [Rational]) {
+  require a.size > 0, b.size > 0
+  claim product(a, b)[0] == a[0].times(b[0])
+
+  rational.has_identities(a[0].times(b[0]))
+}
