@@ -50,14 +50,14 @@ spec fn slope(k: Int, c: Int) -> Int {
   }
 }
 
-spec fn curvature(k: Int, c: Int) -> Int {
+pub spec fn curvature(k: Int, c: Int) -> Int {
   if k <= 0 { return 0 }
   if k == 1 { return -c }
   2 * (-c * cosine(k - 1, c) + 2 * (1 - c * c) * slope(k - 1, c) + c * curvature(k - 1, c))
     - curvature(k - 2, c)
 }
 
-spec fn Term.height(self, at: Point) -> Int {
+pub spec fn Term.height(self, at: Point) -> Int {
   @numerator.value() * big.power(at.amplitude, @mode.power)
 }
 
@@ -85,7 +85,12 @@ pub spec fn Cosines.height(self, harmonic: Int, amplitude: Rational) -> Rational
   height_of(@terms, @denominator.value(), harmonic, amplitude)
 }
 
-spec fn height_of(terms: [Term], denominator: Int, harmonic: Int, amplitude: Rational) -> Rational {
+pub spec fn height_of(
+  terms: [Term],
+  denominator: Int,
+  harmonic: Int,
+  amplitude: Rational,
+) -> Rational {
   term = terms.last() else return integer(0)
   earlier = height_of(terms[..terms.size - 1], denominator, harmonic, amplitude)
   if term.mode.harmonic != harmonic { return earlier }

@@ -59,7 +59,7 @@ proof fn slope_by_cosines(k: Int, c: Int) {
   }
 }
 
-proof fn curvature_by_cosine(k: Int, c: Int) {
+pub proof fn curvature_by_cosine(k: Int, c: Int) {
   require k >= 0
 
   claim curvature(k, c) == -k * k * cosine(k, c)
@@ -85,7 +85,7 @@ proof fn half_turn(k: Int, c: Int) {
 }
 
 // For a whole value of A, the terms can be added up before they're divided.
-proof fn whole_height(terms: [Term], denominator: Int, harmonic: Int, at: Point) {
+pub proof fn whole_height(terms: [Term], denominator: Int, harmonic: Int, at: Point) {
   require denominator > 0
   claim height_of(terms, denominator, harmonic, integer(at.amplitude)) == quotient(
     terms.sum(term => if term.mode.harmonic == harmonic { term.height(at) } else { 0 }),

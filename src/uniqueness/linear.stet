@@ -8,7 +8,7 @@ import ../fraction { Fraction }
 import ../oscillator { Oscillator }
 import ../polynomial { Monomial }
 import ../rational { Rational, integer }
-import ./quotient { from_expression, from_terms }
+import ./clearing { from_expression, from_terms }
 import ./tree { Tree, number }
 
 // `start + eps y`.
@@ -56,7 +56,7 @@ pub proof fn stays_solved(
   if oscillator.equation is :polynomial(value) {
     prove x == y and acceleration == of_y
     prove every n in 0..x.size { cleared(oscillator).series(y, of_y)[n] == zero(x.size)[n] } by {
-      quotient.has_terms(value.terms.entry_list(), x, acceleration, n)
+      clearing.has_terms(value.terms.entry_list(), x, acceleration, n)
     }
   }
 
@@ -66,7 +66,7 @@ pub proof fn stays_solved(
     shifts(integer(0), :second, y, of_y)
     prove position.series(y, of_y) == x and inertia.series(y, of_y) == acceleration
     tree.composes(from_expression(left).top, position, inertia, y, of_y)
-    quotient.clears(left, x, acceleration)
+    clearing.clears(left, x, acceleration)
     expansion.has_identities(from_expression(left).bottom.series(x, acceleration))
   }
 }
@@ -126,9 +126,9 @@ proof fn monomial_changes(monomial: Monomial, change: Change) {
   }
 
   if monomial.eps > 0 {
-    tree.keeps_agreement(quotient.powers(monomial), u, v, old_u, old_v, n)
-    quotient.has_powers(monomial, u, v)
-    quotient.has_powers(monomial, old_u, old_v)
+    tree.keeps_agreement(clearing.powers(monomial), u, v, old_u, old_v, n)
+    clearing.has_powers(monomial, u, v)
+    clearing.has_powers(monomial, old_u, old_v)
   } else if monomial.x == 1 {
     expansion.first_power(u)
     expansion.first_power(old_u)
@@ -202,8 +202,8 @@ proof fn changes_by_gains(oscillator: Oscillator, change: Change) {
 
   (u, v, old_u, old_v) = (change.y, change.acceleration, change.old_y, change.old_acceleration)
   if oscillator.equation is :polynomial(value) {
-    quotient.has_terms(value.terms.entry_list(), u, v, n)
-    quotient.has_terms(value.terms.entry_list(), old_u, old_v, n)
+    clearing.has_terms(value.terms.entry_list(), u, v, n)
+    clearing.has_terms(value.terms.entry_list(), old_u, old_v, n)
     terms_change(value.terms.entry_list(), change)
   }
 
@@ -251,7 +251,7 @@ proof fn probes(oscillator: Oscillator, part: LinearPart, at: Point) {
   (u, v) = ([y, integer(0)], [acceleration, integer(0)])
   if oscillator.equation is :polynomial(terms) {
     tree.keeps_agreement(cleared(oscillator), u, v, [y], [acceleration], 1)
-    quotient.has_terms(terms.terms.entry_list(), [y], [acceleration], 0)
+    clearing.has_terms(terms.terms.entry_list(), [y], [acceleration], 0)
     rational.has_identities(value)
     rational.whole_numbers(1, 0)
   }
@@ -263,7 +263,7 @@ proof fn probes(oscillator: Oscillator, part: LinearPart, at: Point) {
     shifts(integer(0), :second, u, v)
     prove position.series(u, v) == x and inertia.series(u, v) == of_x
     tree.composes(from_expression(left).top, position, inertia, u, v)
-    quotient.clears(left, x, of_x)
+    clearing.clears(left, x, of_x)
     tree.keeps_agreement(from_expression(left).bottom, x, of_x, [center.value()], [integer(0)], 1)
     prove [integer(0), value] == expansion.single(value, 1, 2)
     expansion.single_times(value, 1, from_expression(left).bottom.series(x, of_x))

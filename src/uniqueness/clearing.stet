@@ -7,7 +7,7 @@ import ../polynomial { Monomial }
 import ../rational { Rational, integer }
 import ./tree { Tree, number }
 
-spec fn raised(base: Tree, exponent: Int) -> Tree {
+pub spec fn raised(base: Tree, exponent: Int) -> Tree {
   if exponent <= 0 { number(integer(1)) } else { :times(base, raised(base, exponent - 1)) }
 }
 
