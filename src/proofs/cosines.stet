@@ -145,3 +145,16 @@ proof fn no_height(terms: [Term], denominator: Int, harmonic: Int, amplitude: Ra
   require every term in terms { term.mode.harmonic != harmonic }
   claim height_of(terms, denominator, harmonic, amplitude) == integer(0)
 }
+
+pub proof fn stands_still(series: Cosines, at: Point) {
+  require series.is_still()
+  claim series.is_steady_at(at) and series.acceleration(at) == integer(0)
+
+  whole_height(series.terms, series.denominator.value(), 0, at)
+  steady_total(series.terms, at)
+  prove every term in series.terms {
+    term.height(at) * curvature(term.mode.harmonic, at.cosine) == 0
+  }
+
+  rational.same_quotient(0, series.denominator.value(), 0, 1)
+}

@@ -204,3 +204,17 @@ pub proof fn starts_with_product(a: [Rational], b: [Rational]) {
 
   rational.has_identities(a[0].times(b[0]))
 }
+
+// Multiplying one factor by eps does the same to the product.
+pub proof fn product_is_delayed(a: [Rational], delayed: [Rational], b: [Rational], n: Int) {
+  require 0 <= n < a.size, n < delayed.size, n <= b.size
+  require delayed[0] == integer(0), every i in 1..=n { delayed[i] == b[i - 1] }
+  claim product_at(a, delayed, n) == product_at(a, b, n - 1)
+
+  product_from_the_end(a, delayed, n)
+  product_of_prefixes(a, delayed[1..n + 1], a, delayed[1..], n - 1)
+  prove delayed[1..n + 1] == b[..n]
+  product_of_prefixes(a, b[..n], a, b, n - 1)
+  rational.has_identities(a[n])
+  rational.has_identities(product_at(a, b, n - 1))
+}

@@ -262,3 +262,14 @@ pub proof fn next_order_is_fixed(f: Tree, start: Int, n: Int, amplitude: [Ration
   divides_at(f, root, amplitude)
   rational.has_identities(f.at(constant(root, size))[n])
 }
+
+// Agreement at a number doesn't depend on how many more orders there are.
+pub proof fn coincide_at(f: Tree, g: Tree, value: Rational, size: Int, longer: Int) {
+  require 0 <= size <= longer
+  require agree_below(f.at(constant(value, longer)), g.at(constant(value, longer)), size)
+  claim f.at(constant(value, size)) == g.at(constant(value, size))
+
+  (short, long) = (constant(value, size), constant(value, longer))
+  tree.keeps_agreement(f, short, short, long, long, size)
+  tree.keeps_agreement(g, short, short, long, long, size)
+}
