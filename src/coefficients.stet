@@ -9,6 +9,7 @@ import ./period { period_from }
 import ./polynomial { Monomial, Polynomial }
 import ./rational { Rational, integer }
 import ./substitution
+import ./uniqueness { Rivals }
 
 // What A means, and the number that was put in its place, if one was.
 pub data Amplitude { convention: Convention, value: Fraction? = none }
@@ -70,6 +71,7 @@ pub type Coefficients {
   // convention, and for this value of A.
   claim exactness.solves(@solution, @oscillator, @order)
   claim @solution.convention == @amplitude.convention and @solution.form.serves(@amplitude.value)
+  claim @amplitude.value is none or exactness.is_nearly_linear(@oscillator)
   // The period, times omega, is exactly 1 through the order.
   claim if @period is some(series) {
     every at: Point {
@@ -261,6 +263,40 @@ pub fn derive(
 pub spec fn Coefficients.weight(self, label: Label, monomial: Monomial) -> Rational {
   relative = true_weight(@solution, @period, @amplitude, label, monomial)
   in_units(relative, label.quantity, @oscillator, @units)
+}
+
+// With a number for A, each entry is the general one with that number put in.
+pub proof fn puts_number_in(
+  numbered: Coefficients,
+  general: Coefficients,
+  label: Label,
+  monomial: Monomial,
+) {
+  require numbered.amplitude.value is not none, general.amplitude.value is none
+  require numbered.amplitude.convention == general.amplitude.convention
+  require identical(numbered.oscillator, general.oscillator), numbered.units == general.units
+  require numbered.order == general.order, label.order <= general.order
+  require label.quantity is not :period or (numbered.has_period() and general.has_period())
+
+  spec put_in = true_weight(general.solution, general.period, numbered.amplitude, label, monomial)
+  claim numbered.weight(label, monomial)
+    == in_units(put_in, label.quantity, general.oscillator, general.units)
+
+  if numbered.amplitude.value is some(number) {
+    rivals = Rivals {
+      oscillator: general.oscillator,
+      order: general.order,
+      number,
+      solution: numbered.solution,
+      general: general.solution,
+    }
+
+    uniqueness.same_frequency(rivals, label.order)
+    if label.quantity is :x(k) { uniqueness.same_motion(rivals, label.order, k) }
+    if numbered.period is some(own) and general.period is some(other) {
+      uniqueness.same_period(rivals, own, other, label.order)
+    }
+  }
 }
 
 pub fn Coefficients.get(self, label: Label) -> Polynomial {

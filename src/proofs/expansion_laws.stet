@@ -218,3 +218,36 @@ pub proof fn product_is_delayed(a: [Rational], delayed: [Rational], b: [Rational
   rational.has_identities(a[n])
   rational.has_identities(product_at(a, b, n - 1))
 }
+
+pub proof fn has_one_inverse(a: [Rational], b: [Rational], c: [Rational]) {
+  require b.size == a.size, c.size == a.size
+  require product(a, b) == one(a.size), product(a, c) == one(a.size)
+  claim b == c
+
+  products_regroup(b, a, c)
+  has_identities(b)
+  has_identities(c)
+}
+
+// Only one square root begins with 1.
+pub proof fn has_one_root(a: [Rational], b: [Rational], size: Int) {
+  require size >= 1, agree_below(product(a, a), product(b, b), size)
+  require a[0] == integer(1), b[0] == integer(1)
+  claim agree_below(a, b, size)
+  decreases size
+
+  if size > 1 {
+    (n, change) = (size - 1, a[size - 1].minus(b[size - 1]))
+    has_one_root(a, b, n)
+    rational.difference_restores(a[n], b[n])
+    rational.has_identities(change)
+    product_changes(a, b, a, b, n, 0, change, change)
+    prove product(a, a)[n] == product(b, b)[n]
+    rational.has_identities(product_at(b, b, n))
+    rational.term_cancels(product_at(b, b, n), change.plus(change), integer(0))
+    rational.distributes(change, integer(1), integer(1))
+    rational.whole_numbers(1, 1)
+    rational.whole_numbers(2, 0)
+    rational.zero_product(change, integer(2))
+  }
+}
