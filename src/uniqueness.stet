@@ -68,8 +68,6 @@ proof fn make_a_pair(rivals: Rivals, harmonic: Int) {
   claim both.is_sound()
   claim both.general_a(t) == constant(rivals.number.value(), rivals.solution.x.size)
 
-  prove waves.fits(rivals.solution.x, both.count) and waves.fits(rivals.general.x, both.count)
-  prove waves.fits(both.own().y(), both.count) and waves.fits(both.general().y(), both.count)
   if rivals.solution.form is :near(value) {
     linear.shifts(value.value(), :first, both.own_a(t), both.own_a(t))
   }
@@ -90,7 +88,6 @@ proof fn has_center(
 
   if oscillator.equation is :about(center, _) {
     x = solution.x[0]
-    prove x.is_still()
     if k == 0 {
       prove every whole: Whole { x.height(0, integer(whole.value)) == center.value() } by {
         at = Point { amplitude: whole.value, cosine: 1 }
@@ -133,7 +130,6 @@ proof fn same_square(rivals: Rivals, n: Int) {
   (both, t, size) = (rivals.pair(0), rivals.own_a(), rivals.solution.x.size)
   make_a_pair(rivals, 0)
   pair.agrees(both, t)
-  prove both.own().square().at(both.own_a(t))[n] == both.general().square().at(both.general_a(t))[n]
   waves.wave_at(rivals.solution.omega_squared, 0, t, size, n)
   waves.wave_at(rivals.general.omega_squared, 0, rivals.number.value(), size, n)
 }
@@ -145,7 +141,7 @@ pub proof fn same_frequency(rivals: Rivals, n: Int) {
 
   (both, t, number) = (rivals.pair(0), rivals.own_a(), rivals.number.value())
   (a, b) = (heights(rivals.solution.omega, t), heights(rivals.general.omega, number))
-  make_a_pair(rivals, 0)
+  make_a_pair(rivals, 0)  // Both are sound, so each omega is the root of its square.
   model.has_frequency(both.own(), t)
   model.has_frequency(both.general(), number)
   prove every i in 0..=n {
@@ -154,7 +150,6 @@ pub proof fn same_frequency(rivals: Rivals, n: Int) {
     same_square(rivals, i)
   }
 
-  same_square(rivals, n)
   expansion.has_one_root(a, b, n + 1)
   prove a[n] == b[n]
 }
@@ -169,15 +164,12 @@ proof fn period_cancels(period: [Cosines], omega: [Cosines], amplitude: Rational
   claim period.size == omega.size
   claim product(heights(omega, amplitude), heights(period, amplitude)) == one(omega.size)
 
-  prove is_period(period, omega, Point { amplitude: 0, cosine: 1 })
   prove every whole: Whole {
     product(heights(omega, integer(whole.value)), heights(period, integer(whole.value)))
       == tree.number(integer(1)).at(constant(integer(whole.value), omega.size))
   } by {
     at = Point { amplitude: whole.value, cosine: 1 }
-    prove is_period(period, omega, at)
     prove exactness.values(period, at) == heights(period, integer(whole.value))
-    prove constant(integer(1), omega.size) == one(omega.size)
   }
 
   model.product_extends(omega, period, tree.number(integer(1)), amplitude)
@@ -192,18 +184,6 @@ proof fn has_period(side: model.Model, period: [Cosines], amplitude: Rational) {
 
   claim period.size == omega.size and heights(omega, amplitude)[0] == integer(1)
   claim product(heights(omega, amplitude), heights(period, amplitude)) == one(omega.size)
-
-  prove every whole: Whole {
-    exactness.values(omega, Point { amplitude: whole.value, cosine: 1 })
-      == heights(omega, integer(whole.value))
-  } by {
-    at = Point { amplitude: whole.value, cosine: 1 }
-    model.holds_at(side, at)
-    prove every i in 0..omega.size {
-      exactness.values(side.solution.omega, at)[i]
-        == heights(side.solution.omega, integer(whole.value))[i]
-    }
-  }
 
   period_cancels(period, omega, amplitude)
   model.has_frequency(side, amplitude)
@@ -223,11 +203,9 @@ pub proof fn same_period(rivals: Rivals, period: [Cosines], general_period: [Cos
 
   (both, t, number) = (rivals.pair(0), rivals.own_a(), rivals.number.value())
   (a, b) = (heights(omega, t), heights(general_omega, number))
-  make_a_pair(rivals, 0)
   has_period(both.own(), period, t)
   has_period(both.general(), general_period, number)
   prove every i in 0..a.size { a[i] == b[i] } by { same_frequency(rivals, i) }
-  prove a == b
   expansion.has_one_inverse(a, heights(period, t), heights(general_period, number))
   prove heights(period, t)[n] == heights(general_period, number)[n]
 }

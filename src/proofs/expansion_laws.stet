@@ -9,7 +9,6 @@ proof fn product_from_the_end(a: [Rational], b: [Rational], n: Int) {
   if n > 0 {
     product_from_the_end(a[1..], b, n - 1)
     (first, last, middle) = (a[0].times(b[n]), a[n].times(b[0]), product_at(a[1..], b[1..], n - 2))
-    prove product_at(a, b[1..], n - 1) == first.plus(middle)
     rational.sums_regroup(first, last, middle)
     rational.sums_regroup(last, first, middle)
   }
@@ -23,7 +22,6 @@ proof fn product_commutes_at(a: [Rational], b: [Rational], n: Int) {
   if n >= 0 {
     product_commutes_at(a[1..], b, n - 1)
     product_from_the_end(b, a, n)
-    rational.products_regroup(a[0], b[n], b[n])
   }
 }
 
@@ -89,7 +87,6 @@ pub proof fn has_identities(a: [Rational]) {
 
   one_times(a)
   products_regroup(a, one(a.size), a)
-  products_regroup(a, zero(a.size), a)
 }
 
 proof fn single_times_at(a: [Rational], order: Int, x: [Rational], n: Int) {
@@ -123,10 +120,6 @@ pub proof fn single_times(value: Rational, order: Int, x: [Rational]) {
 pub proof fn product_of_prefix(a: [Rational], b: [Rational], size: Int) {
   require 0 <= size <= a.size, a.size == b.size
   claim product(a[..size], b[..size]) == product(a, b)[..size]
-
-  prove every n in 0..size { product_at(a[..size], b[..size], n) == product_at(a, b, n) } by {
-    product_of_prefixes(a[..size], b[..size], a, b, n)
-  }
 }
 
 // Whether two series are the same below this order.
@@ -150,7 +143,6 @@ proof fn first_factor_changes(
     == product_at(b, y, n).plus(if n < lead { integer(0) } else { change.times(x[lead]) })
   decreases n + 1
 
-  rational.has_identities(product_at(b, y, n))
   if n >= 0 {
     first_factor_changes(a[1..], b[1..], x, y, n - 1, lead, change)
     (first, rest) = (b[0].times(y[n]), product_at(b[1..], y, n - 1))
@@ -162,7 +154,6 @@ proof fn first_factor_changes(
       rational.distributes_right(b[0], change, x[n])
       rational.sums_regroup(first, change.times(x[n]), rest)
       rational.sums_regroup(first, rest, change.times(x[n]))
-      rational.sums_regroup(rest, change.times(x[n]), rest)
     } else {
       rational.sums_regroup(first, rest, change.times(x[lead]))
     }
@@ -211,10 +202,6 @@ pub proof fn product_is_delayed(a: [Rational], delayed: [Rational], b: [Rational
   require delayed[0] == integer(0), every i in 1..=n { delayed[i] == b[i - 1] }
   claim product_at(a, delayed, n) == product_at(a, b, n - 1)
 
-  product_from_the_end(a, delayed, n)
-  product_of_prefixes(a, delayed[1..n + 1], a, delayed[1..], n - 1)
-  prove delayed[1..n + 1] == b[..n]
-  product_of_prefixes(a, b[..n], a, b, n - 1)
   rational.has_identities(a[n])
   rational.has_identities(product_at(a, b, n - 1))
 }

@@ -21,9 +21,6 @@ pub proof fn distributes_right(a: Rational, b: Rational, c: Rational) {
   claim a.plus(b).times(c) == a.times(c).plus(b.times(c))
 
   distributes(c, a, b)
-  products_regroup(c, a.plus(b), c)
-  products_regroup(c, a, c)
-  products_regroup(c, b, c)
 }
 
 pub proof fn difference_restores(x: Rational, y: Rational) {
@@ -31,9 +28,7 @@ pub proof fn difference_restores(x: Rational, y: Rational) {
   claim (x.minus(y) == integer(0)) == (x == y)
 
   negative = y.times(integer(-1))
-  sums_regroup(y, x.minus(y), y)
   sums_regroup(x, negative, y)
-  sums_regroup(negative, y, y)
   negative_cancels(y)
   has_identities(x)
   has_identities(y)
@@ -73,16 +68,9 @@ pub proof fn whole_numbers(a: Int, b: Int) {
   claim integer(a).plus(integer(b)) == integer(a + b)
   claim integer(a).times(integer(b)) == integer(a * b)
   claim (integer(a) == integer(b)) == (a == b)
-
-  add_alike(a, b, 1)
-  multiply_quotients(a, 1, b, 1)
-  same_quotient(a, 1, b, 1)
 }
 
 pub proof fn differs_from_larger(x: Rational, n: Int) {
   require n > x.top.abs()
   claim integer(n) != x
-
-  has_identities(x)
-  same_quotient(n, 1, x.top, x.bottom)
 }

@@ -30,7 +30,7 @@ pub proof fn has_powers(monomial: Monomial, u: [Rational], v: [Rational]) {
     == product(expansion.power(v, monomial.acceleration), expansion.power(u, monomial.x))
 
   raises(:second, monomial.acceleration, u, v)
-  raises(:first, monomial.x, u, v)
+  raises(:first, monomial.x, u, v)  // The same for x.
 }
 
 pub spec fn from_terms(terms: [MapEntry<Monomial, Fraction>]) -> Tree {
@@ -116,7 +116,6 @@ proof fn is_whole(top: Tree, u: [Rational], v: [Rational]) {
   prove number(integer(1)).series(u, v) == one(u.size)
 
   expansion.has_identities(top.series(u, v))
-  rational.whole_numbers(1, 0)
 }
 
 proof fn combines(
@@ -157,7 +156,6 @@ proof fn keeps_power(p: Quotient, a: [Rational], exponent: Int, u: [Rational], v
 
   if exponent <= 0 {
     is_whole(number(integer(1)), u, v)
-    prove number(integer(1)).series(u, v) == one(u.size)
   } else {
     keeps_power(p, a, exponent - 1, u, v)
     combines(p, a, p.power(exponent - 1), expansion.power(a, exponent - 1), u, v)
@@ -209,10 +207,7 @@ proof fn clears_sum(terms: [Expression], u: [Rational], v: [Rational]) {
   require u.size == v.size, u.size > 0
   claim if sum_of(terms, u, v) is some(series) { from_sum(terms).equals(series, u, v) }
 
-  if terms.size == 0 {
-    is_whole(number(integer(0)), u, v)
-    prove number(integer(0)).series(u, v) == zero(u.size)
-  } else {
+  if terms.size > 0 {
     (earlier, last) = (terms[..terms.size - 1], terms[terms.size - 1])
     clears_sum(earlier, u, v)
     clears(last, u, v)
@@ -228,7 +223,6 @@ proof fn clears_product(factors: [Expression], u: [Rational], v: [Rational]) {
 
   if factors.size == 0 {
     is_whole(number(integer(1)), u, v)
-    prove number(integer(1)).series(u, v) == one(u.size)
   } else {
     (earlier, last) = (factors[..factors.size - 1], factors[factors.size - 1])
     clears_product(earlier, u, v)

@@ -160,7 +160,6 @@ proof fn quotient_vanishes_at(f: Tree, root: Rational, other: Rational, size: In
   expansion.single_times(gap, 0, quotient)
   rational.difference_restores(other, root)
   prove every n in 0..size { quotient[n] == integer(0) } by {
-    prove product(single(gap, 0, size), quotient)[n] == zero(size)[n]
     rational.zero_product(gap, quotient[n])
   }
 }
@@ -176,14 +175,9 @@ proof fn quotient_vanishes(f: Tree, root: Rational, start: Int, size: Int) {
       divided(f, root).at(constant(integer(whole.value), size)) == zero(size)
     }
   } by {
-    rational.differs_from_larger(root, whole.value)
+    rational.differs_from_larger(root, whole.value)  // So A - root can be canceled.
     quotient_vanishes_at(f, root, integer(whole.value), size)
   }
-}
-
-proof fn vanishes_at(f: Tree, start: Int, size: Int, whole: Whole) {
-  require vanishes(f, start, size), whole.value >= start
-  claim f.at(constant(integer(whole.value), size)) == zero(size)
 }
 
 proof fn vanishes_exactly(f: Tree, start: Int, amplitude: [Rational]) {
@@ -194,7 +188,6 @@ proof fn vanishes_exactly(f: Tree, start: Int, amplitude: [Rational]) {
   has_no_degree(f, amplitude)
   if degree(f) >= 0 {
     root = integer(start)
-    vanishes_at(f, start, amplitude.size, Whole { value: start })
     quotient_vanishes(f, root, start, amplitude.size)
     degree_falls(f, root)
     vanishes_exactly(divided(f, root), max(start, root.top.abs() + 1), amplitude)
@@ -210,7 +203,6 @@ pub proof fn vanishes_everywhere(f: Tree, start: Int, size: Int, amplitude: [Rat
 
   vanishes_exactly(f, start, amplitude[..size])
   tree.has_prefix(f, amplitude, amplitude, size)
-  prove every n in 0..size { f.at(amplitude)[..size][n] == zero(size)[n] }
 }
 
 spec fn difference(f: Tree, g: Tree) -> Tree { :plus(f, :times(number(integer(-1)), g)) }
@@ -220,7 +212,6 @@ proof fn difference_is_zero(f: Tree, g: Tree, amplitude: [Rational]) {
     (difference(f, g).at(amplitude)[n] == integer(0)) == (f.at(amplitude)[n] == g.at(amplitude)[n])
   } by {
     expansion.single_times(integer(-1), 0, g.at(amplitude))
-    rational.products_regroup(integer(-1), g.at(amplitude)[n], integer(-1))
     rational.difference_restores(f.at(amplitude)[n], g.at(amplitude)[n])
   }
 }
@@ -254,7 +245,6 @@ pub proof fn next_order_is_fixed(f: Tree, start: Int, n: Int, amplitude: [Ration
   prove product(step, quotient)[n] == integer(0) by {
     rational.difference_restores(root, root)
     rational.has_identities(quotient[n])
-    rational.has_identities(integer(0))
     expansion.has_identities(step)
     expansion.product_changes(step, step, quotient, zero(size), n, n, integer(0), quotient[n])
   }

@@ -128,17 +128,11 @@ proof fn monomial_changes(monomial: Monomial, change: Change) {
   if monomial.eps > 0 {
     tree.keeps_agreement(clearing.powers(monomial), u, v, old_u, old_v, n)
     clearing.has_powers(monomial, u, v)
-    clearing.has_powers(monomial, old_u, old_v)
   } else if monomial.x == 1 {
-    expansion.first_power(u)
     expansion.first_power(old_u)
     expansion.has_identities(u)
-    expansion.has_identities(old_u)
   } else {
     expansion.first_power(v)
-    expansion.first_power(old_v)
-    expansion.has_identities(v)
-    expansion.has_identities(old_v)
   }
 }
 
@@ -203,7 +197,6 @@ proof fn changes_by_gains(oscillator: Oscillator, change: Change) {
   (u, v, old_u, old_v) = (change.y, change.acceleration, change.old_y, change.old_acceleration)
   if oscillator.equation is :polynomial(value) {
     clearing.has_terms(value.terms.entry_list(), u, v, n)
-    clearing.has_terms(value.terms.entry_list(), old_u, old_v, n)
     terms_change(value.terms.entry_list(), change)
   }
 

@@ -300,7 +300,6 @@ pub proof fn has_frequency(model: Model, amplitude: Rational) {
 
   height_extends(solution.omega[0], 0, integer(1), false, amplitude)
   product_extends(solution.omega, solution.omega, model.square(), amplitude)
-  has_heights(solution.omega_squared, amplitude)
 }
 
 pub proof fn square_starts_at_one(model: Model, amplitude: [Rational]) {
@@ -310,10 +309,8 @@ pub proof fn square_starts_at_one(model: Model, amplitude: [Rational]) {
   (omega, start) = (heights(model.solution.omega, amplitude[0]), constant(amplitude[0], 1))
   has_frequency(model, amplitude[0])
   expansion.starts_with_product(omega, omega)
-  rational.has_identities(integer(1))
   tree.keeps_agreement(model.square(), amplitude, amplitude, start, start, 1)
   waves.wave_at(model.solution.omega_squared, 0, amplitude[0], 1, 0)
-  prove heights(model.solution.omega_squared, amplitude[0])[0] == integer(1)
 }
 
 // What multiplies cos(tau) where the motion begins, if A is 0.

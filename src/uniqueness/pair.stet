@@ -180,7 +180,7 @@ proof fn acceleration_changes(pair: Pair, t: Rational, c: Int, n: Int) {
   }
 }
 
-// Where there's no slip and no drift, nothing is added.
+// Below the first slip and the first drift, y'' is the same.
 proof fn acceleration_agrees(pair: Pair, t: Rational, c: Int, n: Int) {
   require pair.is_sound(), 0 <= n < pair.solution.x.size, pair.is_ready(t, n + 1)
   claim pair.own().acceleration(c).at(pair.own_a(t))[n]
@@ -257,7 +257,6 @@ proof fn balances(pair: Pair, t: Rational, c: Int, n: Int) {
   (left, order) = (cleared(pair.oscillator), n + first_order(pair.oscillator))
   prove own.residual(c).at(a)[order] == integer(0)
   prove left.series(change.y, change.acceleration)[order] == integer(0)
-  prove left.series(change.old_y, change.old_acceleration)[order] == pair.error(t, c, n)
 }
 
 // Through the order, the general solution leaves no error.
@@ -340,9 +339,7 @@ proof fn resonates(pair: Pair, t: Rational, n: Int) {
     rational.has_identities(pull)
   }
 
-  rational.zero_product(pair.drift(t, n), integer(-1).times(motion))
   rational.zero_product(integer(-1), motion)
-  rational.whole_numbers(-1, 0)
 }
 
 // The one value of t at which the motion may have no cos(tau).
@@ -395,7 +392,7 @@ proof fn settles_frequency(pair: Pair, t: Rational, n: Int) {
       }
     } by {
       large = integer(whole.value)
-      rational.differs_from_larger(pair.rest(), whole.value)
+      rational.differs_from_larger(pair.rest(), whole.value)  // So the motion has a cos(tau).
       has_no_drift(pair, large, n)
       tree.composes(
         pair.general().square(),
@@ -409,8 +406,6 @@ proof fn settles_frequency(pair: Pair, t: Rational, n: Int) {
 
     identity.coincide_everywhere(own, general, start, size, pair.own_a(t))
     tree.composes(pair.general().square(), amplitude, amplitude, pair.own_a(t), pair.own_a(t))
-  } else {
-    prove pair.is_ready(t, n)
   }
 }
 
@@ -451,9 +446,7 @@ proof fn measures_slip(a: [Rational], b: [Rational], convention: Convention) {
     rows.mix_of_one(difference(a, b), 1, -1)
     prove mix(a, -1).times(minus) == turned.times(minus).plus(slip) by {
       rational.distributes_right(turned, minus.times(slip), minus)
-      rational.products_regroup(minus, slip, minus)
       rational.products_regroup(slip, minus, minus)
-      rational.whole_numbers(-1, -1)
     }
 
     prove slip.plus(slip).times(half) == slip by {
@@ -490,7 +483,7 @@ proof fn settles_row(pair: Pair, t: Rational, n: Int) {
   prove slip[1] == integer(0) by {
     amplitude = measure(general_row, pair.solution.convention)
     measures_slip(row, general_row, pair.solution.convention)
-    model.has_amplitude(own, a, n)
+    model.has_amplitude(own, a, n)  // Both have the amplitude that the form stands for.
     model.has_amplitude(general, b, n)
     rational.has_identities(amplitude)
     rational.term_cancels(amplitude, slip[1], integer(0))
@@ -500,8 +493,6 @@ proof fn settles_row(pair: Pair, t: Rational, n: Int) {
     prove slip[k] == integer(0)
     rational.difference_restores(row[k], general_row[k])
   }
-
-  prove row == general_row
 }
 
 proof fn gets_ready(pair: Pair, n: Int) {
@@ -512,12 +503,11 @@ proof fn gets_ready(pair: Pair, n: Int) {
   if n == 0 {
     prove every t: Rational { pair.is_ready(t, n) } by {
       model.square_starts_at_one(pair.own(), pair.own_a(t))
-      model.square_starts_at_one(pair.general(), pair.general_a(t))
+      model.square_starts_at_one(pair.general(), pair.general_a(t))  // So they start alike.
     }
   } else {
     gets_ready(pair, n - 1)
     prove every t: Rational { pair.is_ready(t, n) } by {
-      prove pair.is_ready(t, n - 1)
       settles_frequency(pair, t, n - 1)
       settles_row(pair, t, n - 1)
     }
@@ -529,6 +519,5 @@ pub proof fn agrees(pair: Pair, t: Rational) {
   claim pair.rows_agree(t, pair.order + 1) and pair.squares_agree(t, pair.order + 1)
 
   gets_ready(pair, pair.order + 1)
-  prove pair.is_ready(t, pair.order + 1)
   if pair.lead() == 1 { settles_frequency(pair, t, pair.order + 1) }
 }

@@ -155,10 +155,7 @@ proof fn top_is_limited(row: [Rational], c: Int) {
     top_is_limited(earlier, c)
     cosine_grows(earlier.size, c)
     (top, weight) = (top_of(earlier, c), cosine(earlier.size, c))
-    prove top.abs() <= limit_of(earlier) * weight
     prove (top * last.bottom).abs() <= limit_of(earlier) * weight * last.bottom
-    prove (weight * last.top * bottom_of(earlier)).abs()
-      == weight * last.top.abs() * bottom_of(earlier)
     prove top_of(row, c).abs() <= limit_of(row) * weight
   }
 }
@@ -168,9 +165,7 @@ proof fn cannot_cancel(top: Int, bottom: Int, limit: Int, weight: Int, multiple:
   require (limit * bottom + 1) * top.abs() <= limit * weight
   claim top * bottom + weight * multiple != 0
 
-  prove (limit * bottom + 1) * (top.abs() * bottom) <= limit * bottom * weight
-  prove top.abs() * bottom < weight
-  prove (weight * multiple).abs() >= weight
+  prove top.abs() * bottom < weight  // The lower harmonics are too small to cancel the highest.
 }
 
 proof fn vanishing_row(row: [Rational]) {
@@ -184,7 +179,6 @@ proof fn vanishing_row(row: [Rational]) {
     prove last == integer(0) by {
       prove mix(row, large.value) == integer(0)
       mix_is_quotient(row, large.value)
-      rational.same_quotient(top_of(row, large.value), bottom_of(row), 0, 1)
       top_is_limited(earlier, large.value)
       cosine_grows(earlier.size, large.value)
       if last.top != 0 {
@@ -202,7 +196,6 @@ proof fn vanishing_row(row: [Rational]) {
     }
 
     prove every c: Whole { mix(earlier, c.value) == integer(0) } by {
-      prove mix(row, c.value) == integer(0)
       rational.has_identities(integer(cosine(earlier.size, c.value)))
       rational.has_identities(mix(earlier, c.value))
     }
@@ -222,8 +215,5 @@ pub proof fn values_settle_row(a: [Rational], b: [Rational]) {
   }
 
   vanishing_row(difference(a, b))
-  prove every k in 0..a.size { a[k] == b[k] } by {
-    prove difference(a, b)[k] == integer(0)
-    rational.difference_restores(a[k], b[k])
-  }
+  prove every k in 0..a.size { a[k] == b[k] } by { rational.difference_restores(a[k], b[k]) }
 }

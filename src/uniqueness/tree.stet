@@ -77,8 +77,6 @@ pub proof fn keeps_agreement(
 
   has_prefix(tree, u, v, order)
   has_prefix(tree, other_u, other_v, order)
-  prove u[..order] == other_u[..order] and v[..order] == other_v[..order]
-  prove tree.series(u, v)[..order] == tree.series(other_u, other_v)[..order]
 }
 
 // The derivative by the first variable, or else by the second, where eps is 0.
