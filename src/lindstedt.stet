@@ -159,15 +159,9 @@ fn Solution.add_order(edit self, perturbations: [Perturbation], edit powers: Pow
   }
 }
 
-// Whether this number for A makes B 0. It does if it's the amplitude of standing still, at the
-// point to which a constant force moves the center.
+// Whether this number for A makes B 0. It does if it's the amplitude of standing still.
 fn is_at_rest(oscillator: Oscillator, convention: Convention, number: Fraction) -> Bool {
-  var center = whole(0)
-  for term in oscillator.perturbations(0) {
-    if term.order == 0 { center = center.add(term.coefficient.neg()) }
-  }
-
-  number.has_same_value(if convention.counts(0) { center } else { whole(0) })
+  number.has_same_value(if convention.counts(0) { oscillator.rest_point } else { whole(0) })
 }
 
 // Carrying one more term takes about as long as carrying this many more bits, as timed.

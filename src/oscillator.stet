@@ -23,6 +23,7 @@ pub type Oscillator {
   pub readonly equation: Equation,
   pub readonly title: Text,  // The equation as a heading shows it.
   pub readonly stiffness: Fraction,
+  pub readonly rest_point: Fraction,         // The y at which it can stand still, where eps is 0.
   pub readonly linear_frequency: Fraction?,  // This is none if it isn't a fraction.
 }
   claim @linear_frequency is not some(root) or root.is_square_root_of(@stiffness)
@@ -51,12 +52,12 @@ pub fn parse(text: Str, about: Fraction? = none) -> Oscillator {
   claim if succeeds { identical(result.about(), about) }
 
   equation = read_equation(text, about)
-  (stiffness, title) = match equation {
-    :polynomial(terms) => (polynomial_stiffness(terms), "{terms} = 0")
-    :about(center, left) => (stiffness_about(center, left, text), text.words().list().join(" "))
+  ((stiffness, rest_point), title) = match equation {
+    :polynomial(terms) => ((polynomial_stiffness(terms), whole(0)), "{terms} = 0")
+    :about(center, left) => (linear_part_about(center, left, text), text.words().list().join(" "))
   }
 
-  Oscillator { equation, title, stiffness, linear_frequency: stiffness.square_root() }
+  Oscillator { equation, title, stiffness, rest_point, linear_frequency: stiffness.square_root() }
 }
 
 fn read_equation(text: Str, about: Fraction?) -> Equation {
@@ -96,17 +97,19 @@ fn polynomial_stiffness(terms: Polynomial) -> Fraction {
   stiffness
 }
 
-// Refuses an equation that doesn't oscillate about the point. `text` is what it was read from.
-fn stiffness_about(center: Fraction, left: Expression, text: Str) -> Fraction {
+// Returns the stiffness and the rest point, and refuses an equation that doesn't oscillate about C.
+// `text` is what it was read from.
+fn linear_part_about(center: Fraction, left: Expression, text: Str) -> (Fraction, Fraction) {
   force = taylor.expand(left, center, 1) catch e {
     fail scan.new(text).error_at(e.offset, "division by zero at x = {center} with eps = 0")
   }
 
   mass = mass_of(left)
   if not force[0].is_zero() { fail Problem.not_at_rest }
-  stiffness = force[1].coefficient(linear).mul(mass.inverse())
+  spring = force[1].coefficient(linear)
+  stiffness = spring.mul(mass.inverse())
   if stiffness.is_zero() or stiffness.is_negative() { fail Problem.no_pull }
-  stiffness
+  (stiffness, force[1].coefficient(Monomial {}).mul(spring.inverse()).neg())
 }
 
 // Returns the number that multiplies x'', once the equation is multiplied out. No divisor may be 0.

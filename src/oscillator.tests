@@ -32,7 +32,7 @@ test "a force is shifted, expanded and renumbered" {
   // With x = 2 + eps y, this is y'' + 1/8 (y + 1/2 - eps y - 3/2 eps y^2 + ...) = 0.
   oscillator = about(" x''  = 2/x^3 - 1/x^2\r\n\t-\u{c}eps/x^4 ", 2)
   expect oscillator.title == "x'' = 2/x^3 - 1/x^2 - eps/x^4"
-  expect oscillator.stiffness == ratio(1, 8)
+  expect oscillator.stiffness == ratio(1, 8) and oscillator.rest_point == ratio(-1, 2)
   expect oscillator.perturbations(1).sorted_by(term => term.power) == [
     Perturbation { coefficient: ratio(1, 2), order: 0, power: 0 },
     Perturbation { coefficient: ratio(-1, 1), order: 1, power: 1 },
