@@ -238,7 +238,12 @@ pub fn Cosines.is_zero(self) -> Bool {
 }
 
 pub fn Cosines.add(self, other: Cosines) -> Cosines {
-  claim every at: Point { result.value(at) == @value(at).plus(other.value(at)) }
+  claim every at: Point { result.value(at) == @value(at).plus(other.value(at)) } by {
+    rational.has_identities(result.value(at))
+  }
+
+  if @is_zero() { return copy other }
+  if other.is_zero() { return copy self }
 
   common = common_factor(@denominator, other.denominator)
   own_factor = divide_exactly(other.denominator, common)
@@ -258,7 +263,10 @@ pub fn Cosines.add(self, other: Cosines) -> Cosines {
 pub fn Cosines.mul(self, other: Cosines) -> Cosines {
   claim every at: Point { result.value(at) == @value(at).times(other.value(at)) } by {
     doubled_product(self, other, at)
+    rational.zero_product(@value(at), other.value(at))
   }
+
+  if @is_zero() or other.is_zero() { return zero() }
 
   var product = Collector {}
   for n, term in @terms {
