@@ -114,7 +114,17 @@ pub fn inverse(divisor: [Cosines]) -> List<Cosines> {
       values(series, at) == expansion.inverse(values(divisor, at), n)
     }
 
-    series.push(product_term(divisor[1..], series, n - 1).scale(first.inverse()).neg())
+    next = product_term(divisor[1..], series, n - 1).scale(first.inverse()).neg()
+
+    // This is the next step of the long division. Saying so makes the proof much quicker.
+    prove every at: Point {
+      expansion.inverse(values(divisor, at), n + 1) == values(series, at) + [next.value(at)]
+    } by {
+      prove values(divisor[1..], at) == values(divisor, at)[1..]
+      prove values(divisor, at)[0] == first.value()
+    }
+
+    series.push(next)
   }
 
   series
